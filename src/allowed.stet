@@ -1,0 +1,70 @@
+// The networks that a port allows, written as on a switch: "10,20,30-39", "all" or "none".
+
+// These are the numbers that 802.1Q has for virtual networks.
+pub const last_network = 4094
+pub type NetworkId = Int where 1 <= it <= last_network
+
+pub data Span { first: NetworkId, last: NetworkId }
+
+// The spans are in order, and no two of them touch, so each set of networks has one spelling.
+pub type Allowed { pub readonly spans: List<Span> }
+
+pub fn Allowed.all() -> Allowed { Allowed { spans: [Span { first: 1, last: last_network }] } }
+
+pub fn Allowed.only(network: NetworkId) -> Allowed {
+  Allowed { spans: [Span { first: network, last: network }] }
+}
+
+pub fn Allowed.has(self, network: NetworkId) -> Bool {
+  claim result == any span in @spans { span.first <= network <= span.last }
+
+  @spans.any(span => span.first <= network <= span.last)
+}
+
+pub fn parse_network(text: Str) -> NetworkId? { NetworkId.of(try text.trim().parse_digits(10)) }
+
+fn parse_span(text: Str) -> Span? {
+  (start, end) = text.cut('-')
+  first = try parse_network(start)
+  last = try parse_network(end else start)
+  if first <= last { Span { first, last } } else { none }
+}
+
+fn merged(spans: [Span]) -> List<Span> {
+  var joined = List<Span>()
+  for span in spans.sorted_by(span => span.first) {
+    if joined.last() is some(previous) and span.first <= previous.last + 1 {
+      joined[joined.size - 1].last = max(previous.last, span.last)
+    } else {
+      joined.push(span)
+    }
+  }
+
+  joined
+}
+
+pub Allowed is Shown {
+  fn text(self) -> Text {
+    if @spans.is_empty() { return "none" }
+    if self == Allowed.all() { return "all" }
+    @spans.map(span => span.text()).join(",")
+  }
+}
+
+fn Span.text(self) -> Text {
+  if @first == @last { "{@first}" } else { "{@first}-{@last}" }
+}
+
+pub Allowed is FromText {
+  misfit = "must be all, none, or networks from 1 to 4094 such as 10,20,30-39"
+
+  fn read(text: Str) -> Allowed? {
+    word = text.trim().lower_ascii()
+    if word == "all" { return Allowed.all() }
+    if word == "none" { return Allowed { spans: [] } }
+
+    var spans = List<Span>()
+    for part in word.split(',') { spans.push(try parse_span(part)) }
+    Allowed { spans: merged(spans) }
+  }
+}
