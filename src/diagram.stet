@@ -1,0 +1,174 @@
+// What the administrator has drawn: switches and devices, the cables between them, and the virtual
+// networks. A node or a cable is known by its position in its list.
+import unicode
+import ./allowed { Allowed, NetworkId }
+
+// The sheet is a grid with this many spots each way, and a spot holds one node.
+pub const sheet_size = 100
+pub type Coordinate = Int where 0 <= it < sheet_size
+pub data Spot { column: Coordinate, row: Coordinate }
+
+fn is_one_line(text: Str) -> Bool { not text.chars.any(char => char.is_unsafe_to_print()) }
+
+pub type Label = Text where is_one_line(it), "can't have control characters"
+pub type Name = Label where not unicode.trim(it).is_empty(), "can't be blank"
+
+// The switch with the lowest priority is the root. The range and the default are 802.1D's.
+pub type Priority = Int where 0 <= it <= 65_535
+pub const default_priority: Priority = 32_768
+pub type PortNumber = Int where 1 <= it <= 4095
+
+// A switch passes traffic on, and a device doesn't.
+pub type Role = switch(Priority) | device
+pub data Node { name: Name, role: Role, spot: Spot }
+
+// The costs are the ones that 802.1D-2004 recommends.
+pub table Speed | label: Str | cost: Int {
+  megabit_10    | "10M"      | 2_000_000
+  megabit_100   | "100M"     | 200_000
+  gigabit_1     | "1G"       | 20_000
+  gigabit_10    | "10G"      | 2_000
+  gigabit_25    | "25G"      | 800
+  gigabit_40    | "40G"      | 500
+  gigabit_100   | "100G"     | 200
+}
+
+// One end of a cable: the port that it's plugged into.
+pub data End { node: Size, number: PortNumber, allows: Allowed, label: Label = "" }
+pub data Cable { a: End, b: End, speed: Speed = :gigabit_1, is_cut: Bool = false }
+
+// A network's reach is measured from its source, such as its gateway.
+pub data Network { id: NetworkId, name: Label, source: Size }
+
+// Why a change wasn't made, in words for the user.
+pub data Refusal { message: Text }
+
+pub type Diagram {
+  pub readonly nodes: List<Node> = [],
+  pub readonly cables: List<Cable> = [],
+  pub readonly networks: List<Network> = [],  // in order of id
+}
+  // Nothing refers to a node that isn't there.
+  claim every cable in @cables { cable.a.node < @nodes.size and cable.b.node < @nodes.size }
+  claim every network in @networks { network.source < @nodes.size }
+
+pub fn Diagram.new() -> Diagram { Diagram {} }
+
+pub fn Node.is_switch(self) -> Bool { @role is :switch(_) }
+
+pub fn Cable.touches(self, node: Size) -> Bool { @a.node == node or @b.node == node }
+
+// These two take a node that the cable touches.
+pub fn Cable.near_end(self, node: Size) -> read End {
+  if @a.node == node { @a } else { @b }
+}
+
+pub fn Cable.far_end(self, node: Size) -> read End {
+  if @a.node == node { @b } else { @a }
+}
+
+pub fn Cable.allows(self, network: NetworkId) -> Bool {
+  @a.allows.has(network) and @b.allows.has(network)
+}
+
+pub fn Diagram.node_at(self, spot: Spot) -> Size? { @nodes.find_where(node => node.spot == spot) }
+
+pub fn Diagram.node_named(self, name: Str) -> Size? { @nodes.find_where(node => node.name == name) }
+
+// Returns a node's cables in the order of its ports.
+pub fn Diagram.cables_at(self, node: Size) -> List<Size> {
+  var found = List<Size>()
+  for at, cable in @cables {
+    if cable.touches(node) { found.push(at) }
+  }
+
+  found.sorted_by(at => @cables[at].near_end(node).number)
+}
+
+// In each `put`, `at` is the thing to replace, or none to add one. A refusal changes nothing.
+pub fn Diagram.put_node(edit self, at: Size?, node: Node) {
+  for index, other in @nodes {
+    if at == index { continue }
+    if other.name == node.name { fail Refusal { message: "The name {node.name} is taken." } }
+    if other.spot == node.spot { fail Refusal { message: "{other.name} is already there." } }
+  }
+
+  if at is some(index) {
+    if @nodes[index].is_switch() != node.is_switch() { panic("a node keeps its kind") }
+    @nodes[index] = node
+  } else {
+    @nodes.push(node)
+  }
+}
+
+pub fn Diagram.check_pair(self, a: Size, b: Size) {
+  if a == b {
+    fail Refusal { message: "A cable joins two different things." }
+  }
+
+  if not @nodes[a].is_switch() and not @nodes[b].is_switch() {
+    fail Refusal { message: "A cable needs a switch at one end." }
+  }
+}
+
+pub fn Diagram.put_cable(edit self, at: Size?, cable: Cable) {
+  if cable.a.node >= @nodes.size or cable.b.node >= @nodes.size {
+    fail Refusal { message: "A cable leads to something that isn't in the diagram." }
+  }
+
+  @check_pair(cable.a.node, cable.b.node)
+  @check_port_is_free(cable.a, at)
+  @check_port_is_free(cable.b, at)
+  if at is some(index) { @cables[index] = cable } else { @cables.push(cable) }
+}
+
+fn Diagram.check_port_is_free(self, end: End, replaced: Size?) {
+  for index, other in @cables {
+    if replaced != index and other.touches(end.node) {
+      if other.near_end(end.node).number == end.number {
+        fail Refusal { message: "Port {end.number} of {@nodes[end.node].name} is in use." }
+      }
+    }
+  }
+}
+
+pub fn Diagram.put_network(edit self, at: Size?, network: Network) {
+  if network.source >= @nodes.size {
+    fail Refusal { message: "The source of network {network.id} isn't in the diagram." }
+  }
+
+  if @networks.find_where(other => other.id == network.id) is some(index) and at != index {
+    fail Refusal { message: "There's already a network {network.id}." }
+  }
+
+  if at is some(index) { @networks[index] = network } else { @networks.push(network) }
+  @networks.sort_by(other => other.id)
+}
+
+pub fn Diagram.set_cut(edit self, cable: Size, is_cut: Bool) { @cables[cable].is_cut = is_cut }
+
+pub fn Diagram.remove_cable(edit self, at: Size) { _ = @cables.remove(at) }
+
+pub fn Diagram.remove_network(edit self, at: Size) { _ = @networks.remove(at) }
+
+// Removes a node and its cables.
+pub fn Diagram.remove_node(edit self, at: Size) {
+  require at < @nodes.size
+
+  if @networks.first_where(network => network.source == at) is some(network) {
+    fail Refusal {
+      message: "{@nodes[at].name} is the source of network {network.id}. Choose another first.",
+    }
+  }
+
+  @cables.retain(cable => not cable.touches(at))
+  _ = @nodes.remove(at)
+  for edit cable in @cables {
+    if cable.a.node > at { cable.a.node -= 1 }
+    if cable.b.node > at { cable.b.node -= 1 }
+  }
+
+  for edit network in @networks {
+    if network.source > at { network.source -= 1 }
+  }
+}
