@@ -1,4 +1,5 @@
 // Short ways to build diagrams for tests.
+import random
 import ./allowed { Allowed, NetworkId }
 import ./diagram { Cable, Diagram, End, Network, Node, PortNumber, Priority, Role, Speed, Spot }
 
@@ -57,4 +58,58 @@ pub fn triangle() -> Diagram {
   add_network(edit diagram, 10, "core")
   add_network(edit diagram, 20, "core")
   diagram
+}
+
+// A generated diagram. It has few nodes, priorities, speeds and networks, so that ties, parallel
+// cables and loops are common. The first five nodes are switches, and the other three devices.
+pub type Pick = Int where 0 <= it < 8
+pub type Choice = Int where 0 <= it < 4
+pub data Wire { a: Pick, b: Pick, a_allows: Choice, b_allows: Choice, speed: Choice, cut: Pick }
+pub data Sketch { priorities: [Choice; 5], wires: List<Wire>, source: Pick }
+
+const sketch_names = ["d", "b", "e", "a", "c", "x", "y", "z"]
+const sketch_lists = ["all", "10", "5-15", "20"]
+const sketch_speeds = [Speed.gigabit_1, Speed.gigabit_1, Speed.gigabit_10, Speed.megabit_100]
+
+// The diagram has networks 10 and 20.
+pub fn Sketch.diagram(self) -> Diagram {
+  var diagram = Diagram.new()
+  for at, name in sketch_names {
+    if at < 5 {
+      add_switch(edit diagram, name, @priorities[at] * 4096)
+    } else {
+      add_device(edit diagram, name)
+    }
+  }
+
+  for wire in @wires.first_items(24) {
+    if wire.a == wire.b or min(wire.a, wire.b) >= 5 { continue }
+    (a, b) = (sketch_names[wire.a], sketch_names[wire.b])
+    (a_allows, b_allows) = (sketch_lists[wire.a_allows], sketch_lists[wire.b_allows])
+    join(edit diagram, a, b, a_allows, b_allows, sketch_speeds[wire.speed])
+    diagram.set_cut(diagram.cables.size - 1, wire.cut == 5)
+  }
+
+  add_network(edit diagram, 10, sketch_names[@source])
+  add_network(edit diagram, 20, sketch_names[0])
+  diagram
+}
+
+// Generated lists are mostly short, so this makes a sketch with plenty of cables from a seed.
+pub fn busy_sketch(seed: u32) -> Sketch {
+  var rng = random.new(seed), wires = List<Wire>()
+  for _ in 0..8 + rng.below(16) {
+    wires.push(Wire {
+      a: rng.below(5),
+      b: rng.below(8),
+      a_allows: rng.below(4),
+      b_allows: rng.below(3),
+      speed: rng.below(4),
+      cut: rng.below(8),
+    })
+  }
+
+  var priorities = [Choice(0); 5]
+  for edit priority in priorities { priority = rng.below(4) }
+  Sketch { priorities, wires, source: rng.below(8) }
 }
