@@ -1,5 +1,5 @@
 // Slow, plain versions of the rules, which share no logic with the real ones.
-import ./diagram { Cable, Diagram, End }
+import ./diagram { Cable, Diagram, End, Network }
 
 // What a switch tells its neighbors: the priority and name of the best root that it has heard of,
 // and its cost to get there.
@@ -63,4 +63,17 @@ pub fn flood(diagram: Diagram, start: Size, is_usable: [Bool]) -> List<Bool> {
   }
 
   is_wet
+}
+
+// Returns whether each cable is active, and has the network at both ends.
+pub fn open_cables(diagram: Diagram, network: Network) -> List<Bool> {
+  active = active_cables(diagram)
+  List.filled_by(active.size, at => {
+    active[at]
+      and [diagram.cables[at].a, diagram.cables[at].b].all(end => end.allows.has(network.id))
+  })
+}
+
+pub fn reached_nodes(diagram: Diagram, network: Network) -> List<Bool> {
+  flood(diagram, network.source, open_cables(diagram, network))
 }

@@ -113,3 +113,13 @@ pub fn busy_sketch(seed: u32) -> Sketch {
   for edit priority in priorities { priority = rng.below(4) }
   Sketch { priorities, wires, source: rng.below(8) }
 }
+
+// Returns the names of the nodes that are marked.
+pub fn names(diagram: Diagram, is_marked: [Bool]) -> Text {
+  var marked = List<Text>()
+  for at, node in diagram.nodes {
+    if is_marked[at] { marked.push(node.name) }
+  }
+
+  marked.join(" ")
+}
