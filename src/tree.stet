@@ -44,7 +44,14 @@ pub fn Tree.is_active(self, diagram: Diagram, cable: Size) -> Bool {
     or @uplinks[diagram.cables[cable].b.node]?.cable == cable
 }
 
-// A way for a switch to join the tree. The fields are in the order that the protocol compares them.
+// Returns whether `node` is `branch`, or gets to its root through `branch`.
+pub fn Tree.is_under(self, node: Size, branch: Size) -> Bool {
+  var at = node
+  while @levels[at] > @levels[branch] and @uplinks[at] is some(up) { at = up.parent }
+  at == branch
+}
+
+// A way for a node to join the tree. The fields are in the order that the protocol compares them.
 data Offer { cost: Int, sender_rank: Size, sender_port: PortNumber, uplink: Uplink, receiver: Size }
 
 fn is_better(a: Offer, b: Offer) -> Bool {

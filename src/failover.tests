@@ -1,0 +1,63 @@
+import ./diagram { Cable }
+import ./model
+import ./samples { add_network, add_switch, allowing, busy_sketch, join, triangle }
+
+fn after_cutting(diagram: Diagram, position: Size, cable: Size) -> Failover {
+  (tree, network) = (elect(diagram), diagram.networks[position])
+  predict(diagram, tree, network, reached_nodes(diagram, tree, network), cable)
+}
+
+test "a spare saves the network that it allows, and not the one that it lacks" {
+  expect after_cutting(triangle(), 0, 0) == Failover { lost: [], backups: [2], misfits: [] }
+  expect after_cutting(triangle(), 1, 0) == Failover { lost: [0, 3], backups: [], misfits: [2] }
+}
+
+test "a spare that allows the network isn't counted if the switches would choose another" {
+  var diagram = triangle()
+  join(edit diagram, "east", "west", speed: :megabit_100)
+  expect after_cutting(diagram, 1, 0) == Failover { lost: [0, 3], backups: [], misfits: [2] }
+}
+
+test "a spare isn't counted if a link beyond it lacks the network" {
+  var diagram = triangle(), to_west = copy diagram.cables[1]
+  to_west.b.allows = allowing("20")
+  diagram.put_cable(1, to_west)
+  expect after_cutting(diagram, 0, 0) == Failover { lost: [0, 3], backups: [], misfits: [] }
+}
+
+test "cutting a cable that doesn't carry the network can still strand someone" {
+  var diagram = Diagram.new()
+  for name in ["a", "b", "c", "d"] { add_switch(edit diagram, name) }
+  join(edit diagram, "a", "b", "none", "none", :gigabit_10)
+  join(edit diagram, "b", "c", speed: :gigabit_10)
+  join(edit diagram, "a", "d", "none", "none", :gigabit_10)
+  join(edit diagram, "d", "b", "none", "none")
+  join(edit diagram, "d", "c", "none", "none")
+  add_network(edit diagram, 10, "b")
+  expect after_cutting(diagram, 0, 0) == Failover { lost: [2], backups: [], misfits: [3, 4] }
+}
+
+test "a prediction is what happens when the cable is really cut" (seed: u32) {
+  diagram = busy_sketch(seed).diagram()
+  network = diagram.networks[0]
+  (was_active, had) = (model.active_cables(diagram), model.reached_nodes(diagram, network))
+  for failed in 0..diagram.cables.size {
+    var after = copy diagram
+    after.set_cut(failed, true)
+    has = model.reached_nodes(after, network)
+    failover = after_cutting(diagram, 0, failed)
+    expect failover.lost
+      == List.filled_by(had.size, node => node).filter(node => had[node] and not has[node])
+    if not failover.lost.is_empty() { continue }
+
+    // The backups are just those spares without which someone would be lost after all.
+    var open = model.open_cables(after, network)
+    for spare in 0..open.size {
+      was_open = replace(edit open[spare], false)
+      without = model.flood(after, network.source, open)
+      is_missed = any node in 0..had.size { had[node] and not without[node] }
+      expect failover.backups.has(spare) == (is_missed and not was_active[spare])
+      open[spare] = was_open
+    }
+  }
+}
