@@ -1,0 +1,53 @@
+import ./samples { add_device, add_network, join, names, triangle }
+import ./tree { elect }
+
+fn lit(diagram: Diagram, position: Size) -> Survey {
+  of_network(diagram, elect(diagram), diagram.networks[position])
+}
+
+test "a spare that allows the network protects both links of a ring" {
+  survey = lit(triangle(), 0)
+  expect survey.statuses == [:carrying, :carrying, :backup, :carrying]
+  expect survey.rescues.map(trial => trial.cable) == [0, 1] and survey.risks.is_empty()
+}
+
+test "a spare that lacks it protects neither" {
+  survey = lit(triangle(), 1)
+  expect survey.statuses == [:carrying, :carrying, :misfit, :carrying]
+  expect survey.risks.map(trial => trial.cable) == [0, 1] and survey.rescues.is_empty()
+}
+
+test "a good spare that the switches wouldn't choose is no backup" {
+  var diagram = triangle()
+  join(edit diagram, "east", "west", speed: :megabit_100)
+  expect lit(diagram, 1).statuses[4] == :idle
+
+  diagram.set_cut(each(0, 1), true)
+  expect lit(diagram, 1).statuses[2] == :blocking and lit(diagram, 1).statuses[4] == :passed_over
+}
+
+test "a cable beyond the network's reach isn't lit" {
+  var diagram = triangle()
+  diagram.set_cut(0, true)
+  expect lit(diagram, 1).statuses == [:cut, :carrying, :blocking, :active]
+}
+
+test "a device's cable is tried if the device has another, or is the source" {
+  var diagram = triangle()
+  add_device(edit diagram, "server")
+  join(edit diagram, "core", "server")
+  join(edit diagram, "core", "pump", "20", "20")
+  add_network(edit diagram, 5, "server")
+  expect lit(diagram, 0).risks.map(trial => trial.cable) == [0, 1, 4]
+  expect lit(diagram, 1).risks.map(trial => trial.cable) == [3]
+  expect lit(diagram, 2).statuses[5] == :backup
+}
+
+test "the overview marks whoever is stranded from any network" {
+  var diagram = triangle()
+  expect overview(diagram, elect(diagram)).statuses == [:active, :active, :idle, :active]
+  diagram.set_cut(0, true)
+  survey = overview(diagram, elect(diagram))
+  expect survey.statuses == [:cut, :active, :active, :active]
+  expect names(diagram, survey.stranded) == "east pump"
+}
