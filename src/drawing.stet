@@ -1,8 +1,8 @@
 // Paints the diagram on a frame, for the screen and for the export. Whatever a color says, a line
 // or a mark says too, so that it reads without color.
-import extra/tui { Color, Frame, Style }
+import extra/tui { Color, Frame, Run, Style }
 import ./allowed { NetworkId }
-import ./diagram { Cable, Diagram, End, Node }
+import ./diagram { Cable, Diagram, End, Network }
 import ./routes { Cell, Direction, Route, box_width, corner, route_cables }
 import ./survey { Status, Survey }
 import ./tree { Tree, elect }
@@ -25,6 +25,10 @@ pub fn Scene.new(diagram: Diagram, lit: NetworkId?) -> Scene {
   }
 
   Scene { diagram, lit, tree, survey: found, routes: route_cables(diagram) }
+}
+
+pub fn Scene.lit_network(self) -> Network? {
+  @diagram.networks.first_where(network => @lit == network.id)
 }
 
 // Each line has a character for each set of directions.
@@ -51,14 +55,35 @@ table look(status: Status) -> Look {
   :cut         => Look { line: :dotted, color: :red, mark: "X", layer: 7 }
 }
 
-const alarm = Style { color: :red, bold: true }
+pub const alarm = Style { color: :red, bold: true }
+pub const caution = Style { color: :yellow }
 
 pub fn status_style(status: Status) -> Style { Style { color: look(status).color } }
 
-// Returns a short stretch of cable, for a legend.
-pub fn sample(status: Status) -> Text {
-  dash = glyph(look(status).line, Direction.left.bit)
-  "{dash}{if look(status).mark.is_empty() { dash } else { Text(look(status).mark) }}{dash}"
+// Explains the lines and marks that a scene has.
+pub fn legend(scene: Scene) -> List<Run> {
+  found = scene.survey
+  var entries = List<Run>()
+  for status in Status.all.filter(status => found.statuses.has(status)) {
+    dash = glyph(look(status).line, Direction.left.bit)
+    middle = if look(status).mark.is_empty() { dash } else { Text(look(status).mark) }
+    entries.push(Run { text: "{dash}{middle}{dash} {status.meaning}", style: status_style(status) })
+  }
+
+  if not found.risks.is_empty() {
+    entries.push(Run { text: " ▲  unprotected cable", style: caution })
+  }
+
+  if found.statuses.any(status => status is :blocking | :misfit) {
+    entries.push(Run { text: " ø  port lacks it", style: caution })
+  }
+
+  if found.stranded.has(true) { entries.push(Run { text: " !  stranded", style: alarm }) }
+  if scene.diagram.nodes.any(node => node.is_switch()) {
+    entries.push(Run { text: " *  root switch" })
+  }
+
+  entries
 }
 
 fn glyph(line: Line, arms: u8) -> Text { "{line.glyphs.char_list()[arms]}" }
@@ -206,9 +231,7 @@ fn Painter.marks(edit self, scene: Scene, at: Size) {
       and status is :blocking | :misfit
       and is_telling(scene.diagram, cable, id) {
     for (end, _, outside) in ends(cable, route) {
-      if not end.allows.has(id) and not @shared.has(outside) {
-        @put(outside, "ø", Style { color: :yellow, bold: true })
-      }
+      if not end.allows.has(id) and not @shared.has(outside) { @put(outside, "ø", caution) }
     }
   }
 

@@ -9,11 +9,11 @@ pub table Status | meaning: Str {
   cut            | "cut"
   active         | "active"
   idle           | "idle"
-  carrying       | "active, carries it"
-  blocking       | "active, lacks it"
+  carrying       | "carrying it"
+  blocking       | "active but lacks it"
   backup         | "idle, would save it"
-  misfit         | "idle, lacks it"
-  passed_over    | "idle, could reach the stranded"
+  misfit         | "idle and lacks it"
+  passed_over    | "idle, would reach more"
 }
 
 pub data Trial { cable: Size, failover: Failover }
@@ -40,17 +40,13 @@ pub fn overview(diagram: Diagram, tree: Tree) -> Survey {
     }
   }
 
-  statuses = List<Status>.filled_by(diagram.cables.size, at => {
-    if diagram.cables[at].is_cut {
-      :cut
-    } else if tree.is_active(diagram, at) {
-      :active
-    } else {
-      :idle
-    }
-  })
-
+  statuses = List.filled_by(diagram.cables.size, at => link_status(diagram, tree, at))
   Survey { statuses, reached: List.filled(diagram.nodes.size, false), stranded }
+}
+
+pub fn link_status(diagram: Diagram, tree: Tree, cable: Size) -> Status {
+  if diagram.cables[cable].is_cut { return :cut }
+  if tree.is_active(diagram, cable) { :active } else { :idle }
 }
 
 pub fn stranded_from(diagram: Diagram, tree: Tree, network: Network) -> List<Bool> {

@@ -1,0 +1,104 @@
+// The export: the drawing, what was found for each network, and a list of the ports.
+import unicode
+import ./diagram { Diagram, Network }
+import ./drawing { Scene }
+import ./survey { Status }
+import ./tree { Tree }
+import ./words { cable_name, marked, network_name, node_list, outcome }
+
+pub fn export(scene: Scene) -> Text {
+  lit = scene.lit_network()
+  title = if lit is some(network) {
+    "DIAGRAM, with network {network_name(network)} lit"
+  } else {
+    "DIAGRAM"
+  }
+
+  key = drawing.legend(scene).map(entry => "  {entry.text}\n").join("")
+  "{title}\n\n{drawing.as_text(scene).trim_end()}\n\n{key}\n{findings(scene.diagram)}"
+}
+
+// This is the export without its drawing, and it covers every network, whichever is lit.
+pub fn findings(diagram: Diagram) -> Text {
+  elected = tree.elect(diagram)
+  var sections = List<Text>()
+  for network in diagram.networks { sections.push(network_section(diagram, elected, network)) }
+  sections.push(switch_list(diagram, elected))
+  sections.push(port_list(diagram, elected))
+  sections.join("\n")
+}
+
+fn network_section(diagram: Diagram, tree: Tree, network: Network) -> Text {
+  proved require tree.fits(diagram, none) and network.source < diagram.nodes.size
+
+  found = survey.of_network(diagram, tree, network)
+  stranded = marked(found.stranded)
+  var text = "NETWORK {network_name(network)}, from {diagram.nodes[network.source].name}\n"
+  text.add("Reaches: {node_list(diagram, marked(found.reached))}\n")
+  text.add(
+    "Stranded: {if stranded.is_empty() { "nobody" } else { node_list(diagram, stranded) }}\n"
+  )
+  for (verdict, trials) in [("Unprotected", found.risks), ("Protected", found.rescues)] {
+    for trial in trials {
+      text.add(
+        "{verdict}: {cable_name(diagram, trial.cable)}. If cut, {outcome(diagram, trial.failover)}\n"
+      )
+    }
+  }
+
+  for cable, status in found.statuses {
+    if status is :misfit | :passed_over | :idle {
+      text.add("No protection: {cable_name(diagram, cable)} is {spare_fault(status)}.\n")
+    }
+  }
+
+  text
+}
+
+fn spare_fault(status: Status) -> Str {
+  if status is :idle { "idle, and would save no single cut" } else { status.meaning }
+}
+
+fn by_name(diagram: Diagram) -> List<Size> {
+  List<Size>.filled_by(diagram.nodes.size, at => at).sorted_by(at => diagram.nodes[at].name[..])
+}
+
+fn switch_list(diagram: Diagram, tree: Tree) -> Text {
+  var rows: List<List<Text>> = [["Switch", "Priority", "Root port"]]
+  for at in by_name(diagram) {
+    :switch(priority) = diagram.nodes[at].role else continue
+    root_port: Text = if tree.uplinks[at] is some(up) {
+      "{diagram.cables[up.cable].near_end(at).number}"
+    } else {
+      "is a root"
+    }
+
+    rows.push([diagram.nodes[at].name, "{priority}", root_port])
+  }
+
+  "SWITCHES\n{unicode.format_table(rows, [:left, :right]).trim_end()}\n"
+}
+
+fn port_list(diagram: Diagram, tree: Tree) -> Text {
+  var rows: List<List<Text>> = [
+    ["Node", "Port", "Label", "Allows", "Speed", "Link", "To", "Far end allows"],
+  ]
+  for node in by_name(diagram) {
+    for at in diagram.cables_at(node) {
+      cable = diagram.cables[at]
+      (near, far) = (cable.near_end(node), cable.far_end(node))
+      rows.push([
+        diagram.nodes[node].name,
+        "{near.number}",
+        near.label,
+        "{near.allows}",
+        cable.speed.label,
+        survey.link_status(diagram, tree, at).meaning,
+        words.end_name(diagram, far),
+        "{far.allows}",
+      ])
+    }
+  }
+
+  "PORTS\n{unicode.format_table(rows, [:left, :right]).trim_end()}\n"
+}

@@ -1,0 +1,40 @@
+// How things are named, on the screen and in the report.
+import ./diagram { Diagram, End, Network }
+import ./failover { Failover }
+
+pub fn end_name(diagram: Diagram, end: End) -> Text {
+  "{diagram.nodes[end.node].name}:{end.number}"
+}
+
+pub fn cable_name(diagram: Diagram, at: Size) -> Text {
+  "{end_name(diagram, diagram.cables[at].a)} ↔ {end_name(diagram, diagram.cables[at].b)}"
+}
+
+pub fn network_name(network: Network) -> Text {
+  if network.name.is_empty() { "{network.id}" } else { "{network.id} {network.name}" }
+}
+
+pub fn node_list(diagram: Diagram, nodes: [Size]) -> Text {
+  nodes.map(node => Text(diagram.nodes[node].name)).join(", ")
+}
+
+fn cable_list(diagram: Diagram, cables: [Size]) -> Text {
+  cables.map(cable => cable_name(diagram, cable)).join(" and ")
+}
+
+// Returns the positions that are marked.
+pub fn marked(flags: [Bool]) -> List<Size> {
+  List<Size>.filled_by(flags.size, at => at).filter(at => flags[at])
+}
+
+// Says what a cut would do.
+pub fn outcome(diagram: Diagram, failover: Failover) -> Text {
+  if failover.lost.is_empty() {
+    if failover.backups.is_empty() { return "nobody would lose it." }
+    return "saved by {cable_list(diagram, failover.backups)}."
+  }
+
+  loss = "strands {node_list(diagram, failover.lost)}."
+  if failover.misfits.is_empty() { return loss }
+  "{loss} {cable_list(diagram, failover.misfits)} would take over without it."
+}
