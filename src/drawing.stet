@@ -2,34 +2,10 @@
 // or a mark says too, so that it reads without color.
 import extra/tui { Color, Frame, Run, Style }
 import ./allowed { NetworkId }
-import ./diagram { Cable, Diagram, End, Network }
-import ./routes { Cell, Direction, Route, box_width, corner, route_cables }
-import ./survey { Status, Survey }
-import ./tree { Tree, elect }
-
-// A diagram and all that's worked out from it.
-pub data Scene {
-  diagram: Diagram,
-  lit: NetworkId?,
-  tree: Tree,
-  survey: Survey,
-  routes: List<Route>,
-}
-
-pub fn Scene.new(diagram: Diagram, lit: NetworkId?) -> Scene {
-  tree = elect(diagram)
-  found = if diagram.networks.first_where(network => lit == network.id) is some(network) {
-    survey.of_network(diagram, tree, network)
-  } else {
-    survey.overview(diagram, tree)
-  }
-
-  Scene { diagram, lit, tree, survey: found, routes: route_cables(diagram) }
-}
-
-pub fn Scene.lit_network(self) -> Network? {
-  @diagram.networks.first_where(network => @lit == network.id)
-}
+import ./diagram { Cable, Diagram, End }
+import ./routes { Cell, Direction, Route, box_width, corner }
+import ./scene { Scene }
+import ./survey { Status }
 
 // Each line has a character for each set of directions.
 table Line | glyphs: Str {

@@ -1,7 +1,8 @@
 // The export: the drawing, what was found for each network, and a list of the ports.
 import unicode
 import ./diagram { Diagram, Network }
-import ./drawing { Scene }
+import ./drawing
+import ./scene { Scene }
 import ./survey { Status }
 import ./tree { Tree }
 import ./words { cable_name, marked, network_name, node_list, outcome }

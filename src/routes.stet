@@ -7,7 +7,7 @@ pub const spot_width = 18
 pub const spot_height = 6
 pub const box_width = 14
 pub const box_height = 3
-const margin = 2
+pub const margin = 2
 
 pub data Cell { x: Int, y: Int }
 
