@@ -1,10 +1,14 @@
 // The state of the interface, and what the user can do to it. There are no ports here.
 import ./diagram { Coordinate, Diagram, Refusal, Spot }
 import ./scene { Scene }
+import ./words
 import ./routes { Cell, Direction }
 
 // A line for the user, which stays until the next key.
 pub data Notice { text: Text, is_problem: Bool = false }
+
+// A diagram to go back to, and where it differs.
+pub data Version { diagram: Frozen<Diagram>, cursor: Spot }
 
 pub data App {
   // This is frozen because the whole state is copied for each key.
@@ -15,6 +19,10 @@ pub data App {
   // The cell of the sheet that's at the top left of the screen.
   origin: Cell = Cell { x: 0, y: 0 },
   notice: Notice? = none,
+  past: List<Version> = [],
+  future: List<Version> = [],
+  // This goes up whenever the diagram changes, so that main knows to save it.
+  revision: Size = 0,
 }
 
 pub fn App.new(diagram: Diagram) -> App {
@@ -81,4 +89,83 @@ pub fn App.keep_cursor_in_view(edit self, columns: Size, rows: Size) {
 fn scrolled(start: Int, room: Size, box_start: Int, box_size: Int) -> Int {
   margin = ((room - box_size) / 2).clamp(0, routes.margin)
   min(max(start, box_start + box_size + margin - room), box_start - margin)
+}
+
+fn App.version(self) -> Version { Version { diagram: Frozen.of(@diagram()), cursor: @cursor } }
+
+fn App.show(edit self, diagram: Diagram) {
+  @scene = Frozen.of(@scene.changed(diagram, @scene.lit))
+  @revision += 1
+}
+
+// Every edit goes through here, so each can be undone, and one that's refused changes nothing.
+fn App.change(edit self, apply: fn(edit Diagram) fails Refusal) {
+  var next = copy @diagram()
+  apply(edit next)
+  if next == @diagram() { return }
+  @past.push(@version())
+  @future.clear()
+  @show(next)
+}
+
+pub fn App.undo(edit self) {
+  version = @past.pop() else fail Refusal { message: "There's nothing to undo." }
+  @future.push(Version { ..@version(), cursor: version.cursor })
+  @restore(version)
+}
+
+pub fn App.redo(edit self) {
+  version = @future.pop() else fail Refusal { message: "There's nothing to redo." }
+  @past.push(Version { ..@version(), cursor: version.cursor })
+  @restore(version)
+}
+
+fn App.restore(edit self, version: Version) {
+  (@cursor, @cable) = (version.cursor, none)
+  @show(version.diagram.value)
+}
+
+// Cuts the selected cable, or mends it if it's cut.
+pub fn App.toggle_cut(edit self) {
+  cable = @cable else fail Refusal { message: "Choose a cable with Tab first." }
+  before = @scene
+  is_cut = not @diagram().cables[cable].is_cut
+  @change((edit diagram) => diagram.set_cut(cable, is_cut))
+  if is_cut { @notice = cut_notice(before, @scene) }
+}
+
+// Says who has just lost what, for every network, since the lit one may not be the one that's hurt.
+fn cut_notice(before: Scene, after: Scene) -> Notice {
+  var losses = List<Text>()
+  for network in after.diagram.networks {
+    (was_stranded, is_stranded) = (before.stranded_from(network), after.stranded_from(network))
+    lost = words.marked(is_stranded).filter(node => not was_stranded[node])
+    if not lost.is_empty() {
+      losses.push("{words.network_name(network)}: {words.short_node_list(after.diagram, lost)}.")
+    }
+  }
+
+  if after.diagram.networks.is_empty() {
+    return Notice { text: "Cut. Add a network to see who is stranded." }
+  }
+
+  if losses.is_empty() { return Notice { text: "Cut. It strands nobody." } }
+  Notice { text: "Cut. Stranded from {losses.join(" From ")}", is_problem: true }
+}
+
+pub fn App.mend_all(edit self) {
+  @change((edit diagram) => for cable in 0..diagram.cables.size { diagram.set_cut(cable, false) })
+}
+
+// Removes the selected cable, or else the node at the cursor.
+pub fn App.remove(edit self) {
+  if @cable is some(cable) {
+    @change((edit diagram) => diagram.remove_cable(cable))
+  } else {
+    node = @required_node()
+    @change((edit diagram) => diagram.remove_node(node))
+  }
+
+  @cable = none
+  @notice = Notice { text: "Removed. Press u to undo." }
 }

@@ -57,3 +57,9 @@ pub fn Scene.if_cut(self, network: Network, cable: Size) -> Failover {
 
   failover.predict(@diagram, @tree, network, reach.reached_nodes(@diagram, @tree, network), cable)
 }
+
+pub fn Scene.stranded_from(self, network: Network) -> List<Bool> {
+  require network.source < @diagram.nodes.size
+
+  survey.stranded_from(@diagram, @tree, network)
+}

@@ -35,7 +35,8 @@ pub fn show(edit app: App, file_name: Str) {
 
 fn status_line(app: App) {
   notice = app.notice else return ui.key_help()
-  ui.text(notice.text, style: if notice.is_problem { drawing.alarm } else { Style { bold: true } })
+  style = if notice.is_problem { drawing.alarm } else { Style { bold: true } }
+  ui.column(height: :at_most(3), () => ui.text(notice.text, style: style))
 }
 
 fn is_typed(char: Char, help: Str = "") -> Bool { ui.is_pressed(:char(char), help: help) }
@@ -62,6 +63,15 @@ fn browse(edit app: App) {
 
   if ui.is_pressed(:tab, mods: :shift) { app.select_cable(-1) }
   if ui.is_pressed(:escape) { app.cable = none }
+
+  if is_typed('x', if app.cable is none { "" } else { "cut/mend" }) { app.toggle_cut() }
+  if is_typed('X', if app.diagram().cables.any(cable => cable.is_cut) { "mend all" } else { "" }) {
+    app.mend_all()
+  }
+
+  if ui.is_pressed(:delete) or is_typed('D') { app.remove() }
+  if is_typed('u') { app.undo() }
+  if is_typed('U') { app.redo() }
 
   if is_typed(']', "light") { app.light_next(1) }
   if is_typed('[') { app.light_next(-1) }

@@ -68,3 +68,36 @@ test "a screen of any size can be drawn" (columns: u8, rows: u8) {
   var desk = Desk.new(triangle(), (Int(columns), Int(rows) / 4))
   expect desk.press("2\t") succeeds
 }
+
+test "a cut says who is stranded, even from a network that isn't lit" {
+  expect screen_after("1\tx").contains("Cut. Stranded from 20: east, pump.")
+  expect screen_after("1\tx").contains("1 cable cut")
+    and screen_after("1\tx").contains("Nobody is stranded.")
+  expect screen_after("\tx2").contains("Stranded (2)")
+  expect screen_after("\t\tx").contains("Cut. It strands nobody.")
+  expect screen_after("x").contains("Choose a cable with Tab first.")
+}
+
+test "a cut can be mended, alone or with the rest" {
+  var desk = Desk.new(triangle())
+  desk.press(each("\txx", "\tx\txX"))
+  expect desk.app.diagram() == triangle()
+}
+
+test "Delete removes the selected cable, or the node and its cables" {
+  var desk = Desk.new(triangle())
+  desk.press("\t\x1b[3~")
+  expect desk.app.diagram().cables.size == 3 and desk.app.diagram().nodes.size == 4
+  desk.press("D")
+  expect desk.app.diagram().cables.size == 1 and desk.app.diagram().nodes.size == 3
+  expect desk.press("lD").contains("core is the source of network 10.")
+}
+
+test "undo goes back to where the change was, and a new change ends redo" {
+  var desk = Desk.new(triangle())
+  removed = desk.press("D ")
+  expect desk.press("jju") == screen_after("")
+  expect desk.press("u").contains("There's nothing to undo.")
+  expect desk.press("llU") == removed
+  expect desk.press("u\txU").contains("There's nothing to redo.")
+}

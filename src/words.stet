@@ -18,6 +18,11 @@ pub fn node_list(diagram: Diagram, nodes: [Size]) -> Text {
   nodes.map(node => Text(diagram.nodes[node].name)).join(", ")
 }
 
+pub fn short_node_list(diagram: Diagram, nodes: [Size]) -> Text {
+  if nodes.size <= 4 { return node_list(diagram, nodes) }
+  "{node_list(diagram, nodes[..3])} and {nodes.size - 3} more"
+}
+
 fn cable_list(diagram: Diagram, cables: [Size]) -> Text {
   cables.map(cable => cable_name(diagram, cable)).join(" and ")
 }
