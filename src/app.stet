@@ -23,6 +23,8 @@ pub data App {
   future: List<Version> = [],
   // This goes up whenever the diagram changes, so that main knows to save it.
   revision: Size = 0,
+  // Why the last save failed, if it did.
+  save_problem: Text? = none,
 }
 
 pub fn App.new(diagram: Diagram) -> App {

@@ -8,8 +8,9 @@ import system
 import terminal
 import extra/term_ui as ui
 import ./app { App }
-import ./diagram { Diagram }
+import ./diagram { Refusal }
 import ./file_format
+import ./storage { Storage }
 import ./view
 
 // Draws switches and cables, and shows where each virtual network reaches. The diagram is kept in
@@ -21,32 +22,70 @@ Options is cli.Cli { file as "FILE" }
 // How long the program has to finish after a signal such as SIGTERM.
 const time_to_stop = 5s
 
+// A change is saved within this long, and a save that fails is tried again this often.
+const save_interval = 250ms
+
 type Failure { message: LogLine }
 
-fn load(path: Path) -> Diagram {
-  bytes = io.read(path) catch e {
-    if e.reason is :missing { return Diagram.new() }
-    fail Failure { message: "can't read the diagram: {e}" }
+type State { app: App, storage: Storage, saved_revision: Size = 0 }
+
+fn load(path: Path) -> State {
+  (diagram, kept) = storage.load(path) catch e {
+    fail Failure {
+      message: match e {
+        io.Error(problem) => "can't read the diagram: {problem}"
+        Refusal(refusal) =>
+          "that file isn't a valid diagram: {system.unquoted_line(refusal.message)}"
+      },
+    }
   }
 
-  file_format.decode(bytes) catch e {
-    fail Failure { message: "that file isn't a valid diagram: {system.unquoted_line(e.message)}" }
+  State { app: App.new(diagram), storage: kept }
+}
+
+fn State.is_saved(self) -> Bool { @saved_revision == @app.revision }
+
+fn State.save(edit self, path: Path) {
+  @storage.save(path, @app.diagram())
+  @saved_revision = @app.revision
+}
+
+fn State.autosave(edit self, path: Path) {
+  if not @is_saved() and ui.every("save", save_interval) {
+    @app.save_problem = none
+    @save(path) catch e { @app.save_problem = "{e.unquoted()}" }
+  }
+}
+
+// If the file can't be written at the end, the work goes to another, or else to standard output.
+fn State.save_or_rescue(edit self, path: Path) {
+  if @is_saved() { return }
+  @save(path) catch e {
+    name = storage.rescue(@app.diagram()) catch _ {
+      Console.print(file_format.encode(@app.diagram()))
+      fail Failure { message: "can't save the diagram, so it's printed above: {e}" }
+    }
+
+    fail Failure { message: "can't save the diagram, so it's in {name} instead: {e}" }
   }
 }
 
 fn run(file: cli.File) -> ui.Ending {
-  var app = App.new(load(file.path()))
+  var state = load(file.path())
   options = ui.Options { uses_mouse: false, uses_alt: false }
   (ending, received) = terminal.full_screen(time_to_stop, screen => with ScreenIo = screen.io() {
-    ui.run(edit app, options, (edit draft, edit provider) => with ui.View = edit provider {
-      view.show(edit draft, file.text())
+    ui.run(edit state, options, (edit draft, edit provider) => with ui.View = edit provider {
+      view.show(edit draft.app, file.text())
+      draft.autosave(file.path())
     })
   }) catch e {
+    state.save_or_rescue(file.path())
     fail Failure { message: "can't use the terminal: {e}" }
   }
 
   // If a signal stopped the program, it exits by that signal once main has returned.
   if received is some(signal) { Signals.exit_with_signal(signal) }
+  state.save_or_rescue(file.path())
   ending
 }
 

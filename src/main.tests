@@ -1,6 +1,7 @@
 // These tests run the real main on a fake terminal. Time is simulated, so waiting takes no time.
 import sockets { FakeSignals }
 import system { FakeDisk, FakeEnv, FakeLog, FakeStdin, FakeStdout }
+import tasks
 import unix { FakeTerminal }
 import ./samples { triangle }
 
@@ -43,4 +44,77 @@ test "the terminal is put back after SIGTERM" {
 test "it says so if there's no terminal" {
   Terminal.attached = false
   expect main() == 1 and Log.lines.any(line => line.contains("can't use the terminal"))
+}
+
+fn saved(name: Str) -> diagram.Diagram { file_format.decode(Fs.files[name]) }
+
+fn triangle_with_cut(cable: Size) -> diagram.Diagram {
+  var cut = triangle()
+  cut.set_cut(cable, true)
+  cut
+}
+
+test "a change is saved while the program runs" {
+  run_as_written()
+  io.save("site.json", file_format.encode(triangle()))
+  Stdin.after(1s, "\tx")
+  Stdin.after(3s, "q")
+  _ = tasks.map([true, false], is_main => {
+    if is_main {
+      expect main() == 0
+      return
+    }
+
+    _ = tasks.sleep(2s)
+    expect saved("site.json") == triangle_with_cut(0)
+  })
+}
+
+test "a change is saved however soon the program ends" {
+  run_as_written()
+  io.save("site.json", file_format.encode(triangle()))
+  Stdin.after(1s, each("\txq", "\tx\x03", "\tx"))
+  Signals.after(1100ms, :hup)
+  _ = main()
+  expect saved("site.json") == triangle_with_cut(0)
+}
+
+test "just looking makes no file" {
+  run_as_written()
+  Stdin.after(1s, "jl0q")
+  expect main() == 0 and Fs.files.is_empty()
+}
+
+test "a diagram that can't be saved anywhere is printed" {
+  run_as_written()
+  io.save("site.json", file_format.encode(triangle()))
+  Fs.free_bytes = 0
+  Stdin.after(1s, "\tx")
+  Stdin.after(2s, "q")
+  expect main() == 1 and saved("site.json") == triangle()
+  expect Stdout.out.contains("Not saved")
+    and Stdout.out.contains(file_format.encode(triangle_with_cut(0)))
+}
+
+test "a file that another program has changed is kept, and so is this diagram" {
+  run_as_written()
+  io.save("site.json", file_format.encode(triangle()))
+  io.save("unsaved-1.json", "an earlier rescue")
+  Stdin.after(2s, "\tx")
+  Stdin.after(3s, "q")
+  _ = tasks.map([true, false], is_main => {
+    if is_main {
+      expect main() == 1
+      return
+    }
+
+    _ = tasks.sleep(1s)
+    var (_, other) = storage.load("site.json")
+    other.save("site.json", triangle_with_cut(1))
+  })
+
+  expect Stdout.out.contains("Not saved") and Log.lines.any(line => line.contains("unsaved-2.json"))
+  expect saved("site.json") == triangle_with_cut(1)
+    and saved("unsaved-2.json") == triangle_with_cut(0)
+  expect Fs.files["unsaved-1.json"] == "an earlier rescue"
 }

@@ -14,6 +14,7 @@ pub fn show(edit app: App, file_name: Str) {
   })
 
   panels.title_bar(app, file_name)
+  if app.save_problem is some(problem) { ui.text("Not saved: {problem}", style: drawing.alarm) }
   ui.with_size((columns, _) => ui.row(height: :fill, () => {
     ui.with_size((width, height) => {
       app.keep_cursor_in_view(width, height)
