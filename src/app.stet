@@ -1,7 +1,8 @@
 // The state of the interface, and what the user can do to it. There are no ports here.
-import ./diagram { Coordinate, Diagram, Refusal, Spot }
+import ./diagram { Coordinate, Diagram, Node, Refusal, Spot }
 import ./scene { Scene }
 import ./words
+import ./forms { Form }
 import ./routes { Cell, Direction }
 
 // A line for the user, which stays until the next key.
@@ -10,9 +11,12 @@ pub data Notice { text: Text, is_problem: Bool = false }
 // A diagram to go back to, and where it differs.
 pub data Version { diagram: Frozen<Diagram>, cursor: Spot }
 
+pub type Mode = browsing | moving(node: Size) | filling(Form)
+
 pub data App {
   // This is frozen because the whole state is copied for each key.
   scene: Frozen<Scene>,
+  mode: Mode = :browsing,
   cursor: Spot,
   // The selected cable, which is one of those at the cursor.
   cable: Size? = none,
@@ -170,4 +174,34 @@ pub fn App.remove(edit self) {
 
   @cable = none
   @notice = Notice { text: "Removed. Press u to undo." }
+}
+
+pub fn App.begin_node(edit self, is_switch: Bool) {
+  if @node() is not none {
+    fail Refusal { message: "Move the cursor to an empty spot first." }
+  }
+
+  @mode = :filling(forms.new_node(@diagram(), is_switch, @cursor))
+}
+
+pub fn App.begin_edit(edit self) {
+  @mode = :filling(forms.edit_node(@diagram(), @required_node()))
+}
+
+// A form that's refused stays open, and says why.
+pub fn App.submit(edit self, form: Form) {
+  @change((edit diagram) => form.apply(edit diagram)) catch refusal {
+    @mode = :filling(Form { ..form, problem: refusal.message })
+    return
+  }
+
+  @mode = :browsing
+}
+
+pub fn App.begin_move(edit self) { (@mode, @cable) = (:moving(@required_node()), none) }
+
+pub fn App.finish_move(edit self, node: Size) {
+  spot = @cursor
+  @change((edit diagram) => diagram.put_node(node, Node { ..diagram.nodes[node], spot }))
+  @mode = :browsing
 }

@@ -14,9 +14,13 @@ pub type Label = Text where is_one_line(it), "can't have control characters"
 pub type Name = Label where not unicode.trim(it).is_empty(), "can't be blank"
 
 // The switch with the lowest priority is the root. The range and the default are 802.1D's.
-pub type Priority = Int where 0 <= it <= 65_535
+pub const max_priority = 65_535
+pub type Priority = Int where 0 <= it <= max_priority
 pub const default_priority: Priority = 32_768
-pub type PortNumber = Int where 1 <= it <= 4095
+
+// 802.1D has twelve bits for a port's number.
+pub const last_port = 4095
+pub type PortNumber = Int where 1 <= it <= last_port
 
 // A switch passes traffic on, and a device doesn't.
 pub type Role = switch(Priority) | device

@@ -107,7 +107,12 @@ fn cable_list(diagram: Diagram, title: Str, style: Style, cables: [Size]) {
 // Describes what's at the cursor.
 pub fn inspector(app: App) {
   ui.column(height: :fixed(4), padding: (1, 0), () => {
-    if app.cable is some(cable) {
+    if app.mode is :moving(node) {
+      ui.text(
+        "Moving {app.diagram().nodes[node].name}. Take the cursor to an empty spot.",
+        style: heading,
+      )
+    } else if app.cable is some(cable) {
       describe_cable(app.scene, cable)
     } else if app.node() is some(node) {
       describe_node(app.scene, node)

@@ -3,6 +3,7 @@ import extra/term_ui as ui
 import extra/tui { Key, Style }
 import ./app { App, Notice }
 import ./drawing
+import ./forms { Form }
 import ./panels
 import ./routes { Direction }
 
@@ -29,8 +30,16 @@ pub fn show(edit app: App, file_name: Str) {
   panels.inspector(app)
   status_line(app)
 
-  browse(edit app) catch refusal {
+  handle_keys(edit app) catch refusal {
     app.notice = Notice { text: refusal.message, is_problem: true }
+  }
+}
+
+fn handle_keys(edit app: App) {
+  match copy app.mode {
+    :browsing => browse(edit app)
+    :moving(node) => if choose_spot(edit app, 'm', "put it here") { app.finish_move(node) }
+    :filling(form) => form_dialog(edit app, form)
   }
 }
 
@@ -56,17 +65,64 @@ fn move_cursor(edit app: App) {
   }
 }
 
-fn browse(edit app: App) {
+// Returns true at Enter, or at the letter that began the choice.
+fn choose_spot(edit app: App, letter: Char, help: Str) -> Bool {
   move_cursor(edit app)
-  if ui.is_pressed(:tab, help: if app.node() is none { "" } else { "cables" }) {
-    app.select_cable(1)
-  }
+  is_chosen = ui.is_pressed(:enter, help: help) or is_typed(letter)
+  if ui.is_pressed(:escape, help: "cancel") { app.mode = :browsing }
+  is_chosen
+}
+
+fn form_dialog(edit app: App, take form: Form) {
+  title_width =
+    form.fields.map(field => tui.display_width(field.title)).max() else panic("a form has fields")
+  var is_submitted = false, is_canceled = false
+  ui.dialog("form", copy form.title, width: :fixed(68), () => ui.column(padding: (1, 0), () => {
+    for at in 0..form.fields.size {
+      ui.row(gap: 2, () => {
+        edit field = form.fields[at]
+        has_focus = ui.has_focus("field {at}")
+        ui.label(
+          field.title,
+          style: Style { bold: has_focus, color: if has_focus { :cyan } else { :usual } },
+          width: :fixed(min(title_width, 30)),
+        )
+        if ui.text_input("field {at}", edit field.value, placeholder: field.default) {
+          is_submitted = true
+        }
+      })
+    }
+
+    ui.label("")
+    if not form.problem.is_empty() { ui.text(form.problem, style: drawing.alarm) }
+    if not form.hint.is_empty() { ui.text(form.hint, style: Style { dim: true }) }
+    ui.label("enter accept  tab next field  ctrl+u clear  esc cancel", style: Style { dim: true })
+    is_canceled = ui.is_pressed(:escape)
+  }))
+
+  if is_submitted { return app.submit(form) }
+  app.mode = if is_canceled { :browsing } else { :filling(form) }
+}
+
+// Returns a key's help if the key would do something now.
+fn help_if(applies: Bool, help: Str) -> Str {
+  if applies { help } else { "" }
+}
+
+fn browse(edit app: App) {
+  (is_on_node, is_on_cable) = (app.node() is not none, app.cable is not none)
+  move_cursor(edit app)
+  if is_typed('s', help_if(not is_on_node, "switch")) { app.begin_node(is_switch: true) }
+  if is_typed('d', help_if(not is_on_node, "device")) { app.begin_node(is_switch: false) }
+  if is_typed('e', help_if(is_on_node, "edit")) or ui.is_pressed(:enter) { app.begin_edit() }
+  if is_typed('m', help_if(is_on_node and not is_on_cable, "move")) { app.begin_move() }
+  if ui.is_pressed(:tab, help: help_if(is_on_node, "cables")) { app.select_cable(1) }
 
   if ui.is_pressed(:tab, mods: :shift) { app.select_cable(-1) }
   if ui.is_pressed(:escape) { app.cable = none }
 
-  if is_typed('x', if app.cable is none { "" } else { "cut/mend" }) { app.toggle_cut() }
-  if is_typed('X', if app.diagram().cables.any(cable => cable.is_cut) { "mend all" } else { "" }) {
+  if is_typed('x', help_if(is_on_cable, "cut/mend")) { app.toggle_cut() }
+  if is_typed('X', help_if(app.diagram().cables.any(cable => cable.is_cut), "mend all")) {
     app.mend_all()
   }
 

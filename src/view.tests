@@ -101,3 +101,39 @@ test "undo goes back to where the change was, and a new change ends redo" {
   expect desk.press("llU") == removed
   expect desk.press("u\txU").contains("There's nothing to redo.")
 }
+
+const clear = "\x15"
+
+test "switches and devices are placed at the cursor, with names of their own" {
+  var desk = Desk.new(Diagram.new())
+  desk.press("s\rls\rjdq-pump \rlscore\t4096\r")
+  expect desk.app.diagram().nodes.map(node => (Text(node.name), node.role, node.spot.column)) == [
+    ("switch-1", :switch(32768), 0),
+    ("switch-2", :switch(32768), 1),
+    ("q-pump", :device, 1),
+    ("core", :switch(4096), 2),
+  ]
+  expect desk.press("s").contains("Move the cursor to an empty spot first.")
+}
+
+test "a form that's refused keeps what was typed, and Esc leaves the diagram alone" {
+  var desk = Desk.new(triangle())
+  expect desk.press("jlswest\r").contains("The name west is taken.")
+  expect desk.press("-2\t65536\r").contains("Priority must be a number from 0 to 65535.")
+  expect desk.press("").contains("west-2")
+  desk.press(escape)
+  expect desk.app.diagram() == triangle() and desk.app.mode is :browsing
+}
+
+test "a new priority chooses other links at once" {
+  expect screen_after("e\t{clear}0\r").contains("east  root switch, priority 0")
+  expect screen_after("e\t{clear}0\r\t\t").contains("east:2 ↔ west:2  1G  active")
+}
+
+test "a node moves to an empty spot, and its cables follow" {
+  var desk = Desk.new(triangle())
+  expect desk.press("mj\r").contains("pump is already there.")
+  desk.press("l\r")
+  expect desk.app.diagram().nodes[0].spot == Spot { column: 1, row: 1 }
+  expect desk.app.scene.routes == routes.route_cables(desk.app.diagram())
+}
