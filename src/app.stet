@@ -11,7 +11,7 @@ pub data Notice { text: Text, is_problem: Bool = false }
 // A diagram to go back to, and where it differs.
 pub data Version { diagram: Frozen<Diagram>, cursor: Spot }
 
-pub type Mode = browsing | moving(node: Size) | filling(Form)
+pub type Mode = browsing | moving(node: Size) | wiring(from: Size) | filling(Form)
 
 pub data App {
   // This is frozen because the whole state is copied for each key.
@@ -185,7 +185,19 @@ pub fn App.begin_node(edit self, is_switch: Bool) {
 }
 
 pub fn App.begin_edit(edit self) {
-  @mode = :filling(forms.edit_node(@diagram(), @required_node()))
+  if @cable is some(cable) {
+    @mode = :filling(forms.edit_cable(@diagram(), cable))
+  } else {
+    @mode = :filling(forms.edit_node(@diagram(), @required_node()))
+  }
+}
+
+pub fn App.begin_cable(edit self) { (@mode, @cable) = (:wiring(@required_node()), none) }
+
+pub fn App.finish_cable(edit self, from: Size) {
+  to = @required_node()
+  @diagram().check_pair(from, to)
+  @mode = :filling(forms.new_cable(@diagram(), from, to, @scene.lit))
 }
 
 // A form that's refused stays open, and says why.

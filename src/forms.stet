@@ -1,12 +1,16 @@
 // The forms in which things are named and labeled: what each asks, and what its answers change.
 import unicode
-import ./diagram { Diagram, Name, Node, Priority, Refusal, Spot, default_priority, max_priority }
+import ./allowed { Allowed, NetworkId }
+import ./diagram {
+  Cable, Diagram, End, Label, Name, Node, PortNumber, Priority, Refusal, Speed, Spot,
+  default_priority, last_port, max_priority,
+}
 
 // A field that's left blank stands for its default.
 pub data Field { title: Text, value: Text = "", default: Text = "" }
 
 // `at` is what's being edited, or none for something new.
-pub type Subject = | node(at: Size?, is_switch: Bool, spot: Spot)
+pub type Subject = node(at: Size?, is_switch: Bool, spot: Spot) | cable(at: Size?, a: Size, b: Size)
 
 pub data Form { subject: Subject, title: Text, fields: List<Field>, hint: Text, problem: Text = "" }
 
@@ -22,6 +26,15 @@ fn Field.number(self, low: Int, high: Int) -> Int {
 
   if @answer().to_int() is some(number) and low <= number <= high { return number }
   fail @refusal("must be a number from {low} to {high}")
+}
+
+fn Field.label(self) -> Label {
+  Label.of(Text(@answer())) else fail @refusal("can't have control characters")
+}
+
+fn Field.allowed(self) -> Allowed {
+  Allowed.read(@answer())
+    else fail @refusal("takes all, none, or a list such as 10,20,30-39 of networks from 1 to 4094")
 }
 
 fn unused_name(diagram: Diagram, kind: Str) -> Text {
@@ -66,8 +79,87 @@ fn read_node(fields: [Field], is_switch: Bool, spot: Spot) -> Node {
   Node { name, role: :switch(priority), spot }
 }
 
+const same = "the same"
+
+fn free_port(diagram: Diagram, node: Size) -> Int {
+  var number = 1
+  for cable in diagram.cables_at(node) {
+    if diagram.cables[cable].near_end(node).number == number { number += 1 }
+  }
+
+  number
+}
+
+fn speed_list() -> Text { Speed.all.map(speed => speed.label).join(", ") }
+
+// A trunk starts out allowing everything, as on a real switch, and a device gets the lit network.
+pub fn new_cable(diagram: Diagram, a: Size, b: Size, lit: NetworkId?) -> Form {
+  (a_name, b_name) = (diagram.nodes[a].name, diagram.nodes[b].name)
+  is_trunk = diagram.nodes[a].is_switch() and diagram.nodes[b].is_switch()
+  allows = if lit is some(id) and not is_trunk { Allowed.only(id) } else { Allowed.all() }
+  Form {
+    subject: :cable(none, a, b),
+    title: "Cable from {a_name} to {b_name}",
+    fields: [
+      Field { title: "Networks at {a_name}", default: "{allows}" },
+      Field { title: "Networks at {b_name}", default: same },
+      Field { title: "Speed", default: Speed.gigabit_1.label },
+      Field { title: "Port at {a_name}", default: "{free_port(diagram, a)}" },
+      Field { title: "Label at {a_name}" },
+      Field { title: "Port at {b_name}", default: "{free_port(diagram, b)}" },
+      Field { title: "Label at {b_name}" },
+    ],
+    hint: "Networks: all, none, or a list such as 10,20,30-39.\nSpeeds: {speed_list()}.",
+  }
+}
+
+pub fn edit_cable(diagram: Diagram, at: Size) -> Form {
+  Cable { a, b, speed, .. } = diagram.cables[at]
+  var form = new_cable(diagram, a.node, b.node, none)
+  form.subject = :cable(at, a.node, b.node)
+  values: List<Text> = [
+    "{a.allows}",
+    "{b.allows}",
+    speed.label,
+    "{a.number}",
+    a.label,
+    "{b.number}",
+    b.label,
+  ]
+  for index, value in values { form.fields[index].value = value }
+
+  // Clearing a port's list mustn't open it to every network.
+  form.fields[0].default = "{a.allows}"
+  form
+}
+
+fn read_cable(fields: [Field], a: Size, b: Size, is_cut: Bool) -> Cable {
+  [a_allows, b_allows, speed, a_port, a_label, b_port, b_label] =
+    fields else panic("a cable has seven fields")
+  Cable {
+    a: read_end(a, a_allows, a_port, a_label),
+    b: read_end(b, if b_allows.answer() == same { a_allows } else { b_allows }, b_port, b_label),
+    speed: Speed.all.first_where(each => each.label == speed.answer().upper_ascii())
+      else fail speed.refusal("must be one of {speed_list()}"),
+    is_cut,
+  }
+}
+
+fn read_end(node: Size, allows: Field, number: Field, label: Field) -> End {
+  End {
+    node,
+    allows: allows.allowed(),
+    number: PortNumber(number.number(1, last_port)),
+    label: label.label(),
+  }
+}
+
 pub fn Form.apply(self, edit diagram: Diagram) {
   match @subject {
     :node(at, is_switch, spot) => diagram.put_node(at, read_node(@fields, is_switch, spot))
+    :cable(at, a, b) => {
+      is_cut = at is some(index) and diagram.cables[index].is_cut
+      diagram.put_cable(at, read_cable(@fields, a, b, is_cut))
+    }
   }
 }

@@ -112,6 +112,11 @@ pub fn inspector(app: App) {
         "Moving {app.diagram().nodes[node].name}. Take the cursor to an empty spot.",
         style: heading,
       )
+    } else if app.mode is :wiring(from) {
+      ui.text(
+        "A cable from {app.diagram().nodes[from].name}. Take the cursor to its other end.",
+        style: heading,
+      )
     } else if app.cable is some(cable) {
       describe_cable(app.scene, cable)
     } else if app.node() is some(node) {

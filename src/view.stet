@@ -39,6 +39,7 @@ fn handle_keys(edit app: App) {
   match copy app.mode {
     :browsing => browse(edit app)
     :moving(node) => if choose_spot(edit app, 'm', "put it here") { app.finish_move(node) }
+    :wiring(from) => if choose_spot(edit app, 'c', "plug it in") { app.finish_cable(from) }
     :filling(form) => form_dialog(edit app, form)
   }
 }
@@ -114,6 +115,7 @@ fn browse(edit app: App) {
   move_cursor(edit app)
   if is_typed('s', help_if(not is_on_node, "switch")) { app.begin_node(is_switch: true) }
   if is_typed('d', help_if(not is_on_node, "device")) { app.begin_node(is_switch: false) }
+  if is_typed('c', help_if(is_on_node and not is_on_cable, "connect")) { app.begin_cable() }
   if is_typed('e', help_if(is_on_node, "edit")) or ui.is_pressed(:enter) { app.begin_edit() }
   if is_typed('m', help_if(is_on_node and not is_on_cable, "move")) { app.begin_move() }
   if ui.is_pressed(:tab, help: help_if(is_on_node, "cables")) { app.select_cable(1) }

@@ -137,3 +137,51 @@ test "a node moves to an empty spot, and its cables follow" {
   expect desk.app.diagram().nodes[0].spot == Spot { column: 1, row: 1 }
   expect desk.app.scene.routes == routes.route_cables(desk.app.diagram())
 }
+
+// Returns both ends of a cable, and its speed.
+fn Desk.cable(self, at: Size) -> Text {
+  cable = @app.diagram().cables[at]
+  [cable.a, cable.b].map(end => "{end.number} [{end.allows}] {end.label}").join("/")
+    + " {cable.speed.label}"
+}
+
+test "a cable is drawn between two nodes, and its ports are labeled" {
+  var desk = Desk.new(triangle())
+  expect desk.press("cl").contains("A cable from east.")
+  desk.press("c20,10\t10\t10g\t24\triser A\t\tuplink\r")
+  expect desk.cable(4) == "24 [10,20] riser A/3 [10] uplink 10G"
+}
+
+test "a new cable takes the first free ports, and a device's gets the lit network" {
+  var desk = Desk.new(triangle())
+  desk.press("2\tDcl\r\r")
+  expect desk.cable(3) == "1 [all] /1 [all]  1G"
+  desk.press("chjc\r")
+  expect desk.cable(4) == "3 [20] /2 [20]  1G"
+}
+
+test "a cable with a mistake isn't drawn" {
+  (keys, message) = each(
+    ("cc", "A cable joins two different things."),
+    ("cjlc", "Put the cursor on a switch or a device first."),
+    ("clc10,,20\r", "Networks at east takes all, none, or a list"),
+    ("clc\t0\r", "Networks at core takes all, none, or a list"),
+    ("clc\t\t2G\r", "Speed must be one of 10M, 100M"),
+    ("clc\t\t\t2\r", "Port 2 of east is in use."),
+    ("clc\t\t\t4096\r", "Port at east must be a number from 1 to 4095."),
+  )
+  var desk = Desk.new(triangle())
+  expect desk.press(keys).contains(message) and desk.app.diagram() == triangle()
+}
+
+test "relabeling a spare's port makes it protection" {
+  expect screen_after("2\t\te\t,20\r").contains("east:2 ↔ west:2  1G  idle, would save it")
+}
+
+test "editing a cable changes only what's typed" {
+  var desk = Desk.new(triangle())
+  desk.press("\t\tx")
+  before = copy desk.app.diagram()
+  desk.press("e\re{clear}\r")
+  expect desk.app.diagram() == before and desk.app.past.size == 1
+}
