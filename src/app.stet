@@ -208,6 +208,7 @@ pub fn App.submit(edit self, form: Form) {
   }
 
   @mode = :browsing
+  if form.network_id() is some(id) { @scene = Frozen.of(@scene.changed(@diagram(), id)) }
 }
 
 pub fn App.begin_move(edit self) { (@mode, @cable) = (:moving(@required_node()), none) }
@@ -216,4 +217,26 @@ pub fn App.finish_move(edit self, node: Size) {
   spot = @cursor
   @change((edit diagram) => diagram.put_node(node, Node { ..diagram.nodes[node], spot }))
   @mode = :browsing
+}
+
+pub fn App.begin_network(edit self) {
+  source = @node() else fail Refusal {
+    message: "Put the cursor on the network's source first, such as its gateway.",
+  }
+
+  @mode = :filling(forms.new_network(@diagram().nodes[source]))
+}
+
+fn App.required_network(self) -> Size {
+  @lit_position() else fail Refusal { message: "Light a network first." }
+}
+
+pub fn App.begin_network_edit(edit self) {
+  @mode = :filling(forms.edit_network(@diagram(), @required_network()))
+}
+
+pub fn App.remove_network(edit self) {
+  network = @required_network()
+  @change((edit diagram) => diagram.remove_network(network))
+  @notice = Notice { text: "Removed from the list. The ports still allow it. Press u to undo." }
 }

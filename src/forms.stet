@@ -1,8 +1,8 @@
 // The forms in which things are named and labeled: what each asks, and what its answers change.
 import unicode
-import ./allowed { Allowed, NetworkId }
+import ./allowed { Allowed, NetworkId, last_network }
 import ./diagram {
-  Cable, Diagram, End, Label, Name, Node, PortNumber, Priority, Refusal, Speed, Spot,
+  Cable, Diagram, End, Label, Name, Network, Node, PortNumber, Priority, Refusal, Speed, Spot,
   default_priority, last_port, max_priority,
 }
 
@@ -10,7 +10,10 @@ import ./diagram {
 pub data Field { title: Text, value: Text = "", default: Text = "" }
 
 // `at` is what's being edited, or none for something new.
-pub type Subject = node(at: Size?, is_switch: Bool, spot: Spot) | cable(at: Size?, a: Size, b: Size)
+pub type Subject =
+  | node(at: Size?, is_switch: Bool, spot: Spot)
+  | cable(at: Size?, a: Size, b: Size)
+  | network(at: Size?)
 
 pub data Form { subject: Subject, title: Text, fields: List<Field>, hint: Text, problem: Text = "" }
 
@@ -154,6 +157,41 @@ fn read_end(node: Size, allows: Field, number: Field, label: Field) -> End {
   }
 }
 
+pub fn new_network(source: Node) -> Form {
+  Form {
+    subject: :network(none),
+    title: "New network",
+    fields: [
+      Field { title: "Number" },
+      Field { title: "Name" },
+      Field { title: "Source", default: source.name },
+    ],
+    hint: "Its reach is measured from the source, such as its gateway.",
+  }
+}
+
+pub fn edit_network(diagram: Diagram, at: Size) -> Form {
+  network = diagram.networks[at]
+  var form = new_network(diagram.nodes[network.source])
+  (form.subject, form.title) = (:network(at), "Edit network {network.id}")
+  (form.fields[0].value, form.fields[1].value) = ("{network.id}", network.name)
+  form
+}
+
+// Returns the network that a form is about, if it's about one.
+pub fn Form.network_id(self) -> NetworkId? {
+  if @subject is :network(_) { NetworkId.of(try @fields[0].answer().to_int()) } else { none }
+}
+
+fn read_network(fields: [Field], diagram: Diagram) -> Network {
+  Network {
+    id: NetworkId(fields[0].number(1, last_network)),
+    name: fields[1].label(),
+    source: diagram.node_named(fields[2].answer())
+      else fail fields[2].refusal("must be the name of a switch or a device"),
+  }
+}
+
 pub fn Form.apply(self, edit diagram: Diagram) {
   match @subject {
     :node(at, is_switch, spot) => diagram.put_node(at, read_node(@fields, is_switch, spot))
@@ -161,5 +199,6 @@ pub fn Form.apply(self, edit diagram: Diagram) {
       is_cut = at is some(index) and diagram.cables[index].is_cut
       diagram.put_cable(at, read_cable(@fields, a, b, is_cut))
     }
+    :network(at) => diagram.put_network(at, read_network(@fields, diagram))
   }
 }

@@ -69,7 +69,7 @@ fn network_list(app: App) {
     if networks.size > listed_networks { "Networks ({networks.size})" } else { "Networks" },
     style: heading,
   )
-  if networks.is_empty() { ui.label("None yet.", style: muted) }
+  if networks.is_empty() { ui.label("None yet. Press n.", style: muted) }
   for at in first..min(first + listed_networks, networks.size) {
     ui.row(gap: 1, style: Style { reverse: app.lit_position() == at }, () => {
       ui.label(if at < 9 { "{at + 1}" } else { " " }, style: muted)

@@ -132,7 +132,10 @@ fn browse(edit app: App) {
   if is_typed('u') { app.undo() }
   if is_typed('U') { app.redo() }
 
-  if is_typed(']', "light") { app.light_next(1) }
+  if is_typed('n', help_if(is_on_node and not is_on_cable, "network")) { app.begin_network() }
+  if is_typed('N') { app.begin_network_edit() }
+  if is_typed('R') { app.remove_network() }
+  if is_typed(']', help_if(not app.diagram().networks.is_empty(), "light")) { app.light_next(1) }
   if is_typed('[') { app.light_next(-1) }
   if is_typed('0') { app.light(none) }
   for position, digit in "123456789".char_list() {

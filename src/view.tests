@@ -185,3 +185,20 @@ test "editing a cable changes only what's typed" {
   desk.press("e\re{clear}\r")
   expect desk.app.diagram() == before and desk.app.past.size == 1
 }
+
+test "a new network comes from the node at the cursor, and is lit" {
+  expect screen_after("jn15\tPumps\r").contains("Network 15 Pumps, from pump")
+  expect screen_after("jln").contains("Put the cursor on the network's source first")
+  expect screen_after("n10\r").contains("There's already a network 10.")
+  expect screen_after(each("n\r", "n4095\r")).contains("Number must be a number from 1 to 4094.")
+  expect screen_after("n5\t\tnorth\r").contains("Source must be the name of a switch or a device.")
+}
+
+test "the lit network can be edited or removed" {
+  expect screen_after("1N0\tVoice\twest\r").contains("Network 100 Voice, from west")
+  expect screen_after(each("N", "R")).contains("Light a network first.")
+
+  var desk = Desk.new(triangle())
+  expect desk.press("1R").contains("All links")
+  expect desk.app.diagram().networks.map(network => network.id) == [20]
+}
