@@ -1,4 +1,5 @@
 // The state of the interface, and what the user can do to it. There are no ports here.
+import unicode
 import ./diagram { Coordinate, Diagram, Node, Refusal, Spot }
 import ./scene { Scene }
 import ./words
@@ -11,7 +12,16 @@ pub data Notice { text: Text, is_problem: Bool = false }
 // A diagram to go back to, and where it differs.
 pub data Version { diagram: Frozen<Diagram>, cursor: Spot }
 
-pub type Mode = browsing | moving(node: Size) | wiring(from: Size) | filling(Form)
+pub type Mode =
+  | browsing
+  | moving(node: Size)
+  | wiring(from: Size)
+  | filling(Form)
+  | finding(typed: Text)
+  | reading(Page)
+
+// Text that takes the whole screen. It scrolls sideways, for a wide table.
+pub data Page { title: Text, lines: Frozen<List<Text>>, first_column: Size = 0 }
 
 pub data App {
   // This is frozen because the whole state is copied for each key.
@@ -239,4 +249,20 @@ pub fn App.remove_network(edit self) {
   network = @required_network()
   @change((edit diagram) => diagram.remove_network(network))
   @notice = Notice { text: "Removed from the list. The ports still allow it. Press u to undo." }
+}
+
+pub fn App.open_page(edit self, title: Str, text: Str) {
+  @mode = :reading(Page { title, lines: Frozen.of(text.lines().map(line => Text(line))) })
+}
+
+// Goes to the node with this name, or else to the next one that has it in its name.
+pub fn App.find(edit self, typed: Str) {
+  @mode = :browsing
+  (nodes, part) = (@diagram().nodes, unicode.lower(typed))
+  matches = words.marked(nodes.map(node => unicode.lower(node.name).contains(part)))
+  later = matches.filter(at => @node() is some(current) and at > current)
+  found = @diagram().node_named(typed)
+    else (later + matches).first()
+    else fail Refusal { message: "No name has {typed} in it." }
+  (@cursor, @cable) = (nodes[found].spot, none)
 }

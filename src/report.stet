@@ -1,5 +1,6 @@
 // The export: the drawing, what was found for each network, and a list of the ports.
 import unicode
+import extra/tui
 import ./diagram { Diagram, Network }
 import ./drawing
 import ./scene { Scene }
@@ -34,26 +35,31 @@ fn network_section(diagram: Diagram, tree: Tree, network: Network) -> Text {
 
   found = survey.of_network(diagram, tree, network)
   stranded = marked(found.stranded)
-  var text = "NETWORK {network_name(network)}, from {diagram.nodes[network.source].name}\n"
-  text.add("Reaches: {node_list(diagram, marked(found.reached))}\n")
-  text.add(
-    "Stranded: {if stranded.is_empty() { "nobody" } else { node_list(diagram, stranded) }}\n"
-  )
+  var lines: List<Text> = [
+    "NETWORK {network_name(network)}, from {diagram.nodes[network.source].name}",
+    "Reaches: {node_list(diagram, marked(found.reached))}",
+    "Stranded: {if stranded.is_empty() { "nobody" } else { node_list(diagram, stranded) }}",
+  ]
   for (verdict, trials) in [("Unprotected", found.risks), ("Protected", found.rescues)] {
     for trial in trials {
-      text.add(
-        "{verdict}: {cable_name(diagram, trial.cable)}. If cut, {outcome(diagram, trial.failover)}\n"
-      )
+      name = cable_name(diagram, trial.cable)
+      lines.push("{verdict}: {name}. If cut, {outcome(diagram, trial.failover)}")
     }
   }
 
   for cable, status in found.statuses {
     if status is :misfit | :passed_over | :idle {
-      text.add("No protection: {cable_name(diagram, cable)} is {spare_fault(status)}.\n")
+      lines.push("No protection: {cable_name(diagram, cable)} is {spare_fault(status)}.")
     }
   }
 
-  text
+  lines.map(line => wrapped(line)).join("")
+}
+
+// Wraps a line so that it fits the page on a screen of 80 columns, and indents its later rows.
+fn wrapped(line: Str) -> Text {
+  rows = tui.wrap([tui.Run { text: line }], 72).map(row => row.map(run => run.text).join(""))
+  rows.map(row => Text(row.trim_end())).join("\n  ") + "\n"
 }
 
 fn spare_fault(status: Status) -> Str {

@@ -11,8 +11,10 @@ test "the findings cover each network, switch and port" {
     NETWORK 20, from core
     Reaches: east, core, west, pump
     Stranded: nobody
-    Unprotected: core:1 ↔ east:1. If cut, strands east, pump. east:2 ↔ west:2 would take over without it.
-    Unprotected: core:2 ↔ west:1. If cut, strands west. east:2 ↔ west:2 would take over without it.
+    Unprotected: core:1 ↔ east:1. If cut, strands east, pump. east:2 ↔
+      west:2 would take over without it.
+    Unprotected: core:2 ↔ west:1. If cut, strands west. east:2 ↔ west:2
+      would take over without it.
     No protection: east:2 ↔ west:2 is idle and lacks it.
 
     SWITCHES

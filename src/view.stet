@@ -1,11 +1,14 @@
 // How the screen is put together, and what each key does.
 import extra/term_ui as ui
 import extra/tui { Key, Style }
-import ./app { App, Notice }
+import ./app { App, Notice, Page }
 import ./drawing
 import ./forms { Form }
 import ./panels
+import ./report
 import ./routes { Direction }
+
+const help_text: Str = embed "help.txt"
 
 // This runs again after every key, so it changes the state only inside a handler.
 pub fn show(edit app: App, file_name: Str) {
@@ -13,6 +16,8 @@ pub fn show(edit app: App, file_name: Str) {
     app.notice = none
     false
   })
+
+  if app.mode is :reading(page) { return page_view(edit app, copy page) }
 
   panels.title_bar(app, file_name)
   if app.save_problem is some(problem) { ui.text("Not saved: {problem}", style: drawing.alarm) }
@@ -41,7 +46,42 @@ fn handle_keys(edit app: App) {
     :moving(node) => if choose_spot(edit app, 'm', "put it here") { app.finish_move(node) }
     :wiring(from) => if choose_spot(edit app, 'c', "plug it in") { app.finish_cable(from) }
     :filling(form) => form_dialog(edit app, form)
+    :finding(typed) => match ask("Find", "Part of a name. Esc cancels.", typed) {
+      :typing(text) => app.mode = :finding(text)
+      :entered(text) => app.find(text)
+      :canceled => app.mode = :browsing
+    }
+    :reading(_) => panic("a page handles its own keys")
   }
+}
+
+type Reply = typing(Text) | entered(Text) | canceled
+
+// Shows a dialog that asks for one line.
+fn ask(title: Str, hint: Str, take typed: Text) -> Reply {
+  var is_entered = false, is_canceled = false
+  ui.dialog(title, title, () => ui.column(padding: (1, 0), () => {
+    is_entered = ui.text_input("answer", edit typed)
+    is_canceled = ui.is_pressed(:escape)
+    ui.text(hint, style: Style { dim: true })
+  }))
+
+  if is_canceled { :canceled } else if is_entered { :entered(typed) } else { :typing(typed) }
+}
+
+fn page_view(edit app: App, take page: Page) {
+  ui.panel(page.title, height: :fill, padding: (1, 0), () => {
+    ui.scroll_list(
+      "page",
+      page.lines.size,
+      at => ui.label(page.lines[at], first_column: page.first_column),
+    )
+  })
+
+  ui.label("arrows scroll  esc back", style: Style { dim: true })
+  if ui.is_pressed(:right) { page.first_column += 8 }
+  if ui.is_pressed(:left) { page.first_column = max(page.first_column - 8, 0) }
+  app.mode = if ui.is_pressed(:escape) or is_typed('q') { :browsing } else { :reading(page) }
 }
 
 fn status_line(app: App) {
@@ -142,5 +182,11 @@ fn browse(edit app: App) {
     if is_typed(digit) { app.light(position) }
   }
 
+  if is_typed('/') { app.mode = :finding("") }
+  if is_typed('p') {
+    app.open_page("Findings and ports", report.findings(app.diagram()))
+  }
+
+  if is_typed('?', "help") { app.open_page("Help", help_text) }
   if is_typed('q', "quit") { ui.quit() }
 }

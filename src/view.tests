@@ -202,3 +202,18 @@ test "the lit network can be edited or removed" {
   expect desk.press("1R").contains("All links")
   expect desk.app.diagram().networks.map(network => network.id) == [20]
 }
+
+test "the port list and the help are pages that scroll" {
+  var desk = Desk.new(triangle())
+  expect desk.press("p").contains("NETWORK 20, from core")
+  expect desk.press("\x1b[F").contains("west     2         10      1G     idle    east:2  10,20")
+  expect desk.press("\x1b[C").contains("2         10") and not desk.press("").contains("west     2")
+  expect desk.press("q") == screen_after("") and not desk.session.has_quit()
+  expect desk.press("?").contains("place a switch, or a device")
+}
+
+test "a node is found by part of its name" {
+  expect screen_after("/ST\r").contains("west  switch")
+  expect screen_after("/st\r/st\r") == screen_after("")
+  expect screen_after("/icu\r").contains("No name has icu in it.")
+}
