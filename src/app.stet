@@ -19,6 +19,10 @@ pub type Mode =
   | filling(Form)
   | finding(typed: Text)
   | reading(Page)
+  | naming_export(typed: Text)
+  | confirming_export(name: Text)
+  // Main writes the file as soon as it sees this, and then moves on to another mode.
+  | exporting(name: Text, may_replace: Bool)
 
 // Text that takes the whole screen. It scrolls sideways, for a wide table.
 pub data Page { title: Text, lines: Frozen<List<Text>>, first_column: Size = 0 }

@@ -20,6 +20,7 @@ WHAT IF
 
 RESULTS
   p                   read the port list, and the findings for every network
+  w                   export the diagram with both of those, as a text file
   q                   quit. Every change has already been saved.
 
 THE DRAWING

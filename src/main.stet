@@ -7,9 +7,10 @@ import screen_io { ScreenIo }
 import system
 import terminal
 import extra/term_ui as ui
-import ./app { App }
+import ./app { App, Notice }
 import ./diagram { Refusal }
 import ./file_format
+import ./report
 import ./storage { Storage }
 import ./view
 
@@ -70,12 +71,38 @@ fn State.save_or_rescue(edit self, path: Path) {
   }
 }
 
+fn export_if_asked(edit app: App, diagram_path: Path) {
+  :exporting(name, may_replace) = copy app.mode else return
+  app.mode = :browsing
+  is_written = storage.write_export(
+    name,
+    report.export(app.scene),
+    may_replace,
+    diagram_path,
+  ) catch e {
+    reason: Text = match e {
+      io.Error(problem) => "{problem.unquoted()}"
+      Refusal(refusal) => refusal.message
+    }
+
+    app.notice = Notice { text: "Not exported: {reason}", is_problem: true }
+    return
+  }
+
+  if is_written {
+    app.notice = Notice { text: "Exported to {name}." }
+  } else {
+    app.mode = :confirming_export(name)
+  }
+}
+
 fn run(file: cli.File) -> ui.Ending {
   var state = load(file.path())
   options = ui.Options { uses_mouse: false, uses_alt: false }
   (ending, received) = terminal.full_screen(time_to_stop, screen => with ScreenIo = screen.io() {
     ui.run(edit state, options, (edit draft, edit provider) => with ui.View = edit provider {
       view.show(edit draft.app, file.text())
+      export_if_asked(edit draft.app, file.path())
       draft.autosave(file.path())
     })
   }) catch e {

@@ -3,6 +3,7 @@ import sockets { FakeSignals }
 import system { FakeDisk, FakeEnv, FakeLog, FakeStdin, FakeStdout }
 import tasks
 import unix { FakeTerminal }
+import ./scene
 import ./samples { triangle }
 
 with Env = FakeEnv { vars: Map(), arguments: ["site.json"] },
@@ -117,4 +118,32 @@ test "a file that another program has changed is kept, and so is this diagram" {
   expect saved("site.json") == triangle_with_cut(1)
     and saved("unsaved-2.json") == triangle_with_cut(0)
   expect Fs.files["unsaved-1.json"] == "an earlier rescue"
+}
+
+// Runs the program on the triangle, with each group of keys a second after the last.
+fn run_with_keys(groups: [Str]) {
+  run_as_written()
+  io.save("site.json", file_format.encode(triangle()))
+  for at, keys in groups { Stdin.after(1s * (at + 1), keys) }
+  expect main() == 0
+}
+
+test "w exports the lit diagram with its port list" {
+  run_with_keys(["2w\r", "q"])
+  expect Fs.files["site.txt"] == report.export(scene.Scene.new(triangle(), 20))
+  expect Stdout.out.contains("Exported to site.txt.")
+}
+
+test "an export replaces a file only after y" {
+  io.save("site.txt", "my notes")
+  keys = each("y", "n2\r")
+  run_with_keys(["w\r", keys, "q"])
+  expect (Fs.files["site.txt"] == "my notes") == (keys != "y")
+  expect Fs.files[if keys == "y" { "site.txt" } else { "site.txt2" }].contains("PORTS")
+}
+
+test "an export never replaces the diagram, or leaves the working folder" {
+  run_with_keys(["w\x15{each("site.json", "../site.txt", "..", "")}\r", "yq"])
+  expect Fs.files.size == 1 and saved("site.json") == triangle()
+  expect Stdout.out.contains("Not exported")
 }

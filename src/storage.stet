@@ -1,7 +1,7 @@
 // Keeps the diagram in its file, without ever replacing what somebody else has put there.
 import file_changes { Snapshot }
 import io
-import ./diagram { Diagram }
+import ./diagram { Diagram, Refusal }
 import ./file_format
 
 // What the file held when this program last read or wrote it.
@@ -33,4 +33,25 @@ pub fn rescue(diagram: Diagram) -> Text {
 
     return name
   }
+}
+
+// Writes an export to the working folder. Returns false if the name is taken and mayn't be
+// replaced.
+pub fn write_export(name: Str, text: Str, may_replace: Bool, diagram_path: Path) -> Bool {
+  if name.is_blank() or name.has('/') {
+    fail Refusal { message: "Give just a file's name. It goes in the working folder." }
+  }
+
+  path: Path = "./{name}"
+  if io.is_same_file(path, diagram_path) {
+    fail Refusal { message: "That's the diagram's own file." }
+  }
+
+  if may_replace {
+    io.save(path, text)
+  } else {
+    io.save_new(path, text) catch io.Error { reason: :exists, .. } { return false }
+  }
+
+  true
 }

@@ -35,14 +35,14 @@ pub fn show(edit app: App, file_name: Str) {
   panels.inspector(app)
   status_line(app)
 
-  handle_keys(edit app) catch refusal {
+  handle_keys(edit app, file_name) catch refusal {
     app.notice = Notice { text: refusal.message, is_problem: true }
   }
 }
 
-fn handle_keys(edit app: App) {
+fn handle_keys(edit app: App, file_name: Str) {
   match copy app.mode {
-    :browsing => browse(edit app)
+    :browsing => browse(edit app, file_name)
     :moving(node) => if choose_spot(edit app, 'm', "put it here") { app.finish_move(node) }
     :wiring(from) => if choose_spot(edit app, 'c', "plug it in") { app.finish_cable(from) }
     :filling(form) => form_dialog(edit app, form)
@@ -51,7 +51,26 @@ fn handle_keys(edit app: App) {
       :entered(text) => app.find(text)
       :canceled => app.mode = :browsing
     }
-    :reading(_) => panic("a page handles its own keys")
+    :naming_export(typed) => app.mode = match ask(
+      "Export",
+      "A file in the working folder. Esc cancels.",
+      typed,
+    ) {
+      :typing(text) => :naming_export(text)
+      :entered(text) => :exporting(text, false)
+      :canceled => :browsing
+    }
+    :confirming_export(name) => ui.dialog(
+      "replace",
+      "Export",
+      () => ui.column(padding: (1, 0), () => {
+        ui.text("There's already a file {name}. Replace it?")
+        if is_typed('y', "replace") { app.mode = :exporting(name, true) }
+        if is_typed('n', "keep") or ui.is_pressed(:escape) { app.mode = :naming_export(name) }
+        ui.key_help()
+      }),
+    )
+    :reading(_) | :exporting(_, _) => {}
   }
 }
 
@@ -150,7 +169,7 @@ fn help_if(applies: Bool, help: Str) -> Str {
   if applies { help } else { "" }
 }
 
-fn browse(edit app: App) {
+fn browse(edit app: App, file_name: Str) {
   (is_on_node, is_on_cable) = (app.node() is not none, app.cable is not none)
   move_cursor(edit app)
   if is_typed('s', help_if(not is_on_node, "switch")) { app.begin_node(is_switch: true) }
@@ -187,6 +206,13 @@ fn browse(edit app: App) {
     app.open_page("Findings and ports", report.findings(app.diagram()))
   }
 
+  if is_typed('w') { app.mode = :naming_export(export_name(file_name)) }
   if is_typed('?', "help") { app.open_page("Help", help_text) }
   if is_typed('q', "quit") { ui.quit() }
+}
+
+// Suggests hospital.txt for plans/hospital.json.
+fn export_name(file_name: Str) -> Text {
+  (whole, after_slash) = file_name.cut_last('/')
+  "{(after_slash else whole).trim_suffix(".json")}.txt"
 }
