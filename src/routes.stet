@@ -95,6 +95,9 @@ fn Sheet.new(diagram: Diagram) -> Sheet {
   sheet
 }
 
+// About how many steps may be spent on looking for tidy routes, over all of the cables.
+const total_patience = 500_000
+
 // Returns the route of each cable, from its end `a` to its end `b`.
 pub fn route_cables(diagram: Diagram) -> List<Route> {
   var sheet = Sheet.new(diagram), routes = List.filled(diagram.cables.size, Route { cells: [] })
@@ -104,7 +107,7 @@ pub fn route_cables(diagram: Diagram) -> List<Route> {
   for at in List
       .filled_by(boxes.size, at => at)
       .sorted_by(at => distance(boxes[at].0, boxes[at].1)) {
-    route = sheet.search(boxes[at].0, boxes[at].1)
+    route = sheet.route(boxes[at].0, boxes[at].1, patience: total_patience / boxes.size)
     for index, cell in route.cells { sheet.at(cell).arms |= route.arms(index) }
     routes[at] = route
   }
@@ -167,20 +170,30 @@ data Lead { estimate: Int, cost: Int, step: Step, previous: Step? }
 
 fn is_sooner(a: Lead, b: Lead) -> Bool { (a.estimate, b.cost) < (b.estimate, a.cost) }
 
-// The distance is weighted above its true cost, or a long cable would try every staircase between
-// its ends.
-fn lead(step: Step, previous: Step?, cost: Int, target: Cell) -> Lead {
-  Lead { estimate: cost + distance(step.cell, target) * 5 / 4, cost, step, previous }
+// Where cables are crowded, the search for a tidy route would spread over the whole sheet. So each
+// search that runs out of patience gives way to a greedier one, which shares more readily.
+fn Sheet.route(self, start: Cell, target: Cell, patience: Int) -> Route {
+  steps = patience + distance(start, target)
+  @search(start, target, greed: 5, max_steps: steps)
+    else @search(start, target, greed: 16, max_steps: steps)
+    else @search(start, target, greed: 200, max_steps: none)
+    else panic("the gaps between boxes always leave a way")
 }
 
-// An A* search from one box to another.
-fn Sheet.search(self, start: Cell, target: Cell) -> Route {
+// An A* search from one box to another, which weighs the distance that's left by `greed` quarters.
+// Even the least greedy has to be above 4, or a long cable would try every staircase between its
+// ends.
+fn Sheet.search(self, start: Cell, target: Cell, greed: Int, max_steps: Int?) -> Route? {
   entrances = sockets(target)
   var leads = Heap<Lead>(), came_from = Map<Step, Step?>()
-  for step, cost in sockets(start) { leads.push(lead(step, none, cost, target), is_sooner) }
+  for step, cost in sockets(start) {
+    estimate = cost + distance(step.cell, target) * greed / 4
+    leads.push(Lead { estimate, cost, step, previous: none }, is_sooner)
+  }
 
   while leads.pop(is_sooner) is some(best) {
     if came_from.has(best.step) { continue }
+    if max_steps == came_from.size { return none }
     came_from[best.step] = best.previous
     is_in_box = @at(best.step.cell).terrain is :box
     if is_in_box and best.previous is not none { return trace_back(came_from, best.step) }
@@ -197,11 +210,12 @@ fn Sheet.search(self, start: Cell, target: Cell) -> Route {
         cost += entrances.get(Step { cell: next.cell, heading: reversed(heading) }) else continue
       }
 
-      leads.push(lead(next, best.step, cost, target), is_sooner)
+      estimate = cost + distance(next.cell, target) * greed / 4
+      leads.push(Lead { estimate, cost, step: next, previous: best.step }, is_sooner)
     }
   }
 
-  panic("the gaps between boxes always leave a way")
+  none
 }
 
 fn trace_back(came_from: Map<Step, Step?>, last: Step) -> Route {
