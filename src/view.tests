@@ -1,6 +1,9 @@
 // A Session runs the view with no terminal.
+import random
 import ./diagram { Diagram, Spot }
+import ./file_format
 import ./samples { triangle }
+import ./scene
 
 const back_tab = "\x1b[Z"
 const escape = "\x1b"
@@ -216,4 +219,29 @@ test "a node is found by part of its name" {
   expect screen_after("/ST\r").contains("west  switch")
   expect screen_after("/st\r/st\r") == screen_after("")
   expect screen_after("/icu\r").contains("No name has icu in it.")
+}
+
+// Runs of keys that often do something, in any mode.
+const phrases = [
+  "h", "j", "k", "l", "\t", "\t", "\r", "\x1b", "s\r", "d\r", "cl\r\r", "cj\r10\t20\r", "ck\r\r",
+  "mj\r", "x", "\tx", "X", "D", "\tD", "u", "U", "1", "2", "0", "]", "n30\r", "N5\r", "R", "e\t1\r",
+  "/e\r", "p",
+]
+
+test "any keys leave a true picture of a diagram that can be saved, and undone" (seed: u32) {
+  var desk = Desk.new(triangle(), (50, 16)), rng = random.new(seed)
+  for _ in 0..25 {
+    desk.press(phrases[rng.below(phrases.size)])
+    if rng.below(2) == 0 and desk.app.mode is not :browsing { desk.press(escape) }
+
+    (shown, fresh) = (desk.app.scene, scene.Scene.new(desk.app.diagram(), desk.app.scene.lit))
+    expect shown.survey == fresh.survey and shown.routes == fresh.routes
+    expect file_format.decode(file_format.encode(shown.diagram)) == shown.diagram
+    if desk.app.cable is some(cable) {
+      expect desk.app.node() is some(node) and shown.diagram.cables[cable].touches(node)
+    }
+  }
+
+  while not desk.app.past.is_empty() { desk.app.undo() }
+  expect desk.app.diagram() == triangle()
 }

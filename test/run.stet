@@ -1,6 +1,4 @@
 // Types into the built program, PROGRAM, on a terminal of its own, and checks what it draws.
-//
-// Keep this to starting, a key or two and quitting. Test whole screens with a ui.Session.
 import exec
 import net
 import settings
@@ -28,9 +26,13 @@ fn main() {
   :started(child) = exec.start("{program} site.json", options) else panic("it didn't start")
   terminal = Exec.stream(child, :input) else panic("it has no terminal")
   var screen = tui.Pane.new(80, 24, 0)
-  wait_for(terminal, edit screen, "column 1")
-  terminal.add("l".bytes)
-  wait_for(terminal, edit screen, "column 2")
+  wait_for(terminal, edit screen, "An empty spot")
+
+  // Draw two switches with two cables, of which the spare lacks network 10, and cut the good one.
+  terminal.add("score\rlsicu\rchc\rclc20\rhn10\r".bytes)
+  wait_for(terminal, edit screen, "Unprotected (1)")
+  terminal.add("\tx".bytes)
+  wait_for(terminal, edit screen, "Stranded from 10: icu.")
   terminal.add("q".bytes)
 
   // Read to the end, since it can't end while the terminal's buffer is full.
