@@ -86,14 +86,15 @@ proof fn stays_with_top(group: [Bool], diagram: Diagram, tree: Tree, id: Network
   if tree.uplinks[node] is some(up) { stays_with_top(group, diagram, tree, id, up.parent) }
 }
 
-// Returns the nodes that have a port for the network, but that it doesn't reach.
-pub fn stranded_nodes(diagram: Diagram, id: NetworkId, reached: [Bool]) -> List<Bool> {
-  claim result.size == diagram.nodes.size
-  claim every node in 0..result.size {
-    result[node]
-      == (not reached[node] and any cable in diagram.cables { has_port(cable, node, id) })
+// The stranded are the nodes that have a port for the network, but that it doesn't reach.
+pub spec fn are_stranded(marks: [Bool], diagram: Diagram, id: NetworkId, reached: [Bool]) -> Bool {
+  marks.size == diagram.nodes.size and reached.size == marks.size and every node in 0..marks.size {
+    marks[node] == (not reached[node] and any cable in diagram.cables { has_port(cable, node, id) })
   }
+}
 
+pub fn stranded_nodes(diagram: Diagram, id: NetworkId, reached: [Bool]) -> List<Bool> {
+  claim are_stranded(result, diagram, id, reached)
   require reached.size == diagram.nodes.size
 
   var is_stranded = List.filled(diagram.nodes.size, false)

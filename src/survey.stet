@@ -1,7 +1,7 @@
 // All that the screen and the export say about a diagram, with one network lit or none.
 import ./diagram { Cable, Diagram, Network }
 import ./failover { Failover, is_fit_spare, predict }
-import ./reach { both_ports_allow, is_reach, reached_nodes, stranded_nodes }
+import ./reach { are_stranded, both_ports_allow, is_reach, reached_nodes, stranded_nodes }
 import ./tree { Tree }
 
 // With no network lit, a cable is just cut, active or idle.
@@ -66,6 +66,12 @@ spec fn is_honest(status: Status, diagram: Diagram, tree: Tree, network: Network
 pub fn of_network(diagram: Diagram, tree: Tree, network: Network) -> Survey {
   proved require tree.fits(diagram, none) and network.source < diagram.nodes.size
   claim is_reach(result.reached, diagram, tree, network)
+  claim are_stranded(result.stranded, diagram, network.id, result.reached)
+  claim every trial in result.rescues {
+    trial.failover.lost.is_empty()
+      and every backup in trial.failover.backups { is_fit_spare(diagram, tree, network, backup) }
+  }
+
   claim result.statuses.size == diagram.cables.size
   claim every at, status in result.statuses { is_honest(status, diagram, tree, network, at) }
 
