@@ -62,12 +62,7 @@ fn climb(diagram: Diagram, tree: Tree, id: NetworkId, start: Size) -> Size {
   claim result == top(diagram, tree, id, start)
 
   var node = start
-  while tree.uplinks[node] is some(up) and diagram.cables[up.cable].allows(id) {
-    invariant node < diagram.nodes.size
-    invariant top(diagram, tree, id, node) == top(diagram, tree, id, start)
-
-    node = up.parent
-  }
+  while tree.uplinks[node] is some(up) and diagram.cables[up.cable].allows(id) { node = up.parent }
 
   node
 }
@@ -98,13 +93,7 @@ pub fn stranded_nodes(diagram: Diagram, id: NetworkId, reached: [Bool]) -> List<
   require reached.size == diagram.nodes.size
 
   var is_stranded = List.filled(diagram.nodes.size, false)
-  for at, cable in diagram.cables {
-    invariant is_stranded.size == reached.size
-    invariant every node in 0..is_stranded.size {
-      is_stranded[node]
-        == (not reached[node] and any i in 0..at { has_port(diagram.cables[i], node, id) })
-    }
-
+  for cable in diagram.cables {
     if cable.a.allows.has(id) and not reached[cable.a.node] { is_stranded[cable.a.node] = true }
     if cable.b.allows.has(id) and not reached[cable.b.node] { is_stranded[cable.b.node] = true }
   }

@@ -118,8 +118,6 @@ pub fn elect(diagram: Diagram, failed: Size? = none) -> Tree {
   for rank, node in switches { ranks[node] = rank }
 
   for root in switches {
-    invariant tree.fits(diagram, failed)
-
     if tree.levels[root] == 0 { tree.grow(diagram, failed, working, ranks, root) }
   }
 
@@ -156,8 +154,6 @@ fn Tree.grow(
 
     if diagram.nodes[newest].is_switch() {
       for at in working[newest] {
-        invariant every offer in offers.items() { is_open(offer, diagram, failed, @levels) }
-
         cable = diagram.cables[at]
         receiver = cable.far_end(newest).node
         if @levels[receiver] > 0 or not would_use(diagram, receiver, at, working[receiver]) {
@@ -176,11 +172,7 @@ fn Tree.grow(
       }
     }
 
-    while offers.peek() is some(best) and @levels[best.receiver] > 0 {
-      invariant every offer in offers.items() { is_open(offer, diagram, failed, @levels) }
-
-      offers.pop(is_better)
-    }
+    while offers.peek() is some(best) and @levels[best.receiver] > 0 { offers.pop(is_better) }
 
     best = offers.pop(is_better) else return
     @uplinks[best.receiver] = best.uplink

@@ -34,6 +34,8 @@ pub proof fn has_no_loop(
     // Both cables at the stop that's farthest from the root would have to be its one uplink.
     deepest = deepest_stop(tree.levels, stops)
     previous = if deepest == 0 { stops.size - 1 } else { deepest - 1 }
+
+    // These are the cable that leaves that stop, and the one that arrives.
     prove tree.uplinks[stops[deepest]]?.cable == cables[deepest]
     prove tree.uplinks[stops[deepest]]?.cable == cables[previous]
   }
