@@ -1,7 +1,7 @@
 DRAW
   arrows or h j k l   move the cursor
   s, d                place a switch, or a device
-  c                   connect: start a cable here, and press c at its other end
+  c                   start a cable here, and press c at its other end
   Tab, Shift-Tab      go through the cables of the node at the cursor
   e or Enter          edit the node, or label the selected cable's ports
   m                   move the node
@@ -19,8 +19,8 @@ WHAT IF
   x, X                cut or mend the selected cable, or mend them all
 
 RESULTS
-  p                   read the port list, and the findings for every network
-  w                   export the diagram with both of those, as a text file
+  p                   read the port list, and every network's findings
+  w                   export the diagram with both of those, as text
   q                   quit. Every change has already been saved.
 
 THE DRAWING
@@ -31,7 +31,7 @@ THE DRAWING
   ───   active, but doesn't carry it
   ╌╌╌   idled to prevent a loop
   ╌+╌   idle, and would save the network if another cable were cut
-  ╌?╌   idle, though it would take the network to someone who is stranded
+  ╌?╌   idle, though it would take the network to the stranded
   ·X·   cut
   ▲     unprotected: cutting this cable would strand someone
   ø     this port doesn't allow the lit network

@@ -183,10 +183,7 @@ fn browse(edit app: App, file_name: Str) {
   if ui.is_pressed(:escape) { app.cable = none }
 
   if is_typed('x', help_if(is_on_cable, "cut/mend")) { app.toggle_cut() }
-  if is_typed('X', help_if(app.diagram().cables.any(cable => cable.is_cut), "mend all")) {
-    app.mend_all()
-  }
-
+  if is_typed('X', help_if(is_on_cable, "mend all")) { app.mend_all() }
   if ui.is_pressed(:delete) or is_typed('D') { app.remove() }
   if is_typed('u') { app.undo() }
   if is_typed('U') { app.redo() }
@@ -202,11 +199,14 @@ fn browse(edit app: App, file_name: Str) {
   }
 
   if is_typed('/') { app.mode = :finding("") }
-  if is_typed('p') {
+  if is_typed('p', help_if(not is_on_node, "ports")) {
     app.open_page("Findings and ports", report.findings(app.diagram()))
   }
 
-  if is_typed('w') { app.mode = :naming_export(export_name(file_name)) }
+  if is_typed('w', help_if(not is_on_node, "export")) {
+    app.mode = :naming_export(export_name(file_name))
+  }
+
   if is_typed('?', "help") { app.open_page("Help", help_text) }
   if is_typed('q', "quit") { ui.quit() }
 }

@@ -245,3 +245,9 @@ test "any keys leave a true picture of a diagram that can be saved, and undone" 
   while not desk.app.past.is_empty() { desk.app.undo() }
   expect desk.app.diagram() == triangle()
 }
+
+test "the keys' hints and the help fit in 80 columns" {
+  hints = screen_after(each("", "jl", "\tx\t", "\tx" + escape)).trim_end().cut_last('\n').1
+  expect hints is some(line) and line.contains("] light") and line.ends_with("q quit")
+  expect help_text.lines().all(line => tui.display_width(line) <= 74)
+}
