@@ -16,3 +16,30 @@
 4. A backup link that lacks a needed network is never counted as protection.
 5. Everyone who is cut off from a network is shown as stranded, and nobody else is.
 6. My drawing is never lost or overwritten without my being told.
+
+## Other rules
+- A cable's cost is 802.1D-2004's for its speed. Between ways of equal cost, a switch takes the
+  neighbor with the lower priority, then the first name (byte by byte), then that neighbor's lower
+  port. So renaming a switch can change the links if priorities tie.
+- Each part of the diagram that's joined up has its own root.
+- A device never passes traffic on. If it has several cables, it uses its lowest port that isn't
+  cut, whatever that allows, and the others are spares. A cable needs a switch at one end.
+- Switches can be stranded too. A port that allows "all" has every network, and a node with no
+  cables has none. With no network lit, the stranded of every network are marked.
+- A cable is protected only if nobody at all would lose the network, not even a switch. Protection
+  is against one more cut, and not against a switch failing.
+- A device's only cable isn't listed as unprotected, unless that device is the source. Selecting it
+  still says what its cut would do.
+- Only networks that were added with `n` are lit or reported, whatever the ports allow. A network's
+  source can't be removed.
+- A new cable's ports allow all networks, or just the lit one if it goes to a device. A blank field
+  stands for the dim text in it.
+- No two nodes share a name or a spot, and the sheet has 100 by 100 spots. Networks are 1 to 4094,
+  ports 1 to 4095, and priorities 0 to 65535.
+- Where cables are crowded, their lines may run together. Tab shows each by itself.
+- Cuts are saved with the diagram, and can be undone like any edit. Undo lasts until the program ends.
+- If the file can't be written, or another program has changed it, the screen says "Not saved". On
+  leaving, the work then goes to unsaved-N.json in the working folder, or failing that to standard
+  output, and the exit code is 1.
+- An export goes in the working folder. It asks before replacing a file, and never replaces the
+  diagram's own.
