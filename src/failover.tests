@@ -1,6 +1,6 @@
 import ./diagram { Cable }
 import ./model
-import ./samples { add_network, add_switch, allowing, busy_sketch, join, triangle }
+import ./samples { add_network, add_switch, allowing, generated, join, triangle }
 
 fn after_cutting(diagram: Diagram, position: Size, cable: Size) -> Failover {
   (tree, network) = (elect(diagram), diagram.networks[position])
@@ -38,7 +38,7 @@ test "cutting a cable that doesn't carry the network can still strand someone" {
 }
 
 test "a prediction is what happens when the cable is really cut" (seed: u32) {
-  diagram = busy_sketch(seed).diagram()
+  diagram = each(generated(seed))
   network = diagram.networks[0]
   (was_active, had) = (model.active_cables(diagram), model.reached_nodes(diagram, network))
   for failed in 0..diagram.cables.size {

@@ -1,5 +1,5 @@
 // Slow, plain versions of the rules, which share no logic with the real ones.
-import ./diagram { Cable, Diagram, End, Network }
+import ./diagram { Cable, Diagram, End, Network, Speed }
 
 // What a switch tells its neighbors: the priority and name of the best root that it has heard of,
 // and its cost to get there.
@@ -8,6 +8,19 @@ type Belief = (Int, Text, Int)
 fn priority_of(diagram: Diagram, node: Size) -> Int? {
   if diagram.nodes[node].role is :switch(priority) { Int(priority) } else { none }
 }
+
+table megabits(speed: Speed) -> Int {
+  :megabit_10  => 10
+  :megabit_100 => 100
+  :gigabit_1   => 1000
+  :gigabit_10  => 10_000
+  :gigabit_25  => 25_000
+  :gigabit_40  => 40_000
+  :gigabit_100 => 100_000
+}
+
+// 802.1D-2004 divides 20 terabits a second by the link's speed.
+pub fn cost_of(speed: Speed) -> Int { 20_000_000 / megabits(speed) }
 
 fn both_ways(cable: Cable) -> List<(End, End)> { [(cable.a, cable.b), (cable.b, cable.a)] }
 
@@ -26,7 +39,7 @@ pub fn active_cables(diagram: Diagram) -> List<Bool> {
         if cable.is_cut or not beliefs.has(receiver.node) { continue }
         (root_priority, root, cost) = beliefs.get(sender.node) else continue
         priority = priority_of(diagram, sender.node) else continue
-        offered: Belief = (root_priority, root, cost + cable.speed.cost)
+        offered: Belief = (root_priority, root, cost + cost_of(cable.speed))
         message = (offered, priority, Text(diagram.nodes[sender.node].name), Int(sender.number))
         if beliefs.get(receiver.node) is some(own) and own < offered { continue }
         if heard.get(receiver.node) is some(best) and best < message { continue }

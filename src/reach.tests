@@ -1,5 +1,5 @@
 import ./model
-import ./samples { add_device, add_network, busy_sketch, join, names, triangle }
+import ./samples { add_device, add_network, generated, join, names, triangle }
 import ./tree { elect }
 
 // Returns who a network reaches, and who is stranded.
@@ -46,7 +46,7 @@ test "a network can come from a device, and needn't get to the root" {
 }
 
 test "a network reaches what a flood from its source would" (seed: u32) {
-  diagram = busy_sketch(seed).diagram()
+  diagram = each(generated(seed))
   for network in diagram.networks {
     expect reached_nodes(diagram, elect(diagram), network) == model.reached_nodes(diagram, network)
   }

@@ -114,6 +114,60 @@ pub fn busy_sketch(seed: u32) -> Sketch {
   Sketch { priorities, wires, source: rng.below(8) }
 }
 
+// These sort differently by byte than by case, by number or by length.
+const site_names = ["a", "B", "aa", "a b", "é", "z", "sw-10", "sw-9", "Z", "b", "0", "ab"]
+const site_priorities: [Priority; 5] = [32_768, 4096, 65_535, 0, 32_767]
+const site_lists = ["all", "all", "10", "5-20", "10,4094", "20,4094", "none"]
+
+// A generated diagram with all that a sketch lacks. It has up to 12 switches, in long chains or in
+// several parts, and every speed. Its devices are drawn among its switches, and its ports aren't
+// numbered in the order that they were drawn. It has networks 10, 20 and 4094.
+pub fn site(seed: u32) -> Diagram {
+  var rng = random.new(seed), diagram = Diagram.new(), switches = List<Text>()
+  var unused = site_names.map(name => Text(name)), speeds = copy Speed.all[..]
+  rng.shuffle(edit unused)
+  rng.shuffle(edit speeds)
+
+  // Some sites draw on just a few of each choice, so that ties and working networks are common.
+  priority_count = 1 + rng.below(site_priorities.size)
+  list_count = 1 + rng.below(site_lists.size)
+  speed_count = 1 + rng.below(speeds.size)
+  for name in unused[..2 + rng.below(unused.size - 1)] {
+    if rng.below(3) == 0 { add_device(edit diagram, "pc {name}") }
+    add_switch(edit diagram, name, site_priorities[rng.below(priority_count)])
+    switches.push(name)
+  }
+
+  var ports = List<PortNumber>.filled_by(80, at => PortNumber(at * 51 + 1))
+  rng.shuffle(edit ports)
+  for _ in 0..diagram.nodes.size - 1 + rng.below(diagram.nodes.size + 2) {
+    var nodes = [
+      index_of(diagram, switches[rng.below(switches.size)]),
+      rng.below(diagram.nodes.size),
+    ]
+    if nodes[0] == nodes[1] { continue }
+    rng.shuffle(edit nodes)
+
+    var ends = List<End>()
+    for node in nodes {
+      number = ports[node + diagram.cables_at(node).size]
+      ends.push(End { node, number, allows: allowing(site_lists[rng.below(list_count)]) })
+    }
+
+    speed = speeds[rng.below(speed_count)]
+    diagram.put_cable(none, Cable { a: ends[0], b: ends[1], speed, is_cut: rng.below(10) == 0 })
+  }
+
+  for id in [NetworkId(10), 20, 4094] {
+    diagram.put_network(none, Network { id, name: "", source: rng.below(diagram.nodes.size) })
+  }
+
+  diagram
+}
+
+// Returns one generated diagram of each kind.
+pub fn generated(seed: u32) -> List<Diagram> { [busy_sketch(seed).diagram(), site(seed)] }
+
 // Returns the names of the nodes that are marked.
 pub fn names(diagram: Diagram, is_marked: [Bool]) -> Text {
   var marked = List<Text>()

@@ -1,7 +1,7 @@
 import random
-import ./diagram { End }
+import ./diagram { End, Speed }
 import ./model
-import ./samples { Sketch, add_switch, busy_sketch, index_of, join, triangle }
+import ./samples { Sketch, add_switch, generated, index_of, join, triangle }
 
 fn active_cables(diagram: Diagram, failed: Size? = none) -> List<Bool> {
   tree = elect(diagram, failed)
@@ -27,6 +27,11 @@ test "two fast cables beat one slow one" {
   expect active_cables(diagram) == [false, true, true, true]
 }
 
+test "each speed has the standard's cost" {
+  speed = each(Speed.all)
+  expect speed.cost == model.cost_of(speed)
+}
+
 test "between parallel cables, the lower port on the root's side wins" {
   var diagram = Diagram.new()
   add_switch(edit diagram, "b")
@@ -50,23 +55,23 @@ test "a device uses one cable, and never joins two switches" {
 }
 
 test "the tree is the one that switches agree on by swapping messages" (sketch: Sketch, seed: u32) {
-  for diagram in [sketch.diagram(), busy_sketch(seed).diagram()] {
+  for diagram in generated(seed) + [sketch.diagram()] {
     expect active_cables(diagram) == model.active_cables(diagram)
   }
 }
 
 test "idling a link never parts two switches" (seed: u32) {
-  diagram = busy_sketch(seed).diagram()
+  diagram = each(generated(seed))
   active = active_cables(diagram)
   for cable in diagram.cables {
-    if not cable.is_cut and max(cable.a.node, cable.b.node) < 5 {
+    if not cable.is_cut and [cable.a, cable.b].all(end => diagram.nodes[end.node].is_switch()) {
       expect model.flood(diagram, cable.a.node, active)[cable.b.node]
     }
   }
 }
 
 test "the order of drawing doesn't change which links are chosen" (seed: u32) {
-  diagram = busy_sketch(seed).diagram()
+  diagram = each(generated(seed))
   var rng = random.new(seed), nodes = copy diagram.nodes, redrawn = Diagram.new()
   var order = List.filled_by(diagram.cables.size, at => at)
   rng.shuffle(edit nodes)
