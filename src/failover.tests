@@ -39,25 +39,8 @@ test "cutting a cable that doesn't carry the network can still strand someone" {
 
 test "a prediction is what happens when the cable is really cut" (seed: u32) {
   diagram = each(generated(seed))
-  network = diagram.networks[0]
-  (was_active, had) = (model.active_cables(diagram), model.reached_nodes(diagram, network))
   for failed in 0..diagram.cables.size {
-    var after = copy diagram
-    after.set_cut(failed, true)
-    has = model.reached_nodes(after, network)
-    failover = after_cutting(diagram, 0, failed)
-    expect failover.lost
-      == List.filled_by(had.size, node => node).filter(node => had[node] and not has[node])
-    if not failover.lost.is_empty() { continue }
-
-    // The backups are just those spares without which someone would be lost after all.
-    var open = model.open_cables(after, network)
-    for spare in 0..open.size {
-      was_open = replace(edit open[spare], false)
-      without = model.flood(after, network.source, open)
-      is_missed = any node in 0..had.size { had[node] and not without[node] }
-      expect failover.backups.has(spare) == (is_missed and not was_active[spare])
-      open[spare] = was_open
-    }
+    expect model.in_order(after_cutting(diagram, 0, failed))
+      == model.after_cutting(diagram, diagram.networks[0], failed)
   }
 }

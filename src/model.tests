@@ -1,5 +1,7 @@
 // Slow, plain versions of the rules, which share no logic with the real ones.
 import ./diagram { Cable, Diagram, End, Network, Speed }
+import ./failover { Failover }
+import ./survey { Status, Survey, Trial }
 
 // What a switch tells its neighbors: the priority and name of the best root that it has heard of,
 // and its cost to get there.
@@ -78,15 +80,100 @@ pub fn flood(diagram: Diagram, start: Size, is_usable: [Bool]) -> List<Bool> {
   is_wet
 }
 
+fn has_network(cable: Cable, network: Network) -> Bool {
+  [cable.a, cable.b].all(end => end.allows.has(network.id))
+}
+
 // Returns whether each cable is active, and has the network at both ends.
 pub fn open_cables(diagram: Diagram, network: Network) -> List<Bool> {
   active = active_cables(diagram)
-  List.filled_by(active.size, at => {
-    active[at]
-      and [diagram.cables[at].a, diagram.cables[at].b].all(end => end.allows.has(network.id))
-  })
+  List.filled_by(active.size, at => active[at] and has_network(diagram.cables[at], network))
 }
 
 pub fn reached_nodes(diagram: Diagram, network: Network) -> List<Bool> {
   flood(diagram, network.source, open_cables(diagram, network))
+}
+
+fn ports(diagram: Diagram, node: Size) -> List<End> {
+  diagram.cables.flat_map(cable => [cable.a, cable.b].filter(end => end.node == node))
+}
+
+pub fn stranded_nodes(diagram: Diagram, network: Network) -> List<Bool> {
+  reached = reached_nodes(diagram, network)
+  List.filled_by(reached.size, node => {
+    not reached[node] and ports(diagram, node).any(end => end.allows.has(network.id))
+  })
+}
+
+fn missing(had: [Bool], has: [Bool]) -> List<Size> {
+  List<Size>.filled_by(had.size, node => node).filter(node => had[node] and not has[node])
+}
+
+// Really cuts the cable, and looks at what has changed. The spares are in the order of drawing.
+pub fn after_cutting(diagram: Diagram, network: Network, failed: Size) -> Failover {
+  var after = copy diagram, backups = List<Size>(), misfits = List<Size>()
+  after.set_cut(failed, true)
+  (was_active, had) = (active_cables(diagram), reached_nodes(diagram, network))
+  open = open_cables(after, network)
+  lost = missing(had, flood(after, network.source, open))
+  for spare, is_active in active_cables(after) {
+    if was_active[spare] or not is_active { continue }
+    if not open[spare] { misfits.push(spare) }
+
+    // The backups are just those spares without which someone would be lost after all.
+    without =
+      flood(after, network.source, List.filled_by(open.size, at => open[at] and at != spare))
+    if lost.is_empty() and not missing(had, without).is_empty() { backups.push(spare) }
+  }
+
+  Failover { lost, backups, misfits }
+}
+
+// Puts a prediction's spares in the order of drawing, since no rule says which comes first.
+pub fn in_order(failover: Failover) -> Failover {
+  Failover { ..failover, backups: failover.backups.sorted(), misfits: failover.misfits.sorted() }
+}
+
+// Tries a cut of every cable, even an idle one, but for a device's only cable.
+pub fn lit_survey(diagram: Diagram, network: Network) -> Survey {
+  (active, reached) = (active_cables(diagram), reached_nodes(diagram, network))
+  var risks = List<Trial>(), rescues = List<Trial>(), statuses = List<Status>()
+  for at, cable in diagram.cables {
+    devices = [cable.a.node, cable.b.node].filter(node => priority_of(diagram, node) is none)
+    if devices.any(node => node != network.source and ports(diagram, node).size == 1) { continue }
+    trial = Trial { cable: at, failover: after_cutting(diagram, network, at) }
+    if not trial.failover.lost.is_empty() { risks.push(trial) }
+    if not trial.failover.backups.is_empty() { rescues.push(trial) }
+  }
+
+  for at, cable in diagram.cables {
+    ends_reached = [cable.a, cable.b].count(end => reached[end.node])
+    statuses.push(
+      if cable.is_cut {
+        :cut
+      } else if not has_network(cable, network) {
+        if active[at] { :blocking } else { :misfit }
+      } else if active[at] {
+        if ends_reached == 2 { :carrying } else { :active }
+      } else if rescues.any(trial => trial.failover.backups.has(at)) {
+        :backup
+      } else {
+        if ends_reached == 1 { :passed_over } else { :idle }
+      }
+    )
+  }
+
+  Survey { statuses, reached, stranded: stranded_nodes(diagram, network), risks, rescues }
+}
+
+pub fn unlit_survey(diagram: Diagram) -> Survey {
+  active = active_cables(diagram)
+  stranded = diagram.networks.map(network => stranded_nodes(diagram, network))
+  Survey {
+    statuses: List<Status>.filled_by(active.size, at => {
+      if active[at] { :active } else if diagram.cables[at].is_cut { :cut } else { :idle }
+    }),
+    reached: diagram.nodes.map(_ => false),
+    stranded: List.filled_by(diagram.nodes.size, node => stranded.any(marks => marks[node])),
+  }
 }

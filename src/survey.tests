@@ -1,4 +1,5 @@
-import ./samples { add_device, add_network, join, names, triangle }
+import ./model
+import ./samples { add_device, add_network, generated, join, names, site, triangle }
 import ./tree { elect }
 
 fn lit(diagram: Diagram, position: Size) -> Survey {
@@ -50,4 +51,29 @@ test "the overview marks whoever is stranded from any network" {
   survey = overview(diagram, elect(diagram))
   expect survey.statuses == [:cut, :active, :active, :active]
   expect names(diagram, survey.stranded) == "east pump"
+}
+
+fn in_order(trials: [Trial]) -> List<Trial> {
+  trials.map(trial => Trial { ..trial, failover: model.in_order(trial.failover) })
+}
+
+test "a whole survey is what comes of really cutting each cable" (seed: u32) {
+  diagram = each(generated(seed))
+  expect overview(diagram, elect(diagram)) == model.unlit_survey(diagram)
+  for position, network in diagram.networks {
+    found = lit(diagram, position)
+    expect Survey { ..found, risks: in_order(found.risks), rescues: in_order(found.rescues) }
+      == model.lit_survey(diagram, network)
+  }
+}
+
+test "the generated sites have every status, and cuts that take more than one spare" {
+  sites = List.filled_by(200, seed => site(u32(seed)))
+  surveys = sites.flat_map(diagram => List.filled_by(3, position => lit(diagram, position)))
+  for status in Status.all {
+    expect surveys.count(survey => survey.statuses.has(status)) >= 10
+  }
+
+  expect surveys.any(survey => survey.rescues.any(trial => trial.failover.backups.size > 1))
+  expect surveys.any(survey => survey.risks.any(trial => trial.failover.misfits.size > 1))
 }
