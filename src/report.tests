@@ -1,4 +1,5 @@
-import ./samples { triangle }
+import ./model
+import ./samples { generated, name_list, ports_of, positions, triangle }
 
 test "the findings cover each network, switch and port" {
   expect findings(triangle()) == """
@@ -48,4 +49,78 @@ test "an export shows the cuts and the lit network, with a legend" {
 
 test "an empty diagram can be exported" {
   expect export(Scene.new(Diagram.new(), none)).contains("PORTS")
+}
+
+// Expects a line that names just these spares between its start and its end, in any order.
+fn expect_spares(line: Str, start: Str, diagram: Diagram, spares: [Size], end: Str) {
+  expect line.starts_with(start) and line.ends_with(end)
+  named = line[start.size..line.size - end.size].split_text(" and ").map(name => Text(name))
+  expect named.sorted() == spares.map(spare => ports_of(diagram, spare)).sorted()
+}
+
+fn expect_section(section: Str, diagram: Diagram, network: Network) {
+  found = model.lit_survey(diagram, network)
+  var lines = section.replace("\n  ", " ").lines().map(line => Text(line))
+  expect lines.remove(0) == "NETWORK {network.id}, from {diagram.nodes[network.source].name}"
+  expect lines.remove(0) == "Reaches: {name_list(diagram, positions(found.reached))}"
+  stranded = name_list(diagram, positions(found.stranded))
+  expect lines.remove(0) == "Stranded: {if stranded.is_empty() { "nobody" } else { stranded }}"
+
+  for risk in found.risks {
+    (line, lost) = (lines.remove(0), name_list(diagram, risk.failover.lost))
+    start = "Unprotected: {ports_of(diagram, risk.cable)}. If cut, strands {lost}."
+    if risk.failover.misfits.is_empty() {
+      expect line == start
+    } else {
+      expect_spares(
+        line,
+        "{start} ",
+        diagram,
+        risk.failover.misfits,
+        " would take over without it.",
+      )
+    }
+  }
+
+  for rescue in found.rescues {
+    start = "Protected: {ports_of(diagram, rescue.cable)}. If cut, saved by "
+    expect_spares(lines.remove(0), start, diagram, rescue.failover.backups, ".")
+  }
+
+  for at, status in found.statuses {
+    fault = match status {
+      :misfit => "idle and lacks it"
+      :passed_over => "idle, would reach more"
+      :idle => "idle, and would save no single cut"
+      :cut | :active | :carrying | :blocking | :backup => continue
+    }
+
+    expect lines.remove(0) == "No protection: {ports_of(diagram, at)} is {fault}."
+  }
+
+  expect lines.is_empty()
+}
+
+test "each network's findings are the model's, line for line" (seed: u32) {
+  diagram = each(generated(seed))
+  sections = findings(diagram).split_text("\n\n")
+  expect sections.size == diagram.networks.size + 2
+  for at, network in diagram.networks { expect_section(sections[at], diagram, network) }
+}
+
+test "the port list has each port once, with its link as the model has it" (seed: u32) {
+  diagram = each(generated(seed))
+  statuses = model.unlit_survey(diagram).statuses
+  var rows = List<(Text, Int, Text)>()
+  for at, cable in diagram.cables {
+    for (near, far) in [(cable.a, cable.b), (cable.b, cable.a)] {
+      (name, to) = (diagram.nodes[near.node].name, "{diagram.nodes[far.node].name}:{far.number}")
+      link = "{cable.speed.label} {statuses[at].name}"
+      rows.push((name, near.number, "{name} {near.number} {near.allows} {link} {to} {far.allows}"))
+    }
+  }
+
+  listed = findings(diagram).cut_text("PORTS\n").1 else panic("there's a port list")
+  expect listed.lines()[1..].map(line => line.words().list().join(" "))
+    == rows.sorted().map(row => row.2)
 }

@@ -177,3 +177,22 @@ pub fn names(diagram: Diagram, is_marked: [Bool]) -> Text {
 
   marked.join(" ")
 }
+
+pub fn name_list(diagram: Diagram, nodes: [Size]) -> Text {
+  nodes.map(node => Text(diagram.nodes[node].name)).join(", ")
+}
+
+pub fn positions(is_marked: [Bool]) -> List<Size> {
+  var found = List<Size>()
+  for at in 0..is_marked.size {
+    if is_marked[at] { found.push(at) }
+  }
+
+  found
+}
+
+// Names a cable by its two ports.
+pub fn ports_of(diagram: Diagram, at: Size) -> Text {
+  ends = [diagram.cables[at].a, diagram.cables[at].b]
+  ends.map(end => "{diagram.nodes[end.node].name}:{end.number}").join(" ↔ ")
+}

@@ -2,7 +2,8 @@
 import random
 import ./diagram { Diagram, Spot }
 import ./file_format
-import ./samples { triangle }
+import ./model
+import ./samples { generated, name_list, ports_of, positions, triangle }
 import ./scene
 
 const back_tab = "\x1b[Z"
@@ -79,6 +80,97 @@ test "a cut says who is stranded, even from a network that isn't lit" {
   expect screen_after("\tx2").contains("Stranded (2)")
   expect screen_after("\t\tx").contains("Cut. It strands nobody.")
   expect screen_after("x").contains("Choose a cable with Tab first.")
+}
+
+// Opens a diagram on a screen that has room for every finding, with one of its cables selected.
+fn desk_at_cable(diagram: Diagram, cable: Size) -> Desk {
+  var desk = Desk.new(diagram, (120, 80))
+  (desk.app.cursor, desk.app.cable) = (diagram.nodes[diagram.cables[cable].a.node].spot, cable)
+  desk
+}
+
+test "the notice after any cut names those who lost each network" (seed: u32, pick: Size) {
+  diagram = each(generated(seed))
+  working = positions(diagram.cables.map(cable => not cable.is_cut))
+  if working.is_empty() { return }
+  cable = working[pick % working.size]
+
+  var losses = List<Text>()
+  for network in diagram.networks {
+    lost = model.after_cutting(diagram, network, cable).lost
+    if lost.size > 4 {
+      losses.push("{network.id}: {name_list(diagram, lost[..3])} and {lost.size - 3} more.")
+    } else if lost.size > 0 {
+      losses.push("{network.id}: {name_list(diagram, lost)}.")
+    }
+  }
+
+  var desk = desk_at_cable(diagram, cable)
+  desk.press("{seed % 3}x")
+  expect desk.app.notice
+    == if losses.is_empty() {
+      Notice { text: "Cut. It strands nobody." }
+    } else {
+      Notice { text: "Cut. Stranded from {losses.join(" From ")}", is_problem: true }
+    }
+}
+
+// Returns the lines of the side panel that come before the legend, with single spaces.
+fn side_panel_text(screen: Str) -> Text {
+  rows = screen.lines()[1..50].map(line => line.cut_last_text("│").1 else "")
+  rows.flat_map(row => row.words().list()).join(" ")
+}
+
+test "the side panel counts and lists what the model finds" (seed: u32) {
+  diagram = each(generated(seed))
+  lit = Int(seed) % (diagram.networks.size + 1)
+  found = if lit == 0 {
+    model.unlit_survey(diagram)
+  } else {
+    model.lit_survey(diagram, diagram.networks[lit - 1])
+  }
+
+  var expected: List<Text> = ["Networks"]
+  for at, network in diagram.networks {
+    count = positions(model.stranded_nodes(diagram, network)).size
+    expected.push("{at + 1} {network.id}")
+    if count > 0 { expected.push("{count} !") }
+  }
+
+  stranded = positions(found.stranded)
+  expected.push(
+    if stranded.is_empty() {
+      "Nobody is stranded."
+    } else {
+      "Stranded ({stranded.size}) {name_list(diagram, stranded)}"
+    }
+  )
+
+  for (title, cables) in [
+    ("Would save it", positions(found.statuses.map(status => status is :backup))),
+    ("Unprotected", found.risks.map(trial => trial.cable)),
+  ] {
+    if not cables.is_empty() { expected.push("{title} ({cables.size})") }
+    for cable in cables { expected.push(ports_of(diagram, cable)) }
+  }
+
+  var desk = Desk.new(diagram, (120, 80))
+  expect side_panel_text(desk.press("{lit}")) == expected.join(" ")
+}
+
+test "a selected cable says whom its cut would strand" (seed: u32, pick: Size) {
+  diagram = each(generated(seed))
+  active = positions(model.active_cables(diagram))
+  if active.is_empty() { return }
+  cable = active[pick % active.size]
+
+  var desk = desk_at_cable(diagram, cable)
+  screen = desk.press("1").words().list().join(" ")
+  real = model.after_cutting(diagram, diagram.networks[0], cable)
+  expect screen.contains("If cut, strands {name_list(diagram, real.lost)}.")
+    == not real.lost.is_empty()
+  expect screen.contains("If cut, saved by") == not real.backups.is_empty()
+  expect screen.contains("If cut, nobody") == (real.lost.is_empty() and real.backups.is_empty())
 }
 
 test "a cut can be mended, alone or with the rest" {
