@@ -37,6 +37,9 @@
 - No two nodes share a name or a spot, and the sheet has 100 by 100 spots. Networks are 1 to 4094,
   ports 1 to 4095, and priorities 0 to 65535.
 - Where cables are crowded, their lines may run together. Tab shows each by itself.
+- Each `X`, `▲`, `+` and `?` gets a cell of its own on its cable, in that order of urgency. If all
+  of a cable's cells are taken, the legend says how many signs had no room. A `ø` is left out where
+  cables share its cell, or where its own cable's `▲` needs it.
 - Cuts are saved with the diagram, and can be undone like any edit. Undo lasts until the program ends.
 - If the file can't be written, or another program has changed it, the screen says "Not saved". On
   leaving, the work then goes to unsaved-N.json in the working folder, or failing that to standard

@@ -5,6 +5,7 @@ import ./allowed { NetworkId }
 import ./diagram { Cable, Diagram, End }
 import ./routes { Cell, Direction, Route, box_width, corner }
 import ./scene { Scene }
+import ./signs { Sign, Tag, sign_of }
 import ./survey { Status }
 
 // Each line has a character for each set of directions.
@@ -16,19 +17,19 @@ table Line | glyphs: Str {
 }
 
 // Where cables meet, the higher layer is on top.
-data Look { line: Line, color: Color, mark: Str, layer: Int }
+data Look { line: Line, color: Color, layer: Int }
 
 const gray = Color.numbered(244)
 
 table look(status: Status) -> Look {
-  :idle        => Look { line: :dashed, color: gray, mark: "", layer: 0 }
-  :misfit      => Look { line: :dashed, color: :yellow, mark: "", layer: 1 }
-  :passed_over => Look { line: :dashed, color: :magenta, mark: "?", layer: 2 }
-  :backup      => Look { line: :dashed, color: :cyan, mark: "+", layer: 3 }
-  :blocking    => Look { line: :light, color: gray, mark: "", layer: 4 }
-  :active      => Look { line: :light, color: :usual, mark: "", layer: 5 }
-  :carrying    => Look { line: :heavy, color: :green, mark: "", layer: 6 }
-  :cut         => Look { line: :dotted, color: :red, mark: "X", layer: 7 }
+  :idle        => Look { line: :dashed, color: gray, layer: 0 }
+  :misfit      => Look { line: :dashed, color: :yellow, layer: 1 }
+  :passed_over => Look { line: :dashed, color: :magenta, layer: 2 }
+  :backup      => Look { line: :dashed, color: :cyan, layer: 3 }
+  :blocking    => Look { line: :light, color: gray, layer: 4 }
+  :active      => Look { line: :light, color: :usual, layer: 5 }
+  :carrying    => Look { line: :heavy, color: :green, layer: 6 }
+  :cut         => Look { line: :dotted, color: :red, layer: 7 }
 }
 
 pub const alarm = Style { color: :red, bold: true }
@@ -42,12 +43,12 @@ pub fn legend(scene: Scene) -> List<Run> {
   var entries = List<Run>()
   for status in Status.all.filter(status => found.statuses.has(status)) {
     dash = glyph(look(status).line, Direction.left.bit)
-    middle = if look(status).mark.is_empty() { dash } else { Text(look(status).mark) }
+    middle = sign_of(status).map(sign => Text(sign.glyph)) else dash
     entries.push(Run { text: "{dash}{middle}{dash} {status.meaning}", style: status_style(status) })
   }
 
   if not found.risks.is_empty() {
-    entries.push(Run { text: " ▲  unprotected cable", style: caution })
+    entries.push(Run { text: " {Sign.risk.glyph}  unprotected cable", style: caution })
   }
 
   if found.statuses.any(status => status is :blocking | :misfit) {
@@ -57,6 +58,11 @@ pub fn legend(scene: Scene) -> List<Run> {
   if found.stranded.has(true) { entries.push(Run { text: " !  stranded", style: alarm }) }
   if scene.diagram.nodes.any(node => node.is_switch()) {
     entries.push(Run { text: " *  root switch" })
+  }
+
+  if not scene.signs.left_out.is_empty() {
+    count = scene.signs.left_out.size.with_noun("sign", "signs")
+    entries.push(Run { text: "No room for {count}", style: alarm })
   }
 
   entries
@@ -90,7 +96,8 @@ pub fn paint(
   for at in order { painter.line(scene.routes[at], statuses[at], cable == at) }
   for at in 0..scene.diagram.nodes.size { painter.box(scene, at, node == at) }
   for at in order { painter.sockets(scene, at) }
-  for at in order { painter.marks(scene, at) }
+  for at in order { painter.blocked_ports(scene, at) }
+  for cell, tag in scene.signs.placed { painter.sign(scene, cell, tag) }
   take painter.frame
 }
 
@@ -201,7 +208,7 @@ fn Painter.sockets(edit self, scene: Scene, at: Size) {
   }
 }
 
-fn Painter.marks(edit self, scene: Scene, at: Size) {
+fn Painter.blocked_ports(edit self, scene: Scene, at: Size) {
   (cable, route, status) = (scene.diagram.cables[at], scene.routes[at], scene.survey.statuses[at])
   if scene.lit is some(id)
       and status is :blocking | :misfit
@@ -210,21 +217,16 @@ fn Painter.marks(edit self, scene: Scene, at: Size) {
       if not end.allows.has(id) and not @shared.has(outside) { @put(outside, "ø", caution) }
     }
   }
+}
 
-  is_risk = scene.survey.risks.any(trial => trial.cable == at)
-  mark = if is_risk { "▲" } else { look(status).mark }
-  if mark.is_empty() { return }
+fn Painter.sign(edit self, scene: Scene, cell: Cell, tag: Tag) {
+  color = if tag.sign is :risk {
+    caution.color
+  } else {
+    look(scene.survey.statuses[tag.cable]).color
+  }
 
-  // The mark goes near the middle, on a cell that's this cable's alone if there is one.
-  middle = route.cells.size / 2
-  inner = List.filled_by(route.cells.size - 2, i => i + 1)
-  place = inner.min_by(i => (@shared.has(route.cells[i]), (i - middle).abs()))
-    else panic("boxes never touch")
-  @put(route.cells[place], mark, Style {
-    color: if is_risk { :yellow } else { look(status).color },
-    bold: true,
-    reverse: true,
-  })
+  @put(cell, tag.sign.glyph, Style { color, bold: true, reverse: true })
 }
 
 // Most devices have nothing to do with the lit network, and marking their ports would be noise.

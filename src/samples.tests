@@ -196,3 +196,32 @@ pub fn ports_of(diagram: Diagram, at: Size) -> Text {
   ends = [diagram.cables[at].a, diagram.cables[at].b]
   ends.map(end => "{diagram.nodes[end.node].name}:{end.number}").join(" ↔ ")
 }
+
+// Two cores, and switches that each have a cable to both and some devices of their own. The cables
+// to the cores are too many to keep apart. Every third switch's spare lacks network 10.
+pub fn campus(switch_count: Size, devices_each: Size) -> Diagram {
+  var diagram = Diagram.new()
+  for at, name in ["core-a", "core-b"] {
+    spot = Spot { column: at, row: 0 }
+    diagram.put_node(none, Node { name: Text(name), role: :switch(Priority(at * 4096)), spot })
+  }
+
+  join(edit diagram, "core-a", "core-b", speed: :gigabit_10)
+  for at in 0..switch_count {
+    for place in 0..=devices_each {
+      spot = Spot { column: at, row: 1 + place }
+      if place == 0 {
+        diagram.put_node(none, Node { name: "sw-{at}", role: :switch(32_768), spot })
+      } else {
+        diagram.put_node(none, Node { name: "bed-{at}-{place}", role: :device, spot })
+        join(edit diagram, "sw-{at}", "bed-{at}-{place}", "10", "10")
+      }
+    }
+
+    join(edit diagram, "core-a", "sw-{at}")
+    join(edit diagram, "core-b", "sw-{at}", if at % 3 == 0 { "20" } else { "all" })
+  }
+
+  add_network(edit diagram, 10, "core-a")
+  diagram
+}

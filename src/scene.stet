@@ -4,6 +4,7 @@ import ./diagram { Diagram, Network }
 import ./failover { Failover }
 import ./reach
 import ./routes { Route, route_cables }
+import ./signs { Signs }
 import ./survey { Survey }
 import ./tree { Tree, elect }
 
@@ -14,6 +15,7 @@ pub type Scene {
   pub readonly survey: Survey,
   pub readonly stranded_counts: List<Size>,  // for each network
   pub readonly routes: List<Route>,
+  pub readonly signs: Signs,
 }
   claim @tree.fits(@diagram, none)
 
@@ -45,7 +47,8 @@ fn with_routes(diagram: Diagram, lit: NetworkId?, take routes: List<Route>) -> S
   stranded_counts: List<Size> = diagram.networks.map(
     each => survey.stranded_from(diagram, tree, each).count(is_stranded => is_stranded)
   )
-  Scene { diagram, lit: network?.id, tree, survey: found, stranded_counts, routes }
+  placed = signs.place(signs.tags(found), routes)
+  Scene { diagram, lit: network?.id, tree, survey: found, stranded_counts, routes, signs: placed }
 }
 
 pub fn Scene.lit_network(self) -> Network? {
