@@ -37,6 +37,7 @@
 - No two nodes share a name or a spot, and the sheet has 100 by 100 spots. Networks are 1 to 4094,
   ports 1 to 4095, and priorities 0 to 65535.
 - Where cables are crowded, their lines may run together. Tab shows each by itself.
+- A port's number is drawn whole, or left out if it has no room. The port list has them all.
 - Each `X`, `▲`, `+` and `?` gets a cell of its own on its cable, in that order of urgency. If all
   of a cable's cells are taken, the legend says how many signs had no room. A `ø` is left out where
   cables share its cell, or where its own cable's `▲` needs it.

@@ -195,6 +195,7 @@ fn Painter.sockets(edit self, scene: Scene, at: Size) {
     @put(socket, socket_glyph(node.is_switch(), heading), style)
 
     // The port's number is left out if it has no room, or if other cables leave by the same cell.
+    // Part of a number would read as another port's, so the frame has to show all of it.
     number = "{end.number}"
     start = match heading {
       :up | :down => socket.step(:right)
@@ -202,7 +203,11 @@ fn Painter.sockets(edit self, scene: Scene, at: Size) {
       :left => Cell { x: socket.x - number.size, y: socket.y + 1 }
     }
 
-    is_clear = every i in 0..number.size { not @arms.has(Cell { x: start.x + i, y: start.y }) }
+    is_clear = every i in 0..number.size {
+      cell = Cell { x: start.x + i, y: start.y }
+      @shows(cell) and not @arms.has(cell)
+    }
+
     fits = heading.dy == 0 or start.x + number.size < corner(node.spot).x + box_width
     if is_clear and fits and not @shared.has(socket) { @put(start, number, style) }
   }

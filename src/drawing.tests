@@ -1,4 +1,5 @@
-import ./samples { add_network, add_switch, campus, generated, join, positions, triangle }
+import ./diagram { Node, PortNumber, Spot }
+import ./samples { add_network, add_switch, allowing, campus, generated, join, positions, triangle }
 
 test "a lit network is heavy, and its backup is marked" {
   expect as_text(Scene.new(triangle(), 10)).trim_end() == """
@@ -123,4 +124,26 @@ test "scrolling doesn't move a sign" (seed: u32) {
       if pair.any(glyph => glyph is some('X' | '▲' | '+' | '?')) { expect pair[0] == pair[1] }
     }
   }
+}
+
+test "a port's number is drawn whole or not at all, even at an edge" {
+  // The cable has to go around b, by the sheet's margin.
+  var diagram = Diagram.new()
+  for row, name in ["a", "b", "c"] {
+    diagram.put_node(none, Node {
+      name: Text(name),
+      role: :switch(0),
+      spot: Spot { column: 0, row },
+    })
+  }
+
+  for (number, to) in [(101, 1), (102, 2), (103, 2)] {
+    end = End { node: 0, number: PortNumber(number), allows: allowing("all") }
+    diagram.put_cable(none, Cable { a: end, b: End { ..end, node: Size(to) } })
+  }
+
+  scene = Scene.new(diagram, none)
+  text = each(as_text(scene), paint(scene, (12, 18), Cell { x: each(0..12), y: 0 }).text())
+  digits = text.char_list().map(char => if char.is_digit() { "{char}" } else { " " }).join("")
+  for word in digits.words() { expect word.to_int() is some(101..=103) }
 }
