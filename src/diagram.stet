@@ -56,6 +56,37 @@ pub type Diagram {
   claim every cable in @cables { cable.a.node < @nodes.size and cable.b.node < @nodes.size }
   claim every network in @networks { network.source < @nodes.size }
 
+  // Ties between links are settled by names and ports, so those have to be unique.
+  claim every one, node in @nodes {
+    every other in 0..one {
+      @nodes[other].name != node.name and @nodes[other].spot != node.spot
+    }
+  }
+
+  claim every one, cable in @cables {
+    every other in 0..one { not share_a_port(@cables[other], cable) }
+  }
+
+  // A cable joins two different nodes, of which at least one is a switch.
+  claim every cable in @cables {
+    cable.a.node != cable.b.node
+      and (@nodes[cable.a.node].is_switch() or @nodes[cable.b.node].is_switch())
+  }
+
+  // A network's number is enough to find it.
+  claim @networks.all_distinct(network => network.id)
+
+spec fn is_same_port(one: End, other: End) -> Bool {
+  one.node == other.node and one.number == other.number
+}
+
+spec fn share_a_port(one: Cable, other: Cable) -> Bool {
+  is_same_port(one.a, other.a)
+    or is_same_port(one.a, other.b)
+    or is_same_port(one.b, other.a)
+    or is_same_port(one.b, other.b)
+}
+
 pub fn Diagram.new() -> Diagram { Diagram {} }
 
 pub fn Node.is_switch(self) -> Bool { @role is :switch(_) }
@@ -91,6 +122,8 @@ pub fn Diagram.cables_at(self, node: Size) -> List<Size> {
 
 // In each `put`, `at` is the thing to replace, or none to add one. A refusal changes nothing.
 pub fn Diagram.put_node(edit self, at: Size?, node: Node) {
+  claim if fails { self == old self }
+
   for index, other in @nodes {
     if at == index { continue }
     if other.name == node.name { fail Refusal { message: "The name {node.name} is taken." } }
@@ -116,6 +149,8 @@ pub fn Diagram.check_pair(self, a: Size, b: Size) {
 }
 
 pub fn Diagram.put_cable(edit self, at: Size?, cable: Cable) {
+  claim if fails { self == old self }
+
   if cable.a.node >= @nodes.size or cable.b.node >= @nodes.size {
     fail Refusal { message: "A cable leads to something that isn't in the diagram." }
   }
@@ -137,6 +172,8 @@ fn Diagram.check_port_is_free(self, end: End, replaced: Size?) {
 }
 
 pub fn Diagram.put_network(edit self, at: Size?, network: Network) {
+  claim if fails { self == old self }
+
   if network.source >= @nodes.size {
     fail Refusal { message: "The source of network {network.id} isn't in the diagram." }
   }
@@ -158,6 +195,7 @@ pub fn Diagram.remove_network(edit self, at: Size) { _ = @networks.remove(at) }
 // Removes a node and its cables.
 pub fn Diagram.remove_node(edit self, at: Size) {
   require at < @nodes.size
+  claim if fails { self == old self }
 
   if @networks.first_where(network => network.source == at) is some(network) {
     fail Refusal {
