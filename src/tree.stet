@@ -1,15 +1,20 @@
 // Works out which cables are active and which are idled, as the spanning tree protocol does. Like
 // the protocol, it pays no attention to the networks that a port allows.
-part proofs/no_loop
+part protocol, proofs/growing, proofs/joined, proofs/no_loop
 
 import ./diagram { Cable, Diagram, Node, PortNumber }
 
 // The cable by which a node gets toward its root, and the switch at its other end.
 pub data Uplink { cable: Size, parent: Size }
 
-// Both lists have an item for each node. Each part of the diagram that's joined up has a root of
+// Each list has an item for each node. Each part of the diagram that's joined up has a root of
 // its own, which is at level 1 and has no uplink. A device that's joined to nothing is at level 0.
-pub type Tree { pub readonly uplinks: List<Uplink?>, pub readonly levels: List<Size> }
+pub type Tree {
+  pub readonly uplinks: List<Uplink?>,
+  pub readonly levels: List<Size>,
+  roots: List<Size>,
+  costs: List<Size>,  // of the way to the root
+}
 
 pub spec fn joins(cable: Cable, one: Int, other: Int) -> Bool {
   (cable.a.node == one and cable.b.node == other) or (cable.a.node == other and cable.b.node == one)
@@ -19,6 +24,8 @@ pub spec fn joins(cable: Cable, one: Int, other: Int) -> Bool {
 pub spec fn Tree.fits(self, diagram: Diagram, failed: Size?) -> Bool {
   @uplinks.size == diagram.nodes.size
     and @levels.size == diagram.nodes.size
+    and @roots.size == diagram.nodes.size
+    and @costs.size == diagram.nodes.size
     and every node, uplink in @uplinks {
       if uplink is some(up) {
         up.cable < diagram.cables.size
@@ -52,7 +59,13 @@ pub fn Tree.is_under(self, node: Size, branch: Size) -> Bool {
 }
 
 // A way for a node to join the tree. The fields are in the order that the protocol compares them.
-data Offer { cost: Int, sender_rank: Size, sender_port: PortNumber, uplink: Uplink, receiver: Size }
+data Offer {
+  cost: Size,
+  sender_rank: Size,
+  sender_port: PortNumber,
+  uplink: Uplink,
+  receiver: Size,
+}
 
 fn is_better(a: Offer, b: Offer) -> Bool {
   (a.cost, a.sender_rank, a.sender_port) < (b.cost, b.sender_rank, b.sender_port)
@@ -66,6 +79,15 @@ fn priority(node: Node) -> Int {
 // Returns the switches, with the best root first. No two have the same name, so the order that they
 // were drawn in never matters.
 fn ranked_switches(nodes: [Node]) -> List<Size> {
+  claim every at in result { at < nodes.size and nodes[at].is_switch() }
+  claim every at, node in nodes {
+    if node.is_switch() { result.has(Size(at)) }
+  }
+
+  claim every later in 0..result.size {
+    every earlier in 0..later { not outranks(nodes[result[later]], nodes[result[earlier]]) }
+  }
+
   var switches = List<Size>()
   for at, node in nodes {
     if node.is_switch() { switches.push(at) }
@@ -74,17 +96,21 @@ fn ranked_switches(nodes: [Node]) -> List<Size> {
   switches.sorted_by(at => (priority(nodes[at]), nodes[at].name[..]))
 }
 
-spec fn is_working_at(diagram: Diagram, failed: Size?, cable: Int, node: Int) -> Bool {
-  0 <= cable < diagram.cables.size
-    and not diagram.cables[cable].is_cut
-    and failed != cable
-    and (diagram.cables[cable].a.node == node or diagram.cables[cable].b.node == node)
-}
-
-spec fn lists_working(working: [List<Size>], diagram: Diagram, failed: Size?) -> Bool {
-  working.size == diagram.nodes.size and every node, cables in working {
-    every cable in cables { is_working_at(diagram, failed, cable, node) }
+// Returns each switch's position in that list.
+fn ranks_of(nodes: [Node], switches: [Size]) -> List<Size> {
+  proved require every at in switches { at < nodes.size }
+  proved require every at, node in nodes {
+    if node.is_switch() { switches.has(Size(at)) }
   }
+
+  claim result.size == nodes.size
+  claim every at, node in nodes {
+    if node.is_switch() { result[at] < switches.size and switches[result[at]] == at }
+  }
+
+  var ranks = List.filled(nodes.size, Size(0))
+  for rank, node in switches { ranks[node] = rank }
+  ranks
 }
 
 // Returns the cables of each node that aren't cut.
@@ -104,32 +130,33 @@ fn working_cables(diagram: Diagram, failed: Size?) -> List<List<Size>> {
 // Returns the tree that the switches would settle on. To see what would happen if one more cable
 // were cut, pass it as `failed`.
 pub fn elect(diagram: Diagram, failed: Size? = none) -> Tree {
-  claim result.fits(diagram, failed)
+  claim result.is_settled(diagram, failed)
 
   count = diagram.nodes.size
   var tree = Tree {
     uplinks: List<Uplink?>.filled(count, none),
     levels: List.filled(count, Size(0)),
+    roots: List.filled(count, Size(0)),
+    costs: List.filled(count, Size(0)),
   }
 
   working = working_cables(diagram, failed)
   switches = ranked_switches(diagram.nodes)
-  var ranks = List.filled(count, Size(0))
-  for rank, node in switches { ranks[node] = rank }
+  ranks = ranks_of(diagram.nodes, switches)
+  prove are_ranks(ranks, diagram.nodes)
+  for rank, root in switches {
+    invariant tree.is_settled_so_far(diagram, failed)
+    invariant are_all_offered([], diagram, failed, tree.levels, -1)
+    invariant every earlier in 0..rank { tree.levels[switches[earlier]] > 0 }
 
-  for root in switches {
     if tree.levels[root] == 0 { tree.grow(diagram, failed, working, ranks, root) }
   }
 
-  tree
-}
+  prove every node, cables in working { cables.is_empty() or tree.levels[node] > 0 } by {
+    has_joined(tree, diagram, failed, working, node)
+  }
 
-spec fn is_open(offer: Offer, diagram: Diagram, failed: Size?, levels: [Size]) -> Bool {
-  is_working_at(diagram, failed, offer.uplink.cable, offer.uplink.parent)
-    and joins(diagram.cables[offer.uplink.cable], offer.receiver, offer.uplink.parent)
-    and diagram.nodes[offer.uplink.parent].is_switch()
-    and offer.uplink.parent < levels.size
-    and levels[offer.uplink.parent] > 0
+  tree
 }
 
 // Adds all that's joined to `root`, cheapest first. Every cost is above 0, so a node has had all of
@@ -142,47 +169,130 @@ fn Tree.grow(
   ranks: [Size],
   root: Size,
 ) {
-  proved require @fits(diagram, failed) and lists_working(working, diagram, failed)
-  proved require root < @levels.size and @levels[root] == 0
-  claim @fits(diagram, failed)
+  proved require @is_settled_so_far(diagram, failed)
+    and are_all_offered([], diagram, failed, @levels, -1)
+  proved require lists_working(working, diagram, failed) and are_ranks(ranks, diagram.nodes)
+  proved require root < @levels.size and @levels[root] == 0 and diagram.nodes[root].is_switch()
+  proved require every at, node in diagram.nodes {
+    if outranks(node, diagram.nodes[root]) { @levels[at] > 0 }
+  }
 
-  var offers = Heap<Offer>(), newest = root, cost = 0
-  @levels[root] = 1
+  claim @is_settled_so_far(diagram, failed) and are_all_offered([], diagram, failed, @levels, -1)
+  claim every at, level in old @levels {
+    if level > 0 or at == root { @levels[at] > 0 }
+  }
+
+  var offers = Heap<Offer>(), newest = root
+  (@levels[root], @roots[root], @costs[root]) = (1, root, 0)
   loop {
-    invariant @fits(diagram, failed) and newest < @levels.size and @levels[newest] > 0
-    invariant every offer in offers.items() { is_open(offer, diagram, failed, @levels) }
+    invariant @is_growing(diagram, failed, newest) and is_heap(offers.items(), is_better)
+    invariant every offer in offers.items() { @backs(offer, diagram, failed, ranks, newest) }
+    invariant are_all_offered(offers.items(), diagram, failed, @levels, newest)
+    invariant every at, level in old @levels {
+      if level > 0 or at == root { @levels[at] > 0 }
+    }
 
-    if diagram.nodes[newest].is_switch() {
-      for at in working[newest] {
-        cable = diagram.cables[at]
-        receiver = cable.far_end(newest).node
-        if @levels[receiver] > 0 or not would_use(diagram, receiver, at, working[receiver]) {
-          continue
-        }
+    @send_offers(edit offers, diagram, failed, working, ranks, newest)
+    best = take_best(edit offers, @levels) else return
+    spec before = self
+    (node, parent) = (best.receiver, best.uplink.parent)
+    @uplinks[node] = best.uplink
+    @levels[node] = @levels[parent] + 1
+    (@roots[node], @costs[node]) = (@roots[parent], best.cost)
+    proof keeps_growing(before, self, best, offers.items(), diagram, failed, ranks, newest)
+    newest = node
+  }
+}
 
-        offer = Offer {
-          cost: cost + cable.speed.cost,
-          sender_rank: ranks[newest],
-          sender_port: cable.near_end(newest).number,
-          uplink: Uplink { cable: at, parent: newest },
-          receiver,
-        }
+// Has the newest node make an offer to each neighbor that hasn't joined, unless it's a device.
+fn Tree.send_offers(
+  self,
+  edit offers: Heap<Offer>,
+  diagram: Diagram,
+  failed: Size?,
+  working: [List<Size>],
+  ranks: [Size],
+  newest: Size,
+) {
+  proved require @fits(diagram, failed) and lists_working(working, diagram, failed)
+  proved require ranks.size == @levels.size and newest < @levels.size and @levels[newest] > 0
+  proved require is_heap(offers.items(), is_better)
+  proved require every offer in offers.items() { @backs(offer, diagram, failed, ranks, newest) }
+  proved require are_all_offered(offers.items(), diagram, failed, @levels, newest)
+  claim is_heap(offers.items(), is_better)
+  claim every offer in offers.items() { @backs(offer, diagram, failed, ranks, newest) }
+  claim are_all_offered(offers.items(), diagram, failed, @levels, -1)
 
-        offers.push(offer, is_better)
+  if not diagram.nodes[newest].is_switch() { return }
+  for done, at in working[newest] {
+    invariant is_heap(offers.items(), is_better)
+    invariant every offer in offers.items() { @backs(offer, diagram, failed, ranks, newest) }
+    invariant are_all_offered(offers.items(), diagram, failed, @levels, newest)
+    invariant every sent in working[newest][..done] {
+      if is_way_in(diagram, failed, @levels, sent, newest) {
+        has_offer(offers.items(), sent, newest)
       }
     }
 
-    while offers.peek() is some(best) and @levels[best.receiver] > 0 { offers.pop(is_better) }
+    cable = diagram.cables[at]
+    receiver = cable.far_end(newest).node
+    if @levels[receiver] > 0 or not would_use(diagram, failed, working, receiver, at) { continue }
 
-    best = offers.pop(is_better) else return
-    @uplinks[best.receiver] = best.uplink
-    @levels[best.receiver] = @levels[best.uplink.parent] + 1
-    (newest, cost) = (best.receiver, best.cost)
+    offer = Offer {
+      cost: @costs[newest] + cable.speed.cost,
+      sender_rank: ranks[newest],
+      sender_port: cable.near_end(newest).number,
+      uplink: Uplink { cable: at, parent: newest },
+      receiver,
+    }
+
+    offers.push(offer, is_better)
+  }
+}
+
+// Removes the best offer to a node that hasn't joined, and drops any better ones to nodes that
+// have.
+fn take_best(edit offers: Heap<Offer>, levels: [Size]) -> Offer? {
+  proved require is_heap(offers.items(), is_better)
+  proved require every offer in offers.items() { offer.receiver < levels.size }
+  claim is_heap(offers.items(), is_better)
+  claim every offer in offers.items() { (old offers).items().has(offer) }
+  claim if result is some(best) {
+    (old offers).items().has(best)
+      and levels[best.receiver] == 0
+      and every offer in offers.items() { not is_better(offer, best) }
+  }
+
+  claim every offer in (old offers).items() {
+    levels[offer.receiver] > 0
+      or result == offer
+      or (result is not none and offers.items().has(offer))
+  }
+
+  loop {
+    invariant is_heap(offers.items(), is_better)
+    invariant every offer in offers.items() { (old offers).items().has(offer) }
+    invariant every offer in (old offers).items() {
+      levels[offer.receiver] > 0 or offers.items().has(offer)
+    }
+
+    best = try offers.pop(is_better)
+    if levels[best.receiver] == 0 { return best }
   }
 }
 
 // A device with several cables uses the first port that's working, and keeps the rest as spares.
-fn would_use(diagram: Diagram, node: Size, cable: Size, working: [Size]) -> Bool {
+fn would_use(
+  diagram: Diagram,
+  failed: Size?,
+  working: [List<Size>],
+  node: Size,
+  cable: Size,
+) -> Bool {
+  proved require lists_working(working, diagram, failed)
+    and is_working_at(diagram, failed, cable, node)
+  claim result == may_use(diagram, failed, node, cable)
+
   diagram.nodes[node].is_switch()
-    or working.min_by(at => diagram.cables[at].near_end(node).number) == cable
+    or working[node].min_by(at => diagram.cables[at].near_end(node).number) == cable
 }
