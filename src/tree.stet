@@ -1,8 +1,8 @@
 // Works out which cables are active and which are idled, as the spanning tree protocol does. Like
 // the protocol, it pays no attention to the networks that a port allows.
-part protocol, proofs/growing, proofs/joined, proofs/no_loop
+part protocol, proofs/growing, proofs/joined, proofs/no_loop, proofs/same_links
 
-import ./diagram { Cable, Diagram, Node, PortNumber }
+import ./diagram { Cable, Diagram, End, Node, PortNumber }
 
 // The cable by which a node gets toward its root, and the switch at its other end.
 pub data Uplink { cable: Size, parent: Size }
