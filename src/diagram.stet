@@ -186,7 +186,21 @@ pub fn Diagram.put_network(edit self, at: Size?, network: Network) {
   @networks.sort_by(other => other.id)
 }
 
-pub fn Diagram.set_cut(edit self, cable: Size, is_cut: Bool) { @cables[cable].is_cut = is_cut }
+// This is `before` with one cable cut or mended.
+pub spec fn Diagram.is_with_cut(self, before: Diagram, cable: Int, is_cut: Bool) -> Bool {
+  @nodes == before.nodes
+    and @networks == before.networks
+    and @cables.size == before.cables.size
+    and every at, was in before.cables {
+      @cables[at] == if at == cable { Cable { ..was, is_cut } } else { was }
+    }
+}
+
+pub fn Diagram.set_cut(edit self, cable: Size, is_cut: Bool) {
+  claim @is_with_cut(old self, cable, is_cut)
+
+  @cables[cable].is_cut = is_cut
+}
 
 pub fn Diagram.remove_cable(edit self, at: Size) { _ = @cables.remove(at) }
 

@@ -1,8 +1,11 @@
 // Works out what one more cut would do to a network. It elects the tree again, because a spare that
 // allows the network is no help if the switches would choose another.
+part proofs/forecasts
+
+import ./allowed { NetworkId }
 import ./diagram { Diagram, Network }
-import ./reach { both_ports_allow, is_reach, reached_nodes }
-import ./tree { Tree, elect }
+import ./reach { both_ports_allow, is_reach, is_sealed, reached_nodes }
+import ./tree { Tree, elect, has_one_outcome, treats_failed_as_cut }
 
 pub data Failover {
   // The nodes that have the network now, and would lose it.
@@ -30,6 +33,63 @@ pub spec fn is_fit_spare(diagram: Diagram, tree: Tree, network: Network, cable: 
     and not tree.has_link(diagram, cable)
 }
 
+// The network can't get out of this group of nodes, unless it's by the spare.
+pub spec fn is_sealed_without(
+  group: [Bool],
+  diagram: Diagram,
+  tree: Tree,
+  id: NetworkId,
+  spare: Size?,
+) -> Bool {
+  group.size == diagram.nodes.size and every at, cable in diagram.cables {
+    if spare != at and tree.has_link(diagram, at) and both_ports_allow(cable, id) {
+      group[cable.a.node] == group[cable.b.node]
+    }
+  }
+}
+
+pub spec fn reaches_without(
+  diagram: Diagram,
+  tree: Tree,
+  network: Network,
+  spare: Size?,
+  node: Int,
+) -> Bool {
+  every group: List<Bool> {
+    if is_sealed_without(group, diagram, tree, network.id, spare) and group[network.source] {
+      group[node]
+    }
+  }
+}
+
+// With the failed cable cut and the switches settled again, the network would reach the node. If
+// there's a `spare`, it would do so without crossing that.
+pub spec fn would_reach(
+  diagram: Diagram,
+  network: Network,
+  failed: Size,
+  spare: Size?,
+  node: Int,
+) -> Bool {
+  opaque
+  every next: Tree {
+    if next.is_settled(diagram, failed) { reaches_without(diagram, next, network, spare, node) }
+  }
+}
+
+// These are exactly the nodes that have the network, and wouldn't after the cut.
+pub spec fn are_lost(
+  lost: [Size],
+  diagram: Diagram,
+  network: Network,
+  reached: [Bool],
+  failed: Size,
+) -> Bool {
+  (every node in lost { node < reached.size }) and every node, is_reached in reached {
+    lost.has(Size(node)) == (is_reached and not would_reach(diagram, network, failed, none, node))
+  }
+}
+
 // `tree` and `reached` are how things stand before the cut.
 pub fn predict(
   diagram: Diagram,
@@ -40,6 +100,8 @@ pub fn predict(
 ) -> Failover {
   proved require tree.fits(diagram, none) and network.source < diagram.nodes.size
   proved require reached.size == diagram.nodes.size
+
+  claim are_lost(result.lost, diagram, network, reached, failed)
 
   // A backup that lacks the network is never counted.
   claim every backup in result.backups { is_fit_spare(diagram, tree, network, backup) }
@@ -59,6 +121,7 @@ pub fn predict(
 
   next = elect(diagram, failed)
   still_reached = reached_nodes(diagram, next, network)
+  proof ignores_unused(diagram, network, failed, none, next, still_reached)
   var lost = List<Size>(), backups = List<Size>(), misfits = List<Size>()
   for node, was_reached in reached {
     if was_reached and not still_reached[node] { lost.push(node) }

@@ -60,6 +60,43 @@ pub proof fn chooses_same_links(one: Election, at: Size, other: Election, twin: 
   same_uplink(other, b, twin, one, cable.b.node, at)
 }
 
+// So one diagram has just one set of active links.
+pub proof fn has_one_outcome(diagram: Diagram, failed: Size?, tree: Tree, other_tree: Tree) {
+  require tree.is_settled(diagram, failed) and other_tree.is_settled(diagram, failed)
+  claim every at in 0..diagram.cables.size {
+    tree.has_link(diagram, at) == other_tree.has_link(diagram, at)
+  }
+
+  (one, other) =
+    (Election { diagram, failed, tree }, Election { diagram, failed, tree: other_tree })
+  prove every at in 0..diagram.cables.size {
+    if is_working(diagram, failed, at) { has_twin(one, at, other) and has_twin(other, at, one) }
+  } by {
+    prove is_same_cable(diagram, at, diagram, at)
+  }
+
+  prove every at in 0..diagram.cables.size {
+    if is_working(diagram, failed, at) {
+      tree.has_link(diagram, at) == other_tree.has_link(diagram, at)
+    }
+  } by {
+    chooses_same_links(one, Size(at), other, Size(at))
+  }
+}
+
+// Passing a cable as `failed` is the same as cutting it.
+pub proof fn treats_failed_as_cut(diagram: Diagram, failed: Size, after: Diagram, tree: Tree) {
+  require after.is_with_cut(diagram, failed, true) and tree.is_settled(after, none)
+  claim tree.is_settled(diagram, failed)
+}
+
+// Cutting a cable that isn't active changes no links.
+pub proof fn ignores_idle_cut(diagram: Diagram, failed: Size, tree: Tree) {
+  require tree.is_settled(diagram, none) and failed < diagram.cables.size
+  require not tree.has_link(diagram, failed)
+  claim tree.is_settled(diagram, failed)
+}
+
 spec fn are_twins(one: Election, node: Int, other: Election, twin: Int) -> Bool {
   0 <= node < one.diagram.nodes.size
     and 0 <= twin < other.diagram.nodes.size
