@@ -1,10 +1,10 @@
 // Works out what one more cut would do to a network. It elects the tree again, because a spare that
 // allows the network is no help if the switches would choose another.
-part proofs/forecasts
+part proofs/backups, proofs/forecasts
 
 import ./allowed { NetworkId }
 import ./diagram { Diagram, Network }
-import ./reach { both_ports_allow, is_reach, is_sealed, reached_nodes }
+import ./reach { both_ports_allow, is_reach, is_sealed, reached_nodes, top }
 import ./tree { Tree, elect, has_one_outcome, treats_failed_as_cut }
 
 pub data Failover {
@@ -90,6 +90,38 @@ pub spec fn are_lost(
   }
 }
 
+// The cable is idle now, and after the cut someone who has the network would depend on it.
+pub spec fn would_save(
+  diagram: Diagram,
+  tree: Tree,
+  network: Network,
+  reached: [Bool],
+  failed: Size,
+  spare: Size,
+) -> Bool {
+  opaque
+  not tree.has_link(diagram, spare) and any node, is_reached in reached {
+    is_reached and not would_reach(diagram, network, failed, spare, node)
+  }
+}
+
+// The backups are exactly the spares that would save someone, provided that nobody is lost.
+pub spec fn Failover.is_exact(
+  self,
+  diagram: Diagram,
+  tree: Tree,
+  network: Network,
+  reached: [Bool],
+  failed: Size,
+) -> Bool {
+  are_lost(@lost, diagram, network, reached, failed)
+    and (every backup in @backups { is_fit_spare(diagram, tree, network, backup) })
+    and every spare in 0..diagram.cables.size {
+      @backups.has(Size(spare))
+        == (@lost.is_empty() and would_save(diagram, tree, network, reached, failed, Size(spare)))
+    }
+}
+
 // `tree` and `reached` are how things stand before the cut.
 pub fn predict(
   diagram: Diagram,
@@ -100,8 +132,8 @@ pub fn predict(
 ) -> Failover {
   proved require tree.fits(diagram, none) and network.source < diagram.nodes.size
   proved require reached.size == diagram.nodes.size
-
-  claim are_lost(result.lost, diagram, network, reached, failed)
+  proved require reached[network.source]
+  claim result.is_exact(diagram, tree, network, reached, failed)
 
   // A backup that lacks the network is never counted.
   claim every backup in result.backups { is_fit_spare(diagram, tree, network, backup) }
@@ -127,8 +159,24 @@ pub fn predict(
     if was_reached and not still_reached[node] { lost.push(node) }
   }
 
+  prove are_lost(lost, diagram, network, reached, failed)
   for node, uplink in next.uplinks {
+    invariant every backup in backups {
+      is_fit_spare(diagram, tree, network, backup)
+        and lost.is_empty()
+        and would_save(diagram, tree, network, reached, failed, backup)
+    }
+
+    invariant every earlier in 0..node {
+      if lost.is_empty()
+          and next.uplinks[earlier] is some(up)
+          and would_save(diagram, tree, network, reached, failed, up.cable) {
+        backups.has(up.cable)
+      }
+    }
+
     up = uplink else continue
+    proof saves_if_needed(diagram, tree, network, reached, failed, next, still_reached, node)
     if tree.is_active(diagram, up.cable) { continue }
     if not diagram.cables[up.cable].allows(network.id) {
       misfits.push(up.cable)
@@ -137,11 +185,27 @@ pub fn predict(
     }
   }
 
+  prove every spare in 0..diagram.cables.size {
+    if lost.is_empty() and not next.has_link(diagram, spare) {
+      not would_save(diagram, tree, network, reached, failed, Size(spare))
+    }
+  } by {
+    ignores_unused(diagram, network, failed, Size(spare), next, still_reached)
+  }
+
   Failover { lost, backups, misfits }
+}
+
+spec fn is_split(tree: Tree, is_member: [Bool], node: Int) -> Bool {
+  (any member in 0..is_member.size { is_member[member] and tree.descends(member, node) })
+    and any member in 0..is_member.size { is_member[member] and not tree.descends(member, node) }
 }
 
 // A node's uplink is needed if some of the members are on each side of it.
 fn is_needed(tree: Tree, is_member: [Bool], node: Size) -> Bool {
+  proved require is_member.size == tree.levels.size and node < tree.levels.size
+  claim result == is_split(tree, is_member, node)
+
   var has_below = false, has_elsewhere = false
   for member in 0..is_member.size {
     if not is_member[member] { continue }

@@ -44,7 +44,7 @@ pub fn reached_nodes(diagram: Diagram, tree: Tree, network: Network) -> List<Boo
   List.filled_by(diagram.nodes.size, node => climb(diagram, tree, network.id, node) == source_top)
 }
 
-spec fn top(diagram: Diagram, tree: Tree, id: NetworkId, node: Int) -> Int {
+pub spec fn top(diagram: Diagram, tree: Tree, id: NetworkId, node: Int) -> Int {
   require tree.fits(diagram, none) and 0 <= node < diagram.nodes.size
   decreases tree.levels[node]
 

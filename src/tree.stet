@@ -15,6 +15,11 @@ pub type Tree {
   roots: List<Size>,
   costs: List<Size>,  // of the way to the root
 }
+  claim @uplinks.size == @levels.size and every node, uplink in @uplinks {
+    if uplink is some(up) {
+      up.parent < @levels.size and @levels[up.parent] < @levels[node]
+    }
+  }
 
 pub spec fn joins(cable: Cable, one: Int, other: Int) -> Bool {
   (cable.a.node == one and cable.b.node == other) or (cable.a.node == other and cable.b.node == one)
@@ -51,10 +56,26 @@ pub fn Tree.is_active(self, diagram: Diagram, cable: Size) -> Bool {
     or @uplinks[diagram.cables[cable].b.node]?.cable == cable
 }
 
+pub spec fn Tree.descends(self, node: Int, branch: Int) -> Bool {
+  require 0 <= node < @levels.size and 0 <= branch < @levels.size
+  claim if result { @levels[node] >= @levels[branch] }
+  decreases @levels[node]
+
+  node == branch or (@uplinks[node] is some(up) and @descends(up.parent, branch))
+}
+
 // Returns whether `node` is `branch`, or gets to its root through `branch`.
 pub fn Tree.is_under(self, node: Size, branch: Size) -> Bool {
+  require node < @levels.size and branch < @levels.size
+  claim result == @descends(node, branch)
+
   var at = node
-  while @levels[at] > @levels[branch] and @uplinks[at] is some(up) { at = up.parent }
+  while @levels[at] > @levels[branch] and @uplinks[at] is some(up) {
+    invariant at < @levels.size and @descends(at, branch) == @descends(node, branch)
+
+    at = up.parent
+  }
+
   at == branch
 }
 
