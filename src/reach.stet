@@ -92,16 +92,23 @@ pub fn stranded_nodes(diagram: Diagram, id: NetworkId, reached: [Bool]) -> List<
   claim are_stranded(result, diagram, id, reached)
   require reached.size == diagram.nodes.size
 
-  var is_stranded = List.filled(diagram.nodes.size, false)
+  var marks = List.filled(diagram.nodes.size, false)
   for cable in diagram.cables {
-    if cable.a.allows.has(id) and not reached[cable.a.node] { is_stranded[cable.a.node] = true }
-    if cable.b.allows.has(id) and not reached[cable.b.node] { is_stranded[cable.b.node] = true }
+    if cable.a.allows.has(id) and not reached[cable.a.node] { marks[cable.a.node] = true }
+    if cable.b.allows.has(id) and not reached[cable.b.node] { marks[cable.b.node] = true }
   }
 
-  is_stranded
+  marks
 }
 
 spec fn has_port(cable: Cable, node: Int, id: NetworkId) -> Bool {
   (cable.a.node == node and lists(cable.a.allows, id))
     or (cable.b.node == node and lists(cable.b.allows, id))
+}
+
+// The node has a port for the network, but some sealed group has the source and not the node.
+pub spec fn is_stranded(diagram: Diagram, tree: Tree, network: Network, node: Int) -> Bool {
+  (any cable in diagram.cables { has_port(cable, node, network.id) }) and any group: List<Bool> {
+    is_sealed(group, diagram, tree, network.id) and group[network.source] and not group[node]
+  }
 }

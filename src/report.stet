@@ -31,7 +31,7 @@ pub fn findings(diagram: Diagram) -> Text {
 }
 
 fn network_section(diagram: Diagram, tree: Tree, network: Network) -> Text {
-  proved require tree.fits(diagram, none) and network.source < diagram.nodes.size
+  proved require tree.is_settled(diagram, none) and network.source < diagram.nodes.size
 
   found = survey.of_network(diagram, tree, network)
   stranded = marked(found.stranded)

@@ -1,8 +1,12 @@
 // All that the screen and the export say about a diagram, with one network lit or none.
+part proofs/untried
+
 import ./diagram { Cable, Diagram, Network }
-import ./failover { Failover, is_fit_spare, predict }
-import ./reach { are_stranded, both_ports_allow, is_reach, reached_nodes, stranded_nodes }
-import ./tree { Tree }
+import ./failover { Failover, ignores_unused, is_fit_spare, predict, would_reach, would_save }
+import ./reach {
+  are_stranded, both_ports_allow, is_reach, is_stranded, reached_nodes, stranded_nodes,
+}
+import ./tree { Tree, ignores_idle_cut }
 
 // With no network lit, a cable is just cut, active or idle.
 pub table Status | meaning: Str {
@@ -28,15 +32,31 @@ pub data Survey {
 }
 
 // With no network lit, a node is stranded if it's stranded from any of them.
+pub spec fn Survey.is_overview(self, diagram: Diagram, tree: Tree) -> Bool {
+  @statuses.size == diagram.cables.size
+    and (every at, status in @statuses {
+      status is :cut | :active | :idle
+        and (status is :cut) == diagram.cables[at].is_cut
+        and (status is :active) == tree.has_link(diagram, at)
+    })
+    and @stranded.size == diagram.nodes.size
+    and (every node, is_marked in @stranded {
+      is_marked == any network in diagram.networks { is_stranded(diagram, tree, network, node) }
+    })
+    and @reached.size == diagram.nodes.size
+    and not @reached.has(true)
+    and @risks.is_empty()
+    and @rescues.is_empty()
+}
+
 pub fn overview(diagram: Diagram, tree: Tree) -> Survey {
   proved require tree.fits(diagram, none)
-  claim result.statuses.size == diagram.cables.size
-  claim every at, status in result.statuses { (status is :active) == tree.has_link(diagram, at) }
+  claim result.is_overview(diagram, tree)
 
   var stranded = List.filled(diagram.nodes.size, false)
   for network in diagram.networks {
-    for node, is_stranded in stranded_from(diagram, tree, network) {
-      if is_stranded { stranded[node] = true }
+    for node, is_marked in stranded_from(diagram, tree, network) {
+      if is_marked { stranded[node] = true }
     }
   }
 
@@ -51,6 +71,8 @@ pub fn link_status(diagram: Diagram, tree: Tree, cable: Size) -> Status {
 
 pub fn stranded_from(diagram: Diagram, tree: Tree, network: Network) -> List<Bool> {
   proved require tree.fits(diagram, none) and network.source < diagram.nodes.size
+  claim result.size == diagram.nodes.size
+  claim every node, is_marked in result { is_marked == is_stranded(diagram, tree, network, node) }
 
   stranded_nodes(diagram, network.id, reached_nodes(diagram, tree, network))
 }
@@ -63,10 +85,124 @@ spec fn is_honest(status: Status, diagram: Diagram, tree: Tree, network: Network
     and (if status is :backup { is_fit_spare(diagram, tree, network, at) })
 }
 
+// The cable is the only one of a device that isn't the source.
+spec fn is_lone(diagram: Diagram, network: Network, cable: Cable) -> Bool {
+  any node in [cable.a.node, cable.b.node] {
+    not diagram.nodes[node].is_switch()
+      and node != network.source
+      and diagram.cables.count(other => other.touches(node)) == 1
+  }
+}
+
+spec fn lists(trials: [Trial], cable: Int) -> Bool {
+  any trial in trials { trial.cable == cable }
+}
+
+// Nobody would lose the network by this cut, and no spare would be needed.
+spec fn is_harmless(
+  diagram: Diagram,
+  tree: Tree,
+  network: Network,
+  reached: [Bool],
+  cable: Size,
+) -> Bool {
+  opaque
+  (every node, is_reached in reached {
+    if is_reached { would_reach(diagram, network, cable, none, node) }
+  })
+    and every spare in 0..diagram.cables.size {
+      not would_save(diagram, tree, network, reached, cable, Size(spare))
+    }
+}
+
+spec fn Trial.is_true(
+  self,
+  diagram: Diagram,
+  tree: Tree,
+  network: Network,
+  reached: [Bool],
+) -> Bool {
+  opaque
+  @cable < diagram.cables.size
+    and tree.has_link(diagram, @cable)
+    and not is_lone(diagram, network, diagram.cables[@cable])
+    and @failover.is_exact(diagram, tree, network, reached, @cable)
+}
+
+spec fn are_true_trials(
+  risks: [Trial],
+  rescues: [Trial],
+  diagram: Diagram,
+  tree: Tree,
+  network: Network,
+  reached: [Bool],
+) -> Bool {
+  (every risk in risks {
+    risk.is_true(diagram, tree, network, reached) and not risk.failover.lost.is_empty()
+  })
+    and every rescue in rescues {
+      rescue.is_true(diagram, tree, network, reached)
+        and rescue.failover.lost.is_empty()
+        and not rescue.failover.backups.is_empty()
+    }
+}
+
+// Each cable that's listed has a true prediction, and each that isn't is lone or harmless.
+spec fn are_all_trials(
+  risks: [Trial],
+  rescues: [Trial],
+  diagram: Diagram,
+  tree: Tree,
+  network: Network,
+  reached: [Bool],
+) -> Bool {
+  are_true_trials(risks, rescues, diagram, tree, network, reached)
+    and every at, cable in diagram.cables {
+      lists(risks, at)
+        or lists(rescues, at)
+        or is_lone(diagram, network, cable)
+        or is_harmless(diagram, tree, network, reached, Size(at))
+    }
+}
+
+// Says what each status means, for a cable's two ends and the cuts that it would make up for.
+spec fn Survey.has_true_status(
+  self,
+  diagram: Diagram,
+  tree: Tree,
+  network: Network,
+  at: Int,
+) -> Bool {
+  cable = diagram.cables[at]
+  (is_active, allows) = (tree.has_link(diagram, at), both_ports_allow(cable, network.id))
+  is_spare = not is_active and not cable.is_cut
+  saves = any rescue in @rescues { rescue.failover.backups.has(Size(at)) }
+  (has_a, has_b) = (@reached[cable.a.node], @reached[cable.b.node])
+  match @statuses[at] {
+    :cut => cable.is_cut
+    :carrying => is_active and allows and has_a and has_b
+    :active => is_active and allows and not has_a and not has_b
+    :blocking => is_active and not allows
+    :misfit => is_spare and not allows
+    :backup => is_spare and allows and saves
+    :passed_over => is_spare and allows and not saves and has_a != has_b
+    :idle => is_spare and allows and not saves and has_a == has_b
+  }
+}
+
+pub spec fn Survey.is_of_network(self, diagram: Diagram, tree: Tree, network: Network) -> Bool {
+  is_reach(@reached, diagram, tree, network)
+    and are_stranded(@stranded, diagram, network.id, @reached)
+    and are_all_trials(@risks, @rescues, diagram, tree, network, @reached)
+    and @statuses.size == diagram.cables.size
+    and every at in 0..diagram.cables.size { @has_true_status(diagram, tree, network, at) }
+}
+
 pub fn of_network(diagram: Diagram, tree: Tree, network: Network) -> Survey {
-  proved require tree.fits(diagram, none) and network.source < diagram.nodes.size
-  claim is_reach(result.reached, diagram, tree, network)
-  claim are_stranded(result.stranded, diagram, network.id, result.reached)
+  proved require tree.is_settled(diagram, none) and network.source < diagram.nodes.size
+  claim result.is_of_network(diagram, tree, network)
+
+  // A spare that lacks the network is never counted as protection.
   claim every trial in result.rescues {
     trial.failover.lost.is_empty()
       and every backup in trial.failover.backups { is_fit_spare(diagram, tree, network, backup) }
@@ -76,16 +212,7 @@ pub fn of_network(diagram: Diagram, tree: Tree, network: Network) -> Survey {
   claim every at, status in result.statuses { is_honest(status, diagram, tree, network, at) }
 
   reached = reached_nodes(diagram, tree, network)
-  var risks = List<Trial>(), rescues = List<Trial>()
-  for cable in cables_to_try(diagram, tree, network) {
-    trial = Trial { cable, failover: predict(diagram, tree, network, reached, cable) }
-    if not trial.failover.lost.is_empty() {
-      risks.push(trial)
-    } else if not trial.failover.backups.is_empty() {
-      rescues.push(trial)
-    }
-  }
-
+  (risks, rescues) = try_cuts(diagram, tree, network, reached)
   backups = Set.of(rescues.flat_map(trial => copy trial.failover.backups))
   statuses = List<Status>.filled_by(diagram.cables.size, at => {
     cable = diagram.cables[at]
@@ -108,6 +235,45 @@ pub fn of_network(diagram: Diagram, tree: Tree, network: Network) -> Survey {
   }
 }
 
+// Returns the cuts that would strand someone, and those that a spare would make up for.
+fn try_cuts(
+  diagram: Diagram,
+  tree: Tree,
+  network: Network,
+  reached: [Bool],
+) -> (List<Trial>, List<Trial>) {
+  proved require tree.is_settled(diagram, none) and network.source < diagram.nodes.size
+  proved require is_reach(reached, diagram, tree, network)
+  claim are_all_trials(result.0, result.1, diagram, tree, network, reached)
+
+  var risks = List<Trial>(), rescues = List<Trial>()
+  tried = cables_to_try(diagram, tree, network)
+  for done, cable in tried {
+    invariant are_true_trials(risks, rescues, diagram, tree, network, reached)
+    invariant every at in tried[..done] {
+      lists(risks, at) or lists(rescues, at) or is_harmless(diagram, tree, network, reached, at)
+    }
+
+    trial = Trial { cable, failover: predict(diagram, tree, network, reached, cable) }
+    prove trial.is_true(diagram, tree, network, reached)
+    if not trial.failover.lost.is_empty() {
+      risks.push(trial)
+    } else if not trial.failover.backups.is_empty() {
+      rescues.push(trial)
+    } else {
+      prove is_harmless(diagram, tree, network, reached, cable)
+    }
+  }
+
+  prove every at in 0..diagram.cables.size {
+    if not tree.has_link(diagram, at) { is_harmless(diagram, tree, network, reached, Size(at)) }
+  } by {
+    idle_cut_is_harmless(diagram, tree, network, reached, Size(at))
+  }
+
+  (risks, rescues)
+}
+
 table status_of(
   is_active: Bool,
   allows: Bool,
@@ -128,8 +294,18 @@ table status_of(
 // Returns the active cables, apart from those that are a device's only one. Cutting one of those
 // just strands that device, unless it's the source, and listing them would bury the real risks.
 fn cables_to_try(diagram: Diagram, tree: Tree, network: Network) -> List<Size> {
+  proved require tree.fits(diagram, none)
+  claim every at in result { at < diagram.cables.size }
+  claim every at, cable in diagram.cables {
+    result.has(Size(at)) == (tree.has_link(diagram, at) and not is_lone(diagram, network, cable))
+  }
+
   var cable_counts = List.filled(diagram.nodes.size, 0), chosen = List<Size>()
-  for cable in diagram.cables {
+  for at, cable in diagram.cables {
+    invariant cable_counts.size == diagram.nodes.size and every node, count in cable_counts {
+      count == diagram.cables[..at].count(other => other.touches(Size(node)))
+    }
+
     cable_counts[cable.a.node] += 1
     cable_counts[cable.b.node] += 1
   }
