@@ -158,8 +158,7 @@ pub fn App.toggle_cut(edit self) {
 fn cut_notice(before: Scene, after: Scene) -> Notice {
   var losses = List<Text>()
   for network in after.diagram.networks {
-    (was_stranded, is_stranded) = (before.stranded_from(network), after.stranded_from(network))
-    lost = words.marked(is_stranded).filter(node => not was_stranded[node])
+    lost = after.newly_stranded(before, network)
     if not lost.is_empty() {
       losses.push("{words.network_name(network)}: {words.short_node_list(after.diagram, lost)}.")
     }

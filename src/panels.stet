@@ -163,8 +163,8 @@ fn describe_cable(scene: Scene, at: Size) {
   ui.label("{describe_end(diagram, cable.a)}   {describe_end(diagram, cable.b)}")
 
   network = scene.lit_network() else return
-  if scene.tree.is_active(diagram, at) {
-    ui.text("If cut, {words.outcome(diagram, scene.if_cut(network, at))}")
+  if scene.tree.is_active(diagram, at) and scene.if_cut(at) is some(failover) {
+    ui.text("If cut, {words.outcome(diagram, failover)}")
   } else if status is :backup {
     covered = scene.survey.rescues.filter(trial => trial.failover.backups.has(at))
     ui.text("Protects {covered.map(trial => cable_name(diagram, trial.cable)).join(", ")}.")

@@ -108,6 +108,9 @@ spec fn has_port(cable: Cable, node: Int, id: NetworkId) -> Bool {
 
 // The node has a port for the network, but some sealed group has the source and not the node.
 pub spec fn is_stranded(diagram: Diagram, tree: Tree, network: Network, node: Int) -> Bool {
+  require tree.fits(diagram, none) and network.source < diagram.nodes.size
+  require 0 <= node < diagram.nodes.size
+
   (any cable in diagram.cables { has_port(cable, node, network.id) }) and any group: List<Bool> {
     is_sealed(group, diagram, tree, network.id) and group[network.source] and not group[node]
   }

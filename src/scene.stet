@@ -2,11 +2,12 @@
 import ./allowed { NetworkId }
 import ./diagram { Diagram, Network }
 import ./failover { Failover }
-import ./reach
+import ./reach { is_stranded }
 import ./routes { Route, route_cables }
 import ./signs { Signs }
 import ./survey { Survey }
 import ./tree { Tree, elect }
+import ./words
 
 pub type Scene {
   pub readonly diagram: Diagram,
@@ -17,15 +18,42 @@ pub type Scene {
   pub readonly routes: List<Route>,
   pub readonly signs: Signs,
 }
-  claim @tree.fits(@diagram, none)
+  // The results are never stale: they're true of this diagram, and of the network that's lit.
+  claim @tree.is_settled(@diagram, none)
+  claim if @lit is some(id) {
+    any network in @diagram.networks {
+      network.id == id and @survey.is_of_network(@diagram, @tree, network)
+    }
+  } else {
+    @survey.is_overview(@diagram, @tree)
+  }
+
+  claim @stranded_counts.size == @diagram.networks.size and every at, network in @diagram.networks {
+    @stranded_counts[at] == stranded_count(@diagram, @tree, network)
+  }
+
+spec fn stranded_count(diagram: Diagram, tree: Tree, network: Network) -> Int {
+  require tree.fits(diagram, none) and network.source < diagram.nodes.size
+
+  range_list(0, diagram.nodes.size).count(node => is_stranded(diagram, tree, network, node))
+}
 
 // No network is lit if the diagram doesn't have the one that's asked for.
+pub spec fn Scene.is_of(self, diagram: Diagram, lit: NetworkId?) -> Bool {
+  @diagram == diagram
+    and @lit == if diagram.networks.any(network => lit == network.id) { lit } else { none }
+}
+
 pub fn Scene.new(diagram: Diagram, lit: NetworkId?) -> Scene {
+  claim result.is_of(diagram, lit)
+
   with_routes(diagram, lit, route_cables(diagram))
 }
 
 // Returns what `Scene.new` would. Routing is slow, so this keeps the routes if nothing has moved.
 pub fn Scene.changed(self, diagram: Diagram, lit: NetworkId?) -> Scene {
+  claim result.is_of(diagram, lit)
+
   is_same_layout = diagram.nodes.map(node => node.spot) == @diagram.nodes.map(node => node.spot)
     and joined_nodes(diagram) == joined_nodes(@diagram)
   if is_same_layout { with_routes(diagram, lit, copy @routes) } else { Scene.new(diagram, lit) }
@@ -36,6 +64,8 @@ fn joined_nodes(diagram: Diagram) -> List<(Size, Size)> {
 }
 
 fn with_routes(diagram: Diagram, lit: NetworkId?, take routes: List<Route>) -> Scene {
+  claim result.is_of(diagram, lit)
+
   tree = elect(diagram)
   network = diagram.networks.first_where(network => lit == network.id)
   found = if network is some(chosen) {
@@ -44,25 +74,45 @@ fn with_routes(diagram: Diagram, lit: NetworkId?, take routes: List<Route>) -> S
     survey.overview(diagram, tree)
   }
 
-  stranded_counts: List<Size> = diagram.networks.map(
-    each => survey.stranded_from(diagram, tree, each).count(is_stranded => is_stranded)
-  )
+  stranded_counts = diagram.networks.map(each => count_stranded(diagram, tree, each))
   placed = signs.place(signs.tags(found), routes)
   Scene { diagram, lit: network?.id, tree, survey: found, stranded_counts, routes, signs: placed }
 }
 
+fn count_stranded(diagram: Diagram, tree: Tree, network: Network) -> Size {
+  proved require tree.fits(diagram, none) and network.source < diagram.nodes.size
+  claim result == stranded_count(diagram, tree, network)
+
+  survey.stranded_from(diagram, tree, network).count(is_marked => is_marked)
+}
+
 pub fn Scene.lit_network(self) -> Network? {
+  claim result?.id == @lit
+  claim if result is some(network) { @survey.is_of_network(@diagram, @tree, network) }
+
   @diagram.networks.first_where(network => @lit == network.id)
 }
 
-pub fn Scene.if_cut(self, network: Network, cable: Size) -> Failover {
-  require network.source < @diagram.nodes.size
+// Returns what cutting a cable would do to the lit network, if there is one.
+pub fn Scene.if_cut(self, cable: Size) -> Failover? {
+  claim (result is none) == (@lit is none)
+  claim if result is some(found) and @lit_network() is some(network) {
+    found.is_exact(@diagram, @tree, network, @survey.reached, cable)
+  }
 
-  failover.predict(@diagram, @tree, network, reach.reached_nodes(@diagram, @tree, network), cable)
+  failover.predict(@diagram, @tree, try @lit_network(), @survey.reached, cable)
 }
 
-pub fn Scene.stranded_from(self, network: Network) -> List<Bool> {
-  require network.source < @diagram.nodes.size
+// Returns the nodes that are stranded from a network here, and weren't in an earlier scene.
+pub fn Scene.newly_stranded(self, before: Scene, network: Network) -> List<Size> {
+  require network.source < @diagram.nodes.size and before.diagram.nodes.size == @diagram.nodes.size
+  claim every node in result { node < @diagram.nodes.size }
+  claim every node in 0..@diagram.nodes.size {
+    result.has(Size(node))
+      == (is_stranded(@diagram, @tree, network, node)
+        and not is_stranded(before.diagram, before.tree, network, node))
+  }
 
-  survey.stranded_from(@diagram, @tree, network)
+  was_marked = survey.stranded_from(before.diagram, before.tree, network)
+  words.marked(survey.stranded_from(@diagram, @tree, network)).filter(node => not was_marked[node])
 }

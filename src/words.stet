@@ -29,6 +29,9 @@ fn cable_list(diagram: Diagram, cables: [Size]) -> Text {
 
 // Returns the positions that are marked.
 pub fn marked(flags: [Bool]) -> List<Size> {
+  claim every at in result { at < flags.size }
+  claim every at, flag in flags { result.has(Size(at)) == flag }
+
   List<Size>.filled_by(flags.size, at => at).filter(at => flags[at])
 }
 
