@@ -32,6 +32,8 @@ pub type Scene {
     @stranded_counts[at] == stranded_count(@diagram, @tree, network)
   }
 
+  claim @signs.are_for(@survey, @routes)
+
 spec fn stranded_count(diagram: Diagram, tree: Tree, network: Network) -> Int {
   require tree.fits(diagram, none) and network.source < diagram.nodes.size
 
@@ -75,7 +77,7 @@ fn with_routes(diagram: Diagram, lit: NetworkId?, take routes: List<Route>) -> S
   }
 
   stranded_counts = diagram.networks.map(each => count_stranded(diagram, tree, each))
-  placed = signs.place(signs.tags(found), routes)
+  placed = signs.place(found, routes)
   Scene { diagram, lit: network?.id, tree, survey: found, stranded_counts, routes, signs: placed }
 }
 
