@@ -45,5 +45,5 @@
 - If the file can't be written, or another program has changed it, the screen says "Not saved". On
   leaving, the work then goes to unsaved-N.json in the working folder, or failing that to standard
   output, and the exit code is 1.
-- An export goes in the working folder. It asks before replacing a file, and never replaces the
-  diagram's own.
+- An export goes in the working folder. It asks before replacing a file, and never takes the
+  diagram's own, even before that has been saved.

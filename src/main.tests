@@ -147,3 +147,11 @@ test "an export never replaces the diagram, or leaves the working folder" {
   expect Fs.files.size == 1 and saved("site.json") == triangle()
   expect Stdout.out.contains("Not exported")
 }
+
+test "an export doesn't take the name of a diagram that isn't saved yet" {
+  run_as_written()
+  Stdin.after(1s, "w\x15site.json\r")
+  Stdin.after(2s, "score\rq")
+  expect main() == 0 and saved("site.json").nodes.size == 1
+  expect Stdout.out.contains("Not exported")
+}

@@ -43,7 +43,9 @@ pub fn write_export(name: Str, text: Str, may_replace: Bool, diagram_path: Path)
   }
 
   path: Path = "./{name}"
-  if io.is_same_file(path, diagram_path) {
+
+  // The first test sees through hard links, and the second works on a diagram that has no file yet.
+  if io.is_same_file(path, diagram_path) or io.is_within(path, diagram_path) {
     fail Refusal { message: "That's the diagram's own file." }
   }
 
