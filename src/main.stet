@@ -2,6 +2,7 @@
 //
 // Draws switches and cables on the terminal, and shows where each virtual network reaches.
 import cli
+import file_changes { Snapshot }
 import io
 import screen_io { ScreenIo }
 import system
@@ -13,6 +14,19 @@ import ./file_format
 import ./report
 import ./storage { Storage }
 import ./view
+
+// Nothing is removed or renamed. Apart from an export, a file is written only if it's new, or is as
+// this program last saw it.
+claim never uses files except [
+  file_changes.snapshot,
+  Snapshot.replace_if_unchanged,
+  io.save_new,
+  io.save,
+  io.is_same_file,
+  io.is_within,
+]
+
+claim never uses io.save except [storage.write_export]
 
 // Draws switches and cables, and shows where each virtual network reaches. The diagram is kept in
 // FILE, which needn't exist yet.
@@ -60,6 +74,8 @@ fn State.autosave(edit self, path: Path) {
 
 // If the file can't be written at the end, the work goes to another, or else to standard output.
 fn State.save_or_rescue(edit self, path: Path) {
+  claim if succeeds { (old self).is_saved() or Storage.save returned _ }
+
   if @is_saved() { return }
   @save(path) catch e {
     name = storage.rescue(@app.diagram()) catch _ {
@@ -97,6 +113,8 @@ fn export_if_asked(edit app: App, diagram_path: Path) {
 }
 
 fn run(file: cli.File) -> ui.Ending {
+  claim if succeeds { State.save_or_rescue returned _ }
+
   var state = load(file.path())
   options = ui.Options { uses_mouse: false, uses_alt: false }
   (ending, received) = terminal.full_screen(time_to_stop, screen => with ScreenIo = screen.io() {

@@ -1,4 +1,5 @@
 // These tests run the real main on a fake terminal. Time is simulated, so waiting takes no time.
+import sim
 import sockets { FakeSignals }
 import system { FakeDisk, FakeEnv, FakeLog, FakeStdin, FakeStdout }
 import tasks
@@ -120,12 +121,101 @@ test "a file that another program has changed is kept, and so is this diagram" {
   expect Fs.files["unsaved-1.json"] == "an earlier rescue"
 }
 
+test "whatever the disk does, the work is saved, or the user is told where it is" {
+  run_as_written()
+  io.save("site.json", file_format.encode(triangle()))
+  var state = load("site.json")
+  is_taken = each(false, true)
+  if is_taken {
+    io.save("site.json", file_format.encode(triangle_with_cut(1)))
+  }
+
+  // One change is saved as the program runs, and another as it ends.
+  told = simulate(() => {
+    state.app.cable = 0
+    state.app.toggle_cut()
+    state.save("site.json") catch _ {}
+    state.app.mend_all()
+    state.app.cable = 2
+    state.app.toggle_cut()
+    state.save_or_rescue("site.json") catch failure { return Text("{failure.message}") }
+    Text("")
+  })
+
+  Disk.restart(Sim.below(3))
+  work = triangle_with_cut(2)
+  if is_taken {
+    expect saved("site.json") == triangle_with_cut(1)
+  } else {
+    expect [triangle(), triangle_with_cut(0), work].has(saved("site.json"))
+  }
+
+  if told.is_empty() {
+    expect saved("site.json") == work
+  } else if told.contains("it's in unsaved-1.json") {
+    expect saved("unsaved-1.json") == work
+  } else {
+    expect told.contains("printed above") and Stdout.out.contains(file_format.encode(work))
+  }
+}
+
+test "saving recovers from a save that replaced the file and then failed" {
+  run_as_written()
+  io.save("site.json", file_format.encode(triangle()))
+  var (_, kept) = storage.load("site.json")
+  Fs.syncs_before_failure = 1  // The file's own sync works, and its folder's doesn't.
+  expect kept.save("site.json", triangle_with_cut(0)) fails io.Error { .. }
+  expect saved("site.json") == triangle_with_cut(0)
+
+  Fs.syncs_before_failure = none
+  cable = each(0, 1)
+  kept.save("site.json", triangle_with_cut(cable))
+  expect saved("site.json") == triangle_with_cut(cable)
+}
+
+test "after a panic in the view, what's saved is what was shown" {
+  run_as_written()
+  io.save("site.json", file_format.encode(triangle()))
+  Stdin.after(1s, "\t")
+  Stdin.after(2s, "x")
+  Stdin.after(3s, "0")
+  Stdin.after(5s, "\x03")
+  expect simulate(only: [:task_panic], () => main()) == 130
+
+  // A panic may undo the Tab or the x, but nothing undoes a cut that has been shown.
+  is_cut = Stdout.out.contains("·")  // Only a cut cable is dotted.
+  expect saved("site.json") == if is_cut { triangle_with_cut(0) } else { triangle() }
+}
+
+test "of three copies that save at once, one succeeds and the others are told" {
+  run_as_written()
+  if each(true, false) { io.save("site.json", file_format.encode(triangle())) }
+  copies = List.filled_by(3, _ => storage.load("site.json").1)
+  outcomes = simulate(only: [], () => tasks.map_index(3, at => {
+    var kept = copy copies[at]
+    kept.save("site.json", triangle_with_cut(at)) catch io.Error { reason: :changed, .. } {
+      return false
+    }
+
+    true
+  }))
+
+  expect outcomes.count(is_saved => is_saved) == 1
+  expect outcomes.find(true) is some(at) and saved("site.json") == triangle_with_cut(at)
+}
+
 // Runs the program on the triangle, with each group of keys a second after the last.
 fn run_with_keys(groups: [Str]) {
   run_as_written()
   io.save("site.json", file_format.encode(triangle()))
   for at, keys in groups { Stdin.after(1s * (at + 1), keys) }
   expect main() == 0
+}
+
+test "an undo and a redo are saved like any other change" {
+  is_redone = each(false, true)
+  run_with_keys(["\tx", "u", if is_redone { "U" } else { "j" }, "q"])
+  expect saved("site.json") == if is_redone { triangle_with_cut(0) } else { triangle() }
 }
 
 test "w exports the lit diagram with its port list" {

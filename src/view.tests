@@ -323,11 +323,13 @@ const phrases = [
 test "any keys leave a true picture of a diagram that can be saved, and undone" (seed: u32) {
   var desk = Desk.new(triangle(), (50, 16)), rng = random.new(seed)
   for _ in 0..25 {
+    (before, revision) = (copy desk.app.diagram(), desk.app.revision)
     desk.press(phrases[rng.below(phrases.size)])
     if rng.below(2) == 0 and desk.app.mode is not :browsing { desk.press(escape) }
 
     (shown, fresh) = (desk.app.scene, scene.Scene.new(desk.app.diagram(), desk.app.scene.lit))
     expect shown.survey == fresh.survey and shown.routes == fresh.routes
+    expect shown.diagram == before or desk.app.revision > revision  // Or main wouldn't save it.
     expect file_format.decode(file_format.encode(shown.diagram)) == shown.diagram
     if desk.app.cable is some(cable) {
       expect desk.app.node() is some(node) and shown.diagram.cables[cable].touches(node)
