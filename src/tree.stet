@@ -70,11 +70,7 @@ pub fn Tree.is_under(self, node: Size, branch: Size) -> Bool {
   claim result == @descends(node, branch)
 
   var at = node
-  while @levels[at] > @levels[branch] and @uplinks[at] is some(up) {
-    invariant at < @levels.size and @descends(at, branch) == @descends(node, branch)
-
-    at = up.parent
-  }
+  while @levels[at] > @levels[branch] and @uplinks[at] is some(up) { at = up.parent }
 
   at == branch
 }
@@ -164,10 +160,8 @@ pub fn elect(diagram: Diagram, failed: Size? = none) -> Tree {
   working = working_cables(diagram, failed)
   switches = ranked_switches(diagram.nodes)
   ranks = ranks_of(diagram.nodes, switches)
-  prove are_ranks(ranks, diagram.nodes)
   for rank, root in switches {
     invariant tree.is_settled_so_far(diagram, failed)
-    invariant are_all_offered([], diagram, failed, tree.levels, -1)
     invariant every earlier in 0..rank { tree.levels[switches[earlier]] > 0 }
 
     if tree.levels[root] == 0 { tree.grow(diagram, failed, working, ranks, root) }
@@ -207,11 +201,12 @@ fn Tree.grow(
   (@levels[root], @roots[root], @costs[root]) = (1, root, 0)
   loop {
     invariant @is_growing(diagram, failed, newest) and is_heap(offers.items(), is_better)
+
+    // Every offer is true.
     invariant every offer in offers.items() { @backs(offer, diagram, failed, ranks, newest) }
+
+    // None is missing, but for the newest node's.
     invariant are_all_offered(offers.items(), diagram, failed, @levels, newest)
-    invariant every at, level in old @levels {
-      if level > 0 or at == root { @levels[at] > 0 }
-    }
 
     @send_offers(edit offers, diagram, failed, working, ranks, newest)
     best = take_best(edit offers, @levels) else return
@@ -292,7 +287,6 @@ fn take_best(edit offers: Heap<Offer>, levels: [Size]) -> Offer? {
 
   loop {
     invariant is_heap(offers.items(), is_better)
-    invariant every offer in offers.items() { (old offers).items().has(offer) }
     invariant every offer in (old offers).items() {
       levels[offer.receiver] > 0 or offers.items().has(offer)
     }

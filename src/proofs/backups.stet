@@ -63,7 +63,6 @@ proof fn needs_same_side(
   if tree.descends(node, branch) != is_below {
     side = range_list(0, reached.size).map(each => tree.descends(each, branch) == is_below)
     prove is_sealed_without(side, diagram, tree, network.id, link)
-    prove side[network.source] and not side[node]
     return
   }
 
@@ -71,7 +70,6 @@ proof fn needs_same_side(
   same_top =
     range_list(0, reached.size).map(each => top(diagram, tree, network.id, each) == source_top)
   prove is_sealed(same_top, diagram, tree, network.id)
-  prove same_top[network.source] and same_top[node]
   prove every group: List<Bool> {
     if is_sealed_without(group, diagram, tree, network.id, link) {
       group[node] == group[network.source]

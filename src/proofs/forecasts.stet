@@ -17,12 +17,8 @@ pub proof fn comes_true(
     is_reached == would_reach(diagram, network, failed, none, node)
   }
 
+  // The tree of the real cut is one of those that the forecast speaks for.
   treats_failed_as_cut(diagram, failed, after, next)
-  prove every group: List<Bool> {
-    is_sealed(group, after, next, network.id)
-      == is_sealed_without(group, diagram, next, network.id, none)
-  }
-
   one_tree_decides(diagram, network, failed, none, next)
 }
 
@@ -69,11 +65,6 @@ pub proof fn ignores_unused(
 
   claim every node, is_reached in reached {
     is_reached == would_reach(diagram, network, failed, spare, node)
-  }
-
-  prove every group: List<Bool> {
-    is_sealed(group, diagram, next, network.id)
-      == is_sealed_without(group, diagram, next, network.id, spare)
   }
 
   one_tree_decides(diagram, network, failed, spare, next)

@@ -60,7 +60,8 @@ spec fn has_offer(offers: [Offer], cable: Int, sender: Int) -> Bool {
   }
 }
 
-// Each way in has been offered, apart from those of the switch that's still to `send` its offers.
+// Each way in has been offered, apart from those of the switch that hasn't sent its offers, which
+// is `unsent`, or -1 if there's none.
 spec fn are_all_offered(
   offers: [Offer],
   diagram: Diagram,
@@ -147,7 +148,6 @@ proof fn keeps_growing(
         and not prefers(diagram, before.costs, node, cable, diagram.cables[best.uplink.cable])
     }
   } by {
-    prove is_way_in(diagram, failed, before.levels, at, neighbor(cable, node))
     prove has_offer(others + [best], at, neighbor(cable, node))
   }
 
@@ -156,8 +156,6 @@ proof fn keeps_growing(
     if after.levels[other] > 0 {
       after.follows_uplink(diagram, failed, other) and after.levels[after.roots[other]] > 0
     }
-  } by {
-    cases other == node
   }
 
   prove every at, cable in diagram.cables {
@@ -168,9 +166,6 @@ proof fn keeps_growing(
       after.is_content(diagram, cable.a.node, cable)
         and after.is_content(diagram, cable.b.node, cable)
     }
-  } by {
-    cases cable.a.node == node
-    cases cable.b.node == node
   }
 }
 

@@ -27,7 +27,10 @@ pub proof fn joins_all_it_can(
       or (tree.uplinks[node] is some(up) and tree.has_link(diagram, up.cable))
   }
 
+  // Both ends have the same root, and active links lead there from each.
   stays_with_root(diagram, failed, tree, group, diagram.cables[at].a.node)
+
+  // This is the other end.
   stays_with_root(diagram, failed, tree, group, diagram.cables[at].b.node)
 }
 

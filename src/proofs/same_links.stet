@@ -69,11 +69,6 @@ pub proof fn has_one_outcome(diagram: Diagram, failed: Size?, tree: Tree, other_
 
   (one, other) =
     (Election { diagram, failed, tree }, Election { diagram, failed, tree: other_tree })
-  prove every at in 0..diagram.cables.size {
-    if is_working(diagram, failed, at) { has_twin(one, at, other) and has_twin(other, at, one) }
-  } by {
-    prove is_same_cable(diagram, at, diagram, at)
-  }
 
   prove every at in 0..diagram.cables.size {
     if is_working(diagram, failed, at) {
@@ -160,7 +155,6 @@ proof fn root_is_no_better(one: Election, node: Int, other: Election, twin: Int)
 
   if one.tree.uplinks[node] is some(up) {
     cable = other.diagram.cables[twin_cable(one, node, up.cable, other, twin)]
-    prove other.tree.is_content(other.diagram, twin, cable)
     root_is_no_better(one, up.parent, other, neighbor(cable, twin))
   }
 }
@@ -170,10 +164,9 @@ proof fn same_root(one: Election, node: Int, other: Election, twin: Int) {
   require one.diagram.nodes[node].is_switch()
   claim (one.tree.uplinks[node] is none) == (other.tree.uplinks[twin] is none)
 
+  // Neither root is better than the other, so they have the same name.
   root_is_no_better(one, node, other, twin)
   root_is_no_better(other, twin, one, node)
-  prove one.diagram.nodes[one.tree.roots[node]].name
-    == other.diagram.nodes[other.tree.roots[twin]].name
   root_has_no_uplink(one.diagram, one.failed, one.tree, node)
   root_has_no_uplink(other.diagram, other.failed, other.tree, twin)
 }

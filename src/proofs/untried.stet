@@ -13,6 +13,7 @@ proof fn idle_cut_is_harmless(
   require cable < diagram.cables.size and not tree.has_link(diagram, cable)
   claim is_harmless(diagram, tree, network, reached, cable)
 
+  // The tree from before the cut is still settled after it.
   ignores_idle_cut(diagram, cable, tree)
   ignores_unused(diagram, network, cable, none, tree, reached)
   prove every spare in 0..diagram.cables.size {
