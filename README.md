@@ -43,25 +43,56 @@ To judge protection, the program cuts each active cable in turn and chooses the 
 NOTES.md has the finer rules.
 
 ## What's proved
-These hold for every diagram:
+These hold for every diagram. They're about the answers that the program works out, and don't say
+that it never panics or how long it takes.
+
+**The links**
 - The active links never form a loop, and none of them is cut.
-- A lit network reaches exactly the nodes that its source can get to over active cables whose ports
-  both allow it. Its stranded nodes are exactly the others that have a port for it.
-- A spare is counted as a backup only if it's idle, isn't cut, and allows the network at both ports.
-- If the prediction for a cut is that nobody would lose the network, then everyone who has it would
-  still have a way to its source over working cables that allow it.
+- They join all the switches that working cables between switches could join, and each device that
+  has a working cable has an active one.
+- They follow the rules in NOTES.md: the best switch is the root, each other switch keeps its best
+  way there, and a device uses its lowest working port. Each speed's cost is only tested.
+- The same priorities always choose the same links. Two diagrams with the same names, priorities,
+  ports and speeds have the same active cables, however they were drawn.
+- No edit or file can give two nodes the same name or spot, or put two cables in one port.
+
+**A lit network**
+- It reaches exactly the nodes that its source can get to over active cables whose ports both allow
+  it. Its stranded nodes are exactly the others that have a port for it.
+- The prediction for a cut names exactly those who lose the network when that cable is really cut.
+- A cable is unprotected exactly when its cut would strand someone, apart from the only cable of a
+  device that isn't the source. One that's listed as protected keeps everyone on the network.
+- A protected cable's backups are exactly the idle cables that someone would then depend on. A spare
+  that's cut, or lacks the network at either port, is never among them.
+- Each cable's status is right. It's carrying only if it's active, allows the network and is within
+  its reach, and it "would save it" only if it's the backup of some cut.
+
+**What the screen is drawn from**
+- Those results, the stranded count of each network, and the stranded when none is lit are always
+  those of the diagram and the network that are being shown.
+- The notice after a cut is made from exactly the nodes that weren't stranded before and now are.
+- Each `X`, `▲`, `+` and `?` is given a cell of its own on its cable. One is left out only if all of
+  those cells have another.
+
+**Files**
+- The program only calls for a file to be written if it's new, if it matches a snapshot, or for an
+  export. An export replaces a file only when it has permission, and after checking that it isn't the
+  diagram's own. That the snapshot is the right one, and that only `y` gives permission, are tested.
 
 ## What's only tested
-- That the right links are chosen, that they keep connected switches connected, and that the order
-  of drawing makes no difference. Generated diagrams are compared with a plain model, in which
-  switches swap messages.
-- That every useful backup is found, and that each prediction is what happens when that cable is
-  really cut. The same model checks those.
-- Which cables are listed as unprotected, and who is marked as stranded when no network is lit.
-- Reading a port's list of networks, editing, undo, saving, and turning the results into the screen
-  and the export.
+- Turning the results into text and lines: the drawing, the side panel, the notices, the findings
+  and the port list. On generated diagrams of up to 12 switches, the words are compared with a plain
+  model, in which switches swap messages and each cable is really cut. The marks are counted on
+  those, and on crowded drawings of up to 1,500 nodes.
+- Which spares are named as taking over without the network, and that no list names a thing twice.
+  The same model checks those.
+- The cables' routes, reading a port's list of networks, the forms, and undo.
+- That your work is saved, or that you're told where it went. This is simulated with a failing disk,
+  a power cut afterward, panics in the interface, and three copies saving at once.
 
+## Checked as it runs
 A file is checked as it's opened, and one that's damaged is refused and left alone.
 
+## Speed
 With 450 nodes, the slowest edits take about 0.2 s, and with 3,300 about a second. A script tests a
 full sheet of 10,000.
