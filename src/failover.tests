@@ -37,6 +37,20 @@ test "cutting a cable that doesn't carry the network can still strand someone" {
   expect after_cutting(diagram, 0, 0) == Failover { lost: [2], backups: [], misfits: [3, 4] }
 }
 
+test "no spare is said to take over from the only cable to a building" {
+  var diagram = Diagram.new()
+  for name in ["core", "icu", "lab", "lobby"] { add_switch(edit diagram, name) }
+  join(edit diagram, "core", "lobby")
+  join(edit diagram, "lobby", "icu")
+  join(edit diagram, "lobby", "lab")
+  join(edit diagram, "icu", "lab", "20", "20")
+  add_network(edit diagram, 10, "core")
+
+  // The spare does become active, but only because icu would be the building's new root.
+  expect elect(diagram, 0).is_active(diagram, 3)
+  expect after_cutting(diagram, 0, 0) == Failover { lost: [1, 2, 3], backups: [], misfits: [] }
+}
+
 test "a prediction is what happens when the cable is really cut" (seed: u32) {
   diagram = each(generated(seed))
   for failed in 0..diagram.cables.size {
