@@ -58,3 +58,31 @@ test "a prediction is what happens when the cable is really cut" (seed: u32) {
       == model.after_cutting(diagram, diagram.networks[0], failed)
   }
 }
+
+// Returns who has the first network after a cut, once every cable but `kept` has been labeled
+// "all".
+fn reach_when_relabeled(take diagram: Diagram, failed: Size, kept: Size?) -> List<Bool> {
+  for at in 0..diagram.cables.size {
+    var cable = copy diagram.cables[at]
+    (cable.a.allows, cable.b.allows) = (allowing("all"), allowing("all"))
+    if kept != at { diagram.put_cable(at, cable) }
+  }
+
+  diagram.set_cut(failed, true)
+  reached_nodes(diagram, elect(diagram), diagram.networks[0])
+}
+
+test "a spare is blamed just when it would have to be relabeled to save someone" (seed: u32) {
+  diagram = each(generated(seed))
+  tree = elect(diagram)
+  for failed in 0..diagram.cables.size {
+    found = after_cutting(diagram, 0, failed)
+    at_best = reach_when_relabeled(diagram, failed, none)
+    for spare in 0..diagram.cables.size {
+      if tree.is_active(diagram, spare) { continue }
+      as_labeled = reach_when_relabeled(diagram, failed, spare)
+      expect found.misfits.has(spare)
+        == found.lost.any(node => at_best[node] and not as_labeled[node])
+    }
+  }
+}

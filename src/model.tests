@@ -116,9 +116,17 @@ pub fn after_cutting(diagram: Diagram, network: Network, failed: Size) -> Failov
   (was_active, had) = (active_cables(diagram), reached_nodes(diagram, network))
   open = open_cables(after, network)
   lost = missing(had, flood(after, network.source, open))
-  for spare, is_active in active_cables(after) {
+  active = active_cables(after)
+  joined = flood(after, network.source, active)
+  for spare, is_active in active {
     if was_active[spare] or not is_active { continue }
-    if not open[spare] { misfits.push(spare) }
+
+    // The misfits are just those spares that would have to carry it to someone who's lost.
+    bypassed =
+      flood(after, network.source, List.filled_by(active.size, at => active[at] and at != spare))
+    if not open[spare] and lost.any(node => joined[node] and not bypassed[node]) {
+      misfits.push(spare)
+    }
 
     // The backups are just those spares without which someone would be lost after all.
     without =
