@@ -28,6 +28,8 @@
   cables has none. With no network lit, the stranded of every network are marked.
 - A cable is protected only if nobody at all would lose the network, not even a switch. Protection
   is against one more cut, and not against a switch failing.
+- A spare "would take over without it" only if, after the cut, it's on the way from the source to
+  someone who'd be stranded.
 - A device's only cable isn't listed as unprotected, unless that device is the source. Selecting it
   still says what its cut would do.
 - Only networks that were added with `n` are lit or reported, whatever the ports allow. A network's

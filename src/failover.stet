@@ -12,7 +12,7 @@ pub data Failover {
   lost: List<Size>,
   // The spares that would keep the network going. There are none if anyone would lose it.
   backups: List<Size>,
-  // The spares that would become active, but lack the network.
+  // The spares that would have to carry the network to some of those nodes, but lack it.
   misfits: List<Size>,
 }
 
@@ -179,7 +179,7 @@ pub fn predict(
     proof saves_if_needed(diagram, tree, network, reached, failed, next, still_reached, node)
     if tree.is_active(diagram, up.cable) { continue }
     if not diagram.cables[up.cable].allows(network.id) {
-      misfits.push(up.cable)
+      if lost.any(each => next.is_between(node, network.source, each)) { misfits.push(up.cable) }
     } else if lost.is_empty() and is_needed(next, reached, node) {
       backups.push(up.cable)
     }

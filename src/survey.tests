@@ -68,7 +68,7 @@ test "a whole survey is what comes of really cutting each cable" (seed: u32) {
 }
 
 test "the generated sites have every status, and cuts that take more than one spare" {
-  sites = List.filled_by(200, seed => site(u32(seed)))
+  sites = List.filled_by(500, seed => site(u32(seed)))
   surveys = sites.flat_map(diagram => List.filled_by(3, position => lit(diagram, position)))
   for status in Status.all {
     expect surveys.count(survey => survey.statuses.has(status)) >= 10

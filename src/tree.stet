@@ -75,6 +75,12 @@ pub fn Tree.is_under(self, node: Size, branch: Size) -> Bool {
   at == branch
 }
 
+// Returns whether active links join two nodes, by way of the uplink of `branch`.
+pub fn Tree.is_between(self, branch: Size, one: Size, other: Size) -> Bool {
+  are_joined = @levels[one] > 0 and @levels[other] > 0 and @roots[one] == @roots[other]
+  are_joined and @is_under(one, branch) != @is_under(other, branch)
+}
+
 // A way for a node to join the tree. The fields are in the order that the protocol compares them.
 data Offer {
   cost: Size,
