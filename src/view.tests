@@ -1,9 +1,9 @@
 // A Session runs the view with no terminal.
 import random
-import ./diagram { Diagram, Spot }
+import ./diagram { Diagram, Network, Spot }
 import ./file_format
 import ./model
-import ./samples { generated, name_list, ports_of, positions, triangle }
+import ./samples { generated, index_of, join, name_list, ports_of, positions, triangle }
 import ./scene
 
 const back_tab = "\x1b[Z"
@@ -59,6 +59,26 @@ test "a spare that lacks the lit network isn't shown as protection" {
   expect screen_after("2").contains("Unprotected (2)") and not screen_after("2").contains("save it")
   expect screen_after("2\t").contains("If cut, strands east, pump.")
   expect screen_after("2\t\t").contains("It isn't counted as protection for network 20.")
+}
+
+// The pump gets a spare to west, which is cut off from network 20. It comes from `source`.
+fn with_spare_from_pump(source: Str) -> Diagram {
+  var diagram = triangle()
+  join(edit diagram, "pump", "west")
+  diagram.set_cut(1, true)
+  diagram.put_network(1, Network { id: 20, name: "", source: index_of(diagram, source) })
+  diagram
+}
+
+test "a spare isn't said to take a network through a device" {
+  var desk = desk_at_cable(with_spare_from_pump("core"), 4)
+  expect desk.press("2").contains("Stranded (1)") and not desk.press("").contains("reach more")
+}
+
+test "a device's spare isn't blamed on priorities or speeds" {
+  var desk = desk_at_cable(with_spare_from_pump(each("pump", "west")), 4)
+  expect desk.press("2").contains("pump:2 ↔ west:3  1G  idle, would reach more")
+  expect desk.press("").contains("pump uses its lowest working port.")
 }
 
 test "the sheet scrolls with the cursor, as far as its edge" {
