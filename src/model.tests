@@ -156,6 +156,10 @@ pub fn lit_survey(diagram: Diagram, network: Network) -> Survey {
 
   for at, cable in diagram.cables {
     ends_reached = [cable.a, cable.b].count(end => reached[end.node])
+    senders = [cable.a.node, cable.b.node].filter(node => {
+      reached[node] and (node == network.source or priority_of(diagram, node) is not none)
+    })
+
     statuses.push(
       if cable.is_cut {
         :cut
@@ -166,7 +170,7 @@ pub fn lit_survey(diagram: Diagram, network: Network) -> Survey {
       } else if rescues.any(trial => trial.failover.backups.has(at)) {
         :backup
       } else {
-        if ends_reached == 1 { :passed_over } else { :idle }
+        if ends_reached == 1 and not senders.is_empty() { :passed_over } else { :idle }
       }
     )
   }

@@ -178,6 +178,12 @@ spec fn Survey.has_true_status(
   is_spare = not is_active and not cable.is_cut
   saves = any rescue in @rescues { rescue.failover.backups.has(Size(at)) }
   (has_a, has_b) = (@reached[cable.a.node], @reached[cable.b.node])
+
+  // A device passes on nothing, unless it's the source.
+  leads_on = has_a != has_b and any node in [cable.a.node, cable.b.node] {
+    @reached[node] and (diagram.nodes[node].role is :switch(_) or node == network.source)
+  }
+
   match @statuses[at] {
     :cut => cable.is_cut
     :carrying => is_active and allows and has_a and has_b
@@ -185,8 +191,8 @@ spec fn Survey.has_true_status(
     :blocking => is_active and not allows
     :misfit => is_spare and not allows
     :backup => is_spare and allows and saves
-    :passed_over => is_spare and allows and not saves and has_a != has_b
-    :idle => is_spare and allows and not saves and has_a == has_b
+    :passed_over => is_spare and allows and not saves and leads_on
+    :idle => is_spare and allows and not saves and not leads_on
   }
 }
 

@@ -67,6 +67,24 @@ test "a whole survey is what comes of really cutting each cable" (seed: u32) {
   }
 }
 
+test "a device's spare would reach more just when changing to it really does" (seed: u32) {
+  diagram = each(generated(seed))
+  for position, network in diagram.networks {
+    found = lit(diagram, position)
+    for at, cable in diagram.cables {
+      if found.statuses[at] is not :idle | :passed_over { continue }
+      ends = [cable.a.node, cable.b.node]
+      device = ends.first_where(node => not diagram.nodes[node].is_switch()) else continue
+      var changed = copy diagram
+      for other in diagram.cables_at(device) { changed.set_cut(other, other != at) }
+
+      reached = reached_nodes(changed, elect(changed), network)
+      expect (found.statuses[at] is :passed_over)
+        == ends.any(node => found.stranded[node] and reached[node])
+    }
+  }
+}
+
 test "the generated sites have every status, and cuts that take more than one spare" {
   sites = List.filled_by(500, seed => site(u32(seed)))
   surveys = sites.flat_map(diagram => List.filled_by(3, position => lit(diagram, position)))
