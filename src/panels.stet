@@ -2,7 +2,7 @@
 import extra/term_ui as ui
 import extra/tui { Frame, Run, Style }
 import ./app { App }
-import ./diagram { Diagram, End }
+import ./diagram { Cable, Diagram, End }
 import ./drawing { alarm, caution }
 import ./routes
 import ./scene { Scene }
@@ -169,10 +169,19 @@ fn describe_cable(scene: Scene, at: Size) {
     covered = scene.survey.rescues.filter(trial => trial.failover.backups.has(at))
     ui.text("Protects {covered.map(trial => cable_name(diagram, trial.cable)).join(", ")}.")
   } else if status is :passed_over {
-    ui.text("The switches prefer other links. A priority or a speed could change that.")
+    ui.text(why_idle(diagram, cable))
   } else if status is not :cut {
     ui.text("It isn't counted as protection for network {network.id}.")
   }
+}
+
+fn why_idle(diagram: Diagram, cable: Cable) -> Text {
+  for end in [cable.a, cable.b] {
+    node = diagram.nodes[end.node]
+    if not node.is_switch() { return "{node.name} uses its lowest working port." }
+  }
+
+  "The switches prefer other links. A priority or a speed could change that."
 }
 
 fn describe_end(diagram: Diagram, end: End) -> Text {

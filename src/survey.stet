@@ -228,7 +228,7 @@ pub fn of_network(diagram: Diagram, tree: Tree, network: Network) -> Survey {
       cable.allows(network.id),
       backups.has(at),
       reached[cable.a.node],
-      reached[cable.b.node],
+      could_extend(diagram, network, reached, cable),
     )
   })
 
@@ -280,21 +280,27 @@ fn try_cuts(
   (risks, rescues)
 }
 
+// The network stops at one end of the cable, and the node there could send it on.
+fn could_extend(diagram: Diagram, network: Network, reached: [Bool], cable: Cable) -> Bool {
+  sender = if reached[cable.a.node] { cable.a.node } else { cable.b.node }
+  reached[cable.a.node] != reached[cable.b.node]
+    and (diagram.nodes[sender].is_switch() or sender == network.source)
+}
+
 table status_of(
   is_active: Bool,
   allows: Bool,
   saves: Bool,
-  reaches_a: Bool,
-  reaches_b: Bool,
+  is_reached: Bool,
+  extends: Bool,
 ) -> Status {
-  true  | false | _    | _     | _     => :blocking
-  true  | true  | _    | true  | _     => :carrying
-  true  | true  | _    | false | _     => :active
-  false | false | _    | _     | _     => :misfit
-  false | true  | true | _     | _     => :backup
-  false | true  | _    | true  | false => :passed_over
-  false | true  | _    | false | true  => :passed_over
-  false | true  | _    | _     | _     => :idle
+  true  | false | _    | _     | _    => :blocking
+  true  | true  | _    | true  | _    => :carrying
+  true  | true  | _    | false | _    => :active
+  false | false | _    | _     | _    => :misfit
+  false | true  | true | _     | _    => :backup
+  false | true  | _    | _     | true => :passed_over
+  false | true  | _    | _     | _    => :idle
 }
 
 // Returns the active cables, apart from those that are a device's only one. Cutting one of those

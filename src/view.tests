@@ -81,6 +81,14 @@ test "a device's spare isn't blamed on priorities or speeds" {
   expect desk.press("").contains("pump uses its lowest working port.")
 }
 
+test "a spare between switches is blamed on those" {
+  var diagram = triangle()
+  join(edit diagram, "east", "west", speed: :megabit_100)
+  diagram.set_cut(0, true)
+  var desk = desk_at_cable(diagram, 4)
+  expect desk.press("2").contains("A priority or a speed could change that.")
+}
+
 test "the sheet scrolls with the cursor, as far as its edge" {
   var desk = Desk.new(triangle())
   expect desk.press("l".repeat(105)).contains("▛")
