@@ -121,6 +121,30 @@ test "a file that another program has changed is kept, and so is this diagram" {
   expect Fs.files["unsaved-1.json"] == "an earlier rescue"
 }
 
+// Runs the program, while something else happens to the disk after `delay`. Returns its exit code.
+fn run_beside(delay: Duration, meddle: concurrent fn()) -> u8 {
+  codes = tasks.map([true, false], is_main => {
+    if is_main { return main() }
+    _ = tasks.sleep(delay)
+    meddle()
+    0
+  })
+
+  codes[0]
+}
+
+test "work that another program overwrites after its last save is rescued" {
+  run_as_written()
+  io.save("site.json", file_format.encode(triangle()))
+  Stdin.after(1s, "\tx")
+  Stdin.after(3s, "q")
+  expect run_beside(2s, () => {
+    Fs.files["site.json"] = file_format.encode(triangle()).into_bytes()
+  }) == 1
+
+  expect saved("site.json") == triangle() and saved("unsaved-1.json") == triangle_with_cut(0)
+}
+
 test "whatever the disk does, the work is saved, or the user is told where it is" {
   run_as_written()
   io.save("site.json", file_format.encode(triangle()))
