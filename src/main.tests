@@ -122,7 +122,7 @@ test "a file that another program has changed is kept, and so is this diagram" {
 }
 
 // Runs the program, while something else happens to the disk after `delay`. Returns its exit code.
-fn run_beside(delay: Duration, meddle: concurrent fn()) -> u8 {
+fn run_beside(delay: Duration, meddle: concurrent fn() fails io.Error | Refusal) -> u8 {
   codes = tasks.map([true, false], is_main => {
     if is_main { return main() }
     _ = tasks.sleep(delay)
@@ -138,11 +138,34 @@ test "work that another program overwrites after its last save is rescued" {
   io.save("site.json", file_format.encode(triangle()))
   Stdin.after(1s, "\tx")
   Stdin.after(3s, "q")
-  expect run_beside(2s, () => {
-    Fs.files["site.json"] = file_format.encode(triangle()).into_bytes()
-  }) == 1
+  expect run_beside(2s, () => io.save("site.json", file_format.encode(triangle()))) == 1
 
   expect saved("site.json") == triangle() and saved("unsaved-1.json") == triangle_with_cut(0)
+}
+
+test "whatever is done to the file, and whenever, the work is rescued and the file left alone" {
+  run_as_written()
+  io.save("site.json", file_format.encode(triangle()))
+  (later_keys, cut) = each(("j", 0), ("u\t\tx", 2))
+  Stdin.after(2s, "\tx")
+  Stdin.after(4s, later_keys)
+  Stdin.after(6s, each("q", "\x03"))
+
+  theirs: Text? = each(file_format.encode(triangle_with_cut(3)), "", none)
+  code = run_beside(each(1s, 3s, 5s), () => {
+    if theirs is some(text) { io.save("site.json", text) } else { io.remove("site.json") }
+  })
+
+  expect code == 1 and Log.lines.any(line => line.contains("it's in unsaved-1.json"))
+  expect saved("unsaved-1.json") == triangle_with_cut(Size(cut))
+  expect file_changes.snapshot("site.json").bytes == theirs.map(text => copy text.bytes)
+}
+
+test "someone who only looked has nothing to rescue" {
+  run_as_written()
+  io.save("site.json", file_format.encode(triangle()))
+  Stdin.after(2s, "1\tq")
+  expect run_beside(1s, () => io.remove("site.json")) == 0 and Fs.files.is_empty()
 }
 
 test "whatever the disk does, the work is saved, or the user is told where it is" {
