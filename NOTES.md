@@ -44,8 +44,9 @@
   of a cable's cells are taken, the legend says how many signs had no room. A `ø` is left out where
   cables share its cell, or where its own cable's `▲` needs it.
 - Cuts are saved with the diagram, and can be undone like any edit. Undo lasts until the program ends.
-- If the file can't be written, or another program has changed it, the screen says "Not saved". On
-  leaving, the work then goes to unsaved-N.json in the working folder, or failing that to standard
-  output, and the exit code is 1.
+- If an edit can't be saved, because the file can't be written or another program has changed it,
+  the screen says "Not saved". After any edit, the file is checked again on leaving. If it lacks the
+  work, that goes to unsaved-N.json in the working folder, or failing that to standard output, and
+  the exit code is 1.
 - An export goes in the working folder. It asks before replacing a file, and never takes the
   diagram's own, even before that has been saved.

@@ -72,11 +72,17 @@ fn State.autosave(edit self, path: Path) {
   }
 }
 
-// If the file can't be written at the end, the work goes to another, or else to standard output.
+// If the file lacks the work at the end and can't be written, the work goes to another, or else to
+// standard output.
 fn State.save_or_rescue(edit self, path: Path) {
-  claim if succeeds { (old self).is_saved() or Storage.save returned _ }
+  claim if succeeds and (old self).app.revision > 0 {
+    Storage.save returned _ or ((old self).is_saved() and storage.holds returned true)
+  }
 
-  if @is_saved() { return }
+  if @app.revision == 0 { return }
+
+  // Another program may have replaced or removed the file since the last save.
+  if @is_saved() and storage.holds(path, @app.diagram()) { return }
   @save(path) catch e {
     name = storage.rescue(@app.diagram()) catch _ {
       Console.print(file_format.encode(@app.diagram()))

@@ -29,6 +29,12 @@ pub fn Storage.save(edit self, path: Path, diagram: Diagram) {
   @seen = @tried
 }
 
+// Returns whether the file can be read, and has just what a save of this diagram would write.
+pub fn holds(path: Path, diagram: Diagram) -> Bool {
+  current = file_changes.snapshot(path) catch _ { return false }
+  current.bytes == file_format.encode(diagram).into_bytes()
+}
+
 // Saves a diagram under a new name in the working folder, and returns that name.
 pub fn rescue(diagram: Diagram) -> Text {
   var number = 0
