@@ -1,4 +1,5 @@
 // These tests run the real main on a fake terminal. Time is simulated, so waiting takes no time.
+import file_details
 import sim
 import sockets { FakeSignals }
 import system { FakeDisk, FakeEnv, FakeLog, FakeStdin, FakeStdout }
@@ -290,5 +291,14 @@ test "an export doesn't take the name of a diagram that isn't saved yet" {
   Stdin.after(1s, "w\x15site.json\r")
   Stdin.after(2s, "score\rq")
   expect main() == 0 and saved("site.json").nodes.size == 1
+  expect Stdout.out.contains("Not exported")
+}
+
+test "nor the name that a link to that diagram leads to" {
+  run_as_written()
+  file_details.make_symlink("real.json", "site.json")
+  Stdin.after(1s, "w\x15real.json\r")
+  Stdin.after(2s, "score\rq")
+  expect main() == 0 and saved("real.json").nodes.size == 1
   expect Stdout.out.contains("Not exported")
 }
