@@ -3,6 +3,7 @@
 // Draws switches and cables on the terminal, and shows where each virtual network reaches.
 import cli
 import file_changes { Snapshot }
+import file_details
 import io
 import screen_io { ScreenIo }
 import system
@@ -20,6 +21,7 @@ import ./view
 claim never uses files except [
   file_changes.snapshot,
   Snapshot.replace_if_unchanged,
+  file_details.resolve_link,
   io.save_new,
   io.save,
   io.is_same_file,

@@ -1,5 +1,6 @@
 // Keeps the diagram in its file, without ever replacing what somebody else has put there.
 import file_changes { Snapshot }
+import file_details
 import io
 import ./diagram { Diagram, Refusal }
 import ./file_format
@@ -61,8 +62,10 @@ pub fn write_export(name: Str, text: Str, may_replace: Bool, diagram_path: Path)
 
   path: Path = "./{name}"
 
-  // The first test sees through hard links, and the second works on a diagram that has no file yet.
-  if io.is_same_file(path, diagram_path) or io.is_within(path, diagram_path) {
+  // The first test sees through hard links, and the second works on a diagram that has no file yet,
+  // even behind a link.
+  if io.is_same_file(path, diagram_path)
+      or io.is_within(path, file_details.resolve_link(diagram_path)) {
     fail Refusal { message: "That's the diagram's own file." }
   }
 
