@@ -283,6 +283,18 @@ test "a new cable takes the first free ports, and a device's gets the lit networ
   expect desk.cable(4) == "3 [20] /2 [20]  1G"
 }
 
+fn desk_with_switches(one: Str, other: Str) -> Desk {
+  var desk = Desk.new(Diagram.new())
+  desk.press("s{one}\rls{other}\r")
+  desk
+}
+
+test "a cable's form tells apart two switches with long names" {
+  var desk = desk_with_switches("hospital-core-switch-1", "hospital-core-switch-2")
+  expect desk.press("chc").contains("Networks at hospital-core-switch-2")
+  expect desk.press("\t").contains("Networks at hospital-core-switch-1")
+}
+
 test "a cable with a mistake isn't drawn" {
   (keys, message) = each(
     ("cc", "A cable joins two different things."),
