@@ -295,6 +295,17 @@ test "a cable's form tells apart two switches with long names" {
   expect desk.press("\t").contains("Networks at hospital-core-switch-1")
 }
 
+test "the field that's being typed in shows its whole title, wherever two names differ" {
+  (start, end) = ("x".repeat(each(0, 17, 18, 24)), "集".repeat(each(0, 3, 11)))
+  var desk = desk_with_switches("{start}a{end}", "{start}b{end}")
+  desk.press("chc")
+  :filling(form) = copy desk.app.mode else panic("the form is open")
+  for field in form.fields {
+    expect desk.press("").contains(field.title)
+    desk.press("\t")
+  }
+}
+
 test "a cable with a mistake isn't drawn" {
   (keys, message) = each(
     ("cc", "A cable joins two different things."),
