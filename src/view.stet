@@ -133,6 +133,8 @@ fn choose_spot(edit app: App, letter: Char, help: Str) -> Bool {
   is_chosen
 }
 
+const max_title_width = 30
+
 fn form_dialog(edit app: App, take form: Form) {
   title_width =
     form.fields.map(field => tui.display_width(field.title)).max() else panic("a form has fields")
@@ -145,7 +147,7 @@ fn form_dialog(edit app: App, take form: Form) {
         ui.label(
           field.title,
           style: Style { bold: has_focus, color: if has_focus { :cyan } else { :usual } },
-          width: :fixed(min(title_width, 30)),
+          width: :fixed(min(title_width, max_title_width)),
         )
         if ui.text_input("field {at}", edit field.value, placeholder: field.default) {
           is_submitted = true
@@ -154,6 +156,14 @@ fn form_dialog(edit app: App, take form: Form) {
     }
 
     ui.label("")
+
+    // Two titles that are cut short may look alike, so the one with the focus is repeated whole.
+    for at, field in form.fields {
+      if title_width > max_title_width and ui.has_focus("field {at}") {
+        ui.text(field.title, style: Style { color: :cyan })
+      }
+    }
+
     if not form.problem.is_empty() { ui.text(form.problem, style: drawing.alarm) }
     if not form.hint.is_empty() { ui.text(form.hint, style: Style { dim: true }) }
     ui.label("enter accept  tab next field  ctrl+u clear  esc cancel", style: Style { dim: true })
