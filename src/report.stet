@@ -22,6 +22,9 @@ pub fn export(scene: Scene) -> Text {
 
 // This is the export without its drawing, and it covers every network, whichever is lit.
 pub fn findings(diagram: Diagram) -> Text {
+  // The links don't depend on the network, so more networks don't mean more elections.
+  claim tree.elect.calls.size <= 1 + diagram.cables.size
+
   elected = tree.elect(diagram)
   var sections = List<Text>()
   for network in diagram.networks { sections.push(network_section(diagram, elected, network)) }
