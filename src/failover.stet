@@ -1,11 +1,11 @@
-// Works out what one more cut would do to a network. It elects the tree again, because a spare that
-// allows the network is no help if the switches would choose another.
+// Works out what one more cut would do to a network. It goes by the tree that would then be
+// elected, because a spare that allows the network is no help if the switches would choose another.
 part proofs/backups, proofs/forecasts
 
 import ./allowed { NetworkId }
 import ./diagram { Diagram, Network }
 import ./reach { both_ports_allow, is_reach, is_sealed, reached_nodes, top }
-import ./tree { Tree, elect, has_one_outcome, treats_failed_as_cut }
+import ./tree { Tree, has_one_outcome, treats_failed_as_cut }
 
 pub data Failover {
   // The nodes that have the network now, and would lose it.
@@ -122,15 +122,18 @@ pub spec fn Failover.is_exact(
     }
 }
 
-// `tree` and `reached` are how things stand before the cut.
+// `tree` and `reached` are how things stand before the cut. `next` is the tree after it, which is
+// the same for every network.
 pub fn predict(
   diagram: Diagram,
   tree: Tree,
   network: Network,
   reached: [Bool],
   failed: Size,
+  next: Tree,
 ) -> Failover {
   proved require tree.fits(diagram, none) and network.source < diagram.nodes.size
+  proved require next.is_settled(diagram, failed)
   proved require reached.size == diagram.nodes.size
   proved require reached[network.source]
   claim result.is_exact(diagram, tree, network, reached, failed)
@@ -151,7 +154,6 @@ pub fn predict(
     }
   }
 
-  next = elect(diagram, failed)
   still_reached = reached_nodes(diagram, next, network)
   proof ignores_unused(diagram, network, failed, none, next, still_reached)
   var lost = List<Size>(), backups = List<Size>(), misfits = List<Size>()

@@ -1,10 +1,18 @@
 import ./diagram { Cable }
 import ./model
 import ./samples { add_network, add_switch, allowing, generated, join, triangle }
+import ./tree { elect }
 
 fn after_cutting(diagram: Diagram, position: Size, cable: Size) -> Failover {
   (tree, network) = (elect(diagram), diagram.networks[position])
-  predict(diagram, tree, network, reached_nodes(diagram, tree, network), cable)
+  predict(
+    diagram,
+    tree,
+    network,
+    reached_nodes(diagram, tree, network),
+    cable,
+    elect(diagram, cable),
+  )
 }
 
 test "a spare saves the network that it allows, and not the one that it lacks" {

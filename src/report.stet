@@ -4,7 +4,7 @@ import extra/tui
 import ./diagram { Diagram, Network }
 import ./drawing
 import ./scene { Scene }
-import ./survey { Status }
+import ./survey { Status, Survey }
 import ./tree { Tree }
 import ./words { cable_name, marked, network_name, node_list, outcome }
 
@@ -27,16 +27,16 @@ pub fn findings(diagram: Diagram) -> Text {
 
   elected = tree.elect(diagram)
   var sections = List<Text>()
-  for network in diagram.networks { sections.push(network_section(diagram, elected, network)) }
+  for at, found in survey.of_networks(diagram, elected, diagram.networks) {
+    sections.push(network_section(diagram, diagram.networks[at], found))
+  }
+
   sections.push(switch_list(diagram, elected))
   sections.push(port_list(diagram, elected))
   sections.join("\n")
 }
 
-fn network_section(diagram: Diagram, tree: Tree, network: Network) -> Text {
-  proved require tree.is_settled(diagram, none) and network.source < diagram.nodes.size
-
-  found = survey.of_network(diagram, tree, network)
+fn network_section(diagram: Diagram, network: Network, found: Survey) -> Text {
   stranded = marked(found.stranded)
   var lines: List<Text> = [
     "NETWORK {network_name(network)}, from {diagram.nodes[network.source].name}",

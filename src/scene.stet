@@ -102,7 +102,14 @@ pub fn Scene.if_cut(self, cable: Size) -> Failover? {
     found.is_exact(@diagram, @tree, network, @survey.reached, cable)
   }
 
-  failover.predict(@diagram, @tree, try @lit_network(), @survey.reached, cable)
+  failover.predict(
+    @diagram,
+    @tree,
+    try @lit_network(),
+    @survey.reached,
+    cable,
+    elect(@diagram, cable),
+  )
 }
 
 // Returns the nodes that are stranded from a network here, and weren't in an earlier scene.

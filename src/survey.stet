@@ -6,7 +6,7 @@ import ./failover { Failover, ignores_unused, is_fit_spare, predict, would_reach
 import ./reach {
   are_stranded, both_ports_allow, is_reach, is_stranded, reached_nodes, stranded_nodes,
 }
-import ./tree { Tree, ignores_idle_cut }
+import ./tree { Tree, elect, ignores_idle_cut }
 
 // With no network lit, a cable is just cut, active or idle.
 pub table Status | meaning: Str {
@@ -217,8 +217,100 @@ pub fn of_network(diagram: Diagram, tree: Tree, network: Network) -> Survey {
   claim result.statuses.size == diagram.cables.size
   claim every at, status in result.statuses { is_honest(status, diagram, tree, network, at) }
 
-  reached = reached_nodes(diagram, tree, network)
-  (risks, rescues) = try_cuts(diagram, tree, network, reached)
+  of_networks(diagram, tree, [network])[0]
+}
+
+// Surveys several networks together, so that they share the election that follows each cut.
+pub fn of_networks(diagram: Diagram, tree: Tree, networks: [Network]) -> List<Survey> {
+  proved require tree.is_settled(diagram, none)
+  proved require every network in networks { network.source < diagram.nodes.size }
+  claim result.size == networks.size
+    and every at, network in networks { result[at].is_of_network(diagram, tree, network) }
+
+  claim elect.calls.size <= diagram.cables.size
+
+  var studies =
+    networks.map(network => Study { network, reached: reached_nodes(diagram, tree, network) })
+  for cable, owner in lone_devices(diagram) {
+    invariant elect.calls.size <= cable
+    invariant studies.size == networks.size and every at, study in studies {
+      study.network == networks[at] and study.covers(diagram, tree, cable)
+    }
+
+    // Cutting a device's only cable just strands that device, unless it's the source, and listing
+    // those cuts would bury the real risks.
+    is_needed = networks.any(network => owner is none or owner == network.source)
+    if not is_needed or not tree.is_active(diagram, cable) { continue }
+
+    next = elect(diagram, cable)
+    for done, edit study in studies {
+      invariant studies.size == networks.size and every at, each in studies {
+        each.network == networks[at]
+          and each.covers(diagram, tree, if at < done { cable + 1 } else { cable })
+      }
+
+      if owner is none or owner == study.network.source {
+        study.try_cut(diagram, tree, cable, next)
+      }
+    }
+  }
+
+  studies.map(study => study.survey(diagram, tree))
+}
+
+// What has been found so far for one network.
+data Study {
+  network: Network,
+  reached: List<Bool>,
+  risks: List<Trial> = [],
+  rescues: List<Trial> = [],
+}
+
+// Every active cable before `end` is listed with a true prediction, or is lone or harmless.
+spec fn Study.covers(self, diagram: Diagram, tree: Tree, end: Int) -> Bool {
+  @network.source < diagram.nodes.size
+    and is_reach(@reached, diagram, tree, @network)
+    and are_true_trials(@risks, @rescues, diagram, tree, @network, @reached)
+    and every at, cable in diagram.cables {
+      at >= end
+        or not tree.has_link(diagram, at)
+        or lists(@risks, at)
+        or lists(@rescues, at)
+        or is_lone(diagram, @network, cable)
+        or is_harmless(diagram, tree, @network, @reached, Size(at))
+    }
+}
+
+// `next` is the tree after the cut.
+fn Study.try_cut(edit self, diagram: Diagram, tree: Tree, cable: Size, next: Tree) {
+  proved require tree.fits(diagram, none) and next.is_settled(diagram, cable)
+  proved require cable < diagram.cables.size and tree.has_link(diagram, cable)
+  proved require @covers(diagram, tree, cable)
+    and not is_lone(diagram, @network, diagram.cables[cable])
+  claim @network == old @network and @covers(diagram, tree, cable + 1)
+
+  trial = Trial { cable, failover: predict(diagram, tree, @network, @reached, cable, next) }
+  prove trial.is_true(diagram, tree, @network, @reached)
+  if not trial.failover.lost.is_empty() {
+    @risks.push(trial)
+  } else if not trial.failover.backups.is_empty() {
+    @rescues.push(trial)
+  } else {
+    prove is_harmless(diagram, tree, @network, @reached, cable)
+  }
+}
+
+fn Study.survey(self, diagram: Diagram, tree: Tree) -> Survey {
+  proved require tree.is_settled(diagram, none) and @covers(diagram, tree, diagram.cables.size)
+  claim result.is_of_network(diagram, tree, @network)
+
+  Study { network, reached, risks, rescues } = self
+  prove every at in 0..diagram.cables.size {
+    if not tree.has_link(diagram, at) { is_harmless(diagram, tree, network, reached, Size(at)) }
+  } by {
+    idle_cut_is_harmless(diagram, tree, network, reached, Size(at))
+  }
+
   backups = Set.of(rescues.flat_map(trial => copy trial.failover.backups))
   statuses = List<Status>.filled_by(diagram.cables.size, at => {
     cable = diagram.cables[at]
@@ -239,45 +331,6 @@ pub fn of_network(diagram: Diagram, tree: Tree, network: Network) -> Survey {
     risks,
     rescues,
   }
-}
-
-// Returns the cuts that would strand someone, and those that a spare would make up for.
-fn try_cuts(
-  diagram: Diagram,
-  tree: Tree,
-  network: Network,
-  reached: [Bool],
-) -> (List<Trial>, List<Trial>) {
-  proved require tree.is_settled(diagram, none) and network.source < diagram.nodes.size
-  proved require is_reach(reached, diagram, tree, network)
-  claim are_all_trials(result.0, result.1, diagram, tree, network, reached)
-
-  var risks = List<Trial>(), rescues = List<Trial>()
-  tried = cables_to_try(diagram, tree, network)
-  for done, cable in tried {
-    invariant are_true_trials(risks, rescues, diagram, tree, network, reached)
-    invariant every at in tried[..done] {
-      lists(risks, at) or lists(rescues, at) or is_harmless(diagram, tree, network, reached, at)
-    }
-
-    trial = Trial { cable, failover: predict(diagram, tree, network, reached, cable) }
-    prove trial.is_true(diagram, tree, network, reached)
-    if not trial.failover.lost.is_empty() {
-      risks.push(trial)
-    } else if not trial.failover.backups.is_empty() {
-      rescues.push(trial)
-    } else {
-      prove is_harmless(diagram, tree, network, reached, cable)
-    }
-  }
-
-  prove every at in 0..diagram.cables.size {
-    if not tree.has_link(diagram, at) { is_harmless(diagram, tree, network, reached, Size(at)) }
-  } by {
-    idle_cut_is_harmless(diagram, tree, network, reached, Size(at))
-  }
-
-  (risks, rescues)
 }
 
 // The network stops at one end of the cable, and the node there could send it on.
@@ -303,16 +356,15 @@ table status_of(
   false | true  | _    | _     | _    => :idle
 }
 
-// Returns the active cables, apart from those that are a device's only one. Cutting one of those
-// just strands that device, unless it's the source, and listing them would bury the real risks.
-fn cables_to_try(diagram: Diagram, tree: Tree, network: Network) -> List<Size> {
-  proved require tree.fits(diagram, none)
-  claim every at in result { at < diagram.cables.size }
-  claim every at, cable in diagram.cables {
-    result.has(Size(at)) == (tree.has_link(diagram, at) and not is_lone(diagram, network, cable))
+// Returns, for each cable, the device that has no other, if it leads to one.
+fn lone_devices(diagram: Diagram) -> List<Size?> {
+  claim result.size == diagram.cables.size and every at, cable in diagram.cables {
+    every network: Network {
+      is_lone(diagram, network, cable) == (result[at] is some(node) and node != network.source)
+    }
   }
 
-  var cable_counts = List.filled(diagram.nodes.size, 0), chosen = List<Size>()
+  var cable_counts = List.filled(diagram.nodes.size, 0)
   for at, cable in diagram.cables {
     invariant cable_counts.size == diagram.nodes.size and every node, count in cable_counts {
       count == diagram.cables[..at].count(other => other.touches(Size(node)))
@@ -322,13 +374,8 @@ fn cables_to_try(diagram: Diagram, tree: Tree, network: Network) -> List<Size> {
     cable_counts[cable.b.node] += 1
   }
 
-  for at, cable in diagram.cables {
-    is_only_cable = [cable.a.node, cable.b.node].any(node => {
-      cable_counts[node] == 1 and not diagram.nodes[node].is_switch() and node != network.source
-    })
-
-    if tree.is_active(diagram, at) and not is_only_cable { chosen.push(at) }
-  }
-
-  chosen
+  diagram.cables.map(cable => {
+    node = if diagram.nodes[cable.a.node].is_switch() { cable.b.node } else { cable.a.node }
+    if cable_counts[node] == 1 and not diagram.nodes[node].is_switch() { some(node) } else { none }
+  })
 }

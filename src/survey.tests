@@ -1,6 +1,5 @@
 import ./model
 import ./samples { add_device, add_network, generated, join, names, site, triangle }
-import ./tree { elect }
 
 fn lit(diagram: Diagram, position: Size) -> Survey {
   of_network(diagram, elect(diagram), diagram.networks[position])

@@ -1,4 +1,4 @@
-// Why the one tree that `predict` elects speaks for every settled tree, and for a real cut.
+// Why the one tree that `predict` is given speaks for every settled tree, and for a real cut.
 part of failover
 
 // What's forecast for a cut is what happens when the cable is really cut. `after` is the diagram
