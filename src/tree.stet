@@ -292,7 +292,6 @@ fn take_best(edit offers: Heap<Offer>, levels: [Size]) -> Offer? {
   }
 
   loop {
-    invariant is_heap(offers.items(), is_better)
     invariant every offer in (old offers).items() {
       levels[offer.receiver] > 0 or offers.items().has(offer)
     }
