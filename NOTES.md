@@ -8,6 +8,12 @@
   the real choice matters.
 - **Where does a network reach from?** Each network has one source, such as its gateway or server,
   which the administrator chooses.
+- **Can a device use several cables at once?** Here it uses one, and the others are spares. So a
+  gateway with a cable for each network serves only the first, and the others show as stranded. Draw
+  it with one cable that allows them all. The alternative is to choose a cable for each network.
+- **Should a link in the working folder be followed to a diagram elsewhere?** It's refused, since
+  the limits in package.stet let no link lead out of a folder that the program may edit. Naming the
+  real file works. The alternative is to widen the limits.
 
 ## Rules that must always hold
 1. A network crosses a cable only when both ports allow it, and the cable is neither cut nor idle.
@@ -39,6 +45,8 @@
 - No two nodes share a name or a spot, and the sheet has 100 by 100 spots. Networks are 1 to 4094,
   ports 1 to 4095, and priorities 0 to 65535.
 - Where cables are crowded, their lines may run together. Tab shows each by itself.
+- The side panel lists the stranded, the backups and the unprotected, and then the legend. It ends in
+  `…` where it runs out of room, and `p` has all of the findings.
 - A port's number is drawn whole, or left out if it has no room. The port list has them all.
 - Each `X`, `▲`, `+` and `?` gets a cell of its own on its cable, in that order of urgency. If all
   of a cable's cells are taken, the legend says how many signs had no room. A `ø` is left out where

@@ -64,8 +64,9 @@ that it never panics or how long it takes.
   device that isn't the source. One that's listed as protected keeps everyone on the network.
 - A protected cable's backups are exactly the idle cables that someone would then depend on. A spare
   that's cut, or lacks the network at either port, is never among them.
-- Each cable's status is right. It's carrying only if it's active, allows the network and is within
-  its reach, and it "would save it" only if it's the backup of some cut.
+- A cable is "carrying it" just when it's active, allows the network and is within its reach. It
+  "would save it" just when it's the backup of some cut. It "would reach more" only if it allows the
+  network, and leads from a switch that has it, or from the source, to a node that doesn't.
 
 **What the screen is drawn from**
 - Those results, the stranded count of each network, and the stranded when none is lit are always
@@ -85,14 +86,16 @@ that it never panics or how long it takes.
   model, in which switches swap messages and each cable is really cut. The marks are counted on
   those, and on crowded drawings of up to 1,500 nodes.
 - Which spares are named as taking over without the network, and that no list names a thing twice.
-  The same model checks those.
+  The same model checks those, and another test really relabels each spare to see whom that saves.
 - The cables' routes, reading a port's list of networks, the forms, and undo.
 - That your work is saved, or that you're told where it went. This is simulated with a failing disk,
-  a power cut afterward, panics in the interface, and three copies saving at once.
+  a power cut afterward, panics in the interface, three copies saving at once, and another program
+  replacing or removing the file.
 
 ## Checked as it runs
 A file is checked as it's opened, and one that's damaged is refused and left alone.
 
 ## Speed
 With 450 nodes, the slowest edits take about 0.2 s, and with 3,300 about a second. A script tests a
-full sheet of 10,000.
+full sheet of 10,000. The findings and the export cover every network, so they take longer: about 2 s
+for 200 switches and 200 networks, and 10 s for 300 of each.
