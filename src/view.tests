@@ -1,5 +1,5 @@
-// A Session runs the view with no terminal.
 import random
+import ./desk { Desk }
 import ./diagram { Diagram, Network, Spot }
 import ./file_format
 import ./model
@@ -8,20 +8,6 @@ import ./scene
 
 const back_tab = "\x1b[Z"
 const escape = "\x1b"
-
-type Desk { app: App, session: ui.Session }
-
-fn Desk.new(diagram: Diagram, size: (Int, Int) = (80, 24)) -> Desk {
-  Desk { app: App.new(diagram), session: ui.Session.new(size) }
-}
-
-// Types the keys, and returns the text on the screen.
-fn Desk.press(edit self, keys: Str) -> ignorable Text {
-  @session.send_keys(keys, uses_alt: false)
-  @session
-    .render((edit provider) => with ui.View = edit provider { show(edit @app, "site.json") })
-    .text()
-}
 
 fn screen_after(keys: Str) -> Text {
   var desk = Desk.new(triangle())
