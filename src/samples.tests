@@ -225,3 +225,24 @@ pub fn campus(switch_count: Size, devices_each: Size) -> Diagram {
   add_network(edit diagram, 10, "core-a")
   diagram
 }
+
+// Two cores, and closets that each have a cable to both and one device on network 20. The spares of
+// the first `lacking` closets lack that network. Networks 10 and 20 come from core-a.
+pub fn closets(count: Size, lacking: Size) -> Diagram {
+  var diagram = Diagram.new()
+  add_switch(edit diagram, "core-a", 4096)
+  add_switch(edit diagram, "core-b", 8192)
+  join(edit diagram, "core-a", "core-b")
+  for number in 1..=count {
+    spare_allows = if number <= lacking { "10" } else { "all" }
+    add_switch(edit diagram, "idf-{number}")
+    add_device(edit diagram, "dev-{number}")
+    join(edit diagram, "core-a", "idf-{number}")
+    join(edit diagram, "core-b", "idf-{number}", spare_allows, spare_allows)
+    join(edit diagram, "idf-{number}", "dev-{number}", "20", "20")
+  }
+
+  add_network(edit diagram, 10, "core-a")
+  add_network(edit diagram, 20, "core-a")
+  diagram
+}
