@@ -1,7 +1,8 @@
 import ./allowed { NetworkId }
 import ./desk { Desk }
+import ./diagram { Diagram }
 import ./file_format
-import ./samples { add_network, closets }
+import ./samples { add_network, closets, join }
 
 const hospital: [u8] = embed "../examples/hospital.json"
 
@@ -87,4 +88,37 @@ test "a count of 0 shows, but only with a network lit" {
   expect desk.press("2").contains("Unprotected (3)")
     and desk.press("").contains("Would save it (0)")
   expect not desk.press("0").contains("Unprotected") and not desk.press("").contains("Would save")
+}
+
+test "a tall window has all of a list of more than 100" {
+  var diagram = closets(110, lacking: 110), desk = Desk.new(diagram, (120, 150))
+  expect below_networks(desk.press("2")).contains("core-a:111 ↔ idf-110:1")
+
+  for cable in diagram.cables_at(0) { diagram.set_cut(cable, true) }
+  desk = Desk.new(diagram, (120, 150))
+  expect below_networks(desk.press("2")).contains("dev-110")
+}
+
+// The cores have so many cut cables between them that some signs have no room.
+fn crowded() -> Diagram {
+  var diagram = closets(2, lacking: 1)
+  for _ in 0..120 {
+    join(edit diagram, "core-a", "core-b")
+    diagram.set_cut(diagram.cables.size - 1, true)
+  }
+
+  diagram
+}
+
+test "the signs that have no room are counted, lit or not" {
+  var desk = Desk.new(crowded())
+  screen = desk.press(each("2", "0"))
+  expect panel_rows(screen).has("No room for {desk.app.scene.signs.left_out.size} signs")
+}
+
+test "a long path in Not saved doesn't push out the counts" {
+  var desk = Desk.new(closets(3, lacking: 1))
+  desk.app.save_problem = "{"folder/".repeat(200)}site.json: the disk is full"
+  screen = desk.press("2")
+  expect screen.contains("Not saved: folder/") and screen.contains("Unprotected (2)")
 }
