@@ -1,8 +1,11 @@
+import random
 import ./allowed { NetworkId }
+import ./app { Notice }
 import ./desk { Desk }
-import ./diagram { Diagram }
+import ./diagram { Diagram, Network }
 import ./file_format
-import ./samples { add_network, closets, join }
+import ./report
+import ./samples { add_network, closets, generated, index_of, join, name_list, ports_of, positions }
 
 const hospital: [u8] = embed "../examples/hospital.json"
 
@@ -121,4 +124,131 @@ test "a long path in Not saved doesn't push out the counts" {
   desk.app.save_problem = "{"folder/".repeat(200)}site.json: the disk is full"
   screen = desk.press("2")
   expect screen.contains("Not saved: folder/") and screen.contains("Unprotected (2)")
+}
+
+// What the panel has to say of one list. The counts of risks are read from the findings.
+data Truth { heading: Text, items: Text }
+
+fn truths(scene: Scene) -> List<Truth> {
+  (diagram, stranded) = (scene.diagram, positions(scene.survey.stranded))
+  first = Truth {
+    heading: if stranded.is_empty() { "Nobody is stranded." } else { "Stranded ({stranded.size})" },
+    items: name_list(diagram, stranded),
+  }
+
+  id = scene.lit else return [first]
+  section = report.findings(diagram)
+      .split_text("\n\n")
+      .first_where(text => { text.starts_with("NETWORK {id},") })
+    else panic("the findings cover every network")
+  named = if stranded.is_empty() { "nobody" } else { first.items }
+  expect squeezed(section).contains(squeezed("Stranded: {named}"))
+
+  spares = positions(scene.survey.statuses.map(status => status is :backup))
+  [
+    first,
+    Truth {
+      heading: "Unprotected ({section.count("\nUnprotected: ")})",
+      items: scene.survey.risks.map(trial => ports_of(diagram, trial.cable)).join(""),
+    },
+    Truth {
+      heading: "Would save it ({spares.size})",
+      items: spares.map(spare => ports_of(diagram, spare)).join(""),
+    },
+  ]
+}
+
+// Drops the spaces, so that it doesn't matter where a list wraps.
+fn squeezed(text: Str) -> Text { text.words().list().join("") }
+
+// Expects a list to be whole and unmarked, or else to be its start and a mark. Returns whether it's
+// whole.
+fn expect_honest(shown: Str, whole: Str) -> Bool {
+  (start, mark) = shown.cut_text("…")
+  expect squeezed(whole).starts_with(squeezed(start))
+  expect (mark is none) == (squeezed(start) == squeezed(whole))
+  mark is none
+}
+
+fn expect_true_panel(screen: Str, scene: Scene, lists: [Truth]) {
+  var rows = panel_rows(screen), legend = drawing.legend(scene).map(entry => entry.text)
+  if not scene.signs.left_out.is_empty() { expect rows.pop() == legend.pop() }
+
+  // Every count shows, in order.
+  starts = lists.filter_map(list => rows.find_where(row => row.starts_with(list.heading)))
+  expect starts.size == lists.size and starts.is_sorted()
+
+  networks = rows[..starts[0]].filter(row => not row.is_empty())
+  if networks.first() is some(title) {
+    expect title.contains("…") == (networks.size - 1 < scene.diagram.networks.size)
+  }
+
+  // A list only gets rows if all those before it are whole.
+  legend_start = rows.find_where(row => row == legend[0] or row.contains("legend")) else rows.size
+  var is_whole = true
+  for at, list in lists {
+    end = starts.get(at + 1) else legend_start
+    shown = rows[starts[at]..end].join(" ").trim_prefix(list.heading)
+    if not is_whole { expect end == starts[at] + 1 }
+    is_whole = expect_honest(shown, list.items) and is_whole
+  }
+
+  if legend_start < rows.size {
+    expect is_whole
+    is_whole = expect_honest(rows[legend_start..].join(" "), legend.join(""))
+  } else {
+    is_whole = false
+  }
+
+  // Nothing is left out while there's a row to spare.
+  if not is_whole { expect not rows[starts[0]..].has("") }
+}
+
+// Returns a site with up to 35 closets, some cuts, and up to 12 networks.
+fn busy_closets(seed: u32) -> Diagram {
+  var rng = random.new(seed)
+  count = rng.below(36)
+  var diagram = closets(count, lacking: rng.below(count + 1))
+  for _ in 0..rng.below(2) * rng.below(40) { diagram.set_cut(rng.below(diagram.cables.size), true) }
+
+  for id in 21..21 + rng.below(11) { add_network(edit diagram, NetworkId(id), "core-a") }
+  diagram
+}
+
+fn expect_true_in_any_window(diagram: Diagram, seed: u32) {
+  var desk = Desk.new(diagram), rng = random.new(seed)
+  desk.press(["0", "1", "2", "2", "["][rng.below(5)])
+  lists = truths(desk.app.scene)
+  for _ in 0..8 {
+    desk.session.resize((80 + rng.below(2) * rng.below(60), 24 + rng.below(2) * rng.below(70)))
+    path = "folder/".repeat([0, 15, 40, 580][rng.below(4)])
+    desk.app.save_problem = if rng.below(2) == 0 { none } else { some("{path}site.json: denied") }
+    notice = Notice { text: "Cut. ".repeat(1 + rng.below(60)) }
+    desk.app.notice = if rng.below(2) == 0 { none } else { some(notice) }
+    expect_true_panel(desk.press(""), desk.app.scene, lists)
+  }
+}
+
+test "from 80 by 24 up, every count shows and no list is cut short without a mark" (seed: u32) {
+  set_time_limit(120s)
+  for diagram in generated(seed) + [busy_closets(seed)] { expect_true_in_any_window(diagram, seed) }
+}
+
+test "the same holds of a crowded site, and of one with very long lists" {
+  diagram = each(crowded(), closets(110, lacking: 0))
+  for seed in 0..u32(8) { expect_true_in_any_window(diagram, seed) }
+}
+
+test "the inspector and a notice end in a mark if their lists don't fit" {
+  var diagram = closets(30, lacking: 30)
+  diagram.set_cut(0, true)
+  diagram.put_network(1, Network { id: 20, name: "", source: index_of(diagram, "dev-1") })
+  for id in 21..40 { add_network(edit diagram, NetworkId(id), "core-a") }
+
+  // These list core-a's ports, whom a cut would strand, and who has just lost each network.
+  (keys, start, row_count) =
+    each(("", "Ports: ", 3), ("2\t\t", "If cut, ", 2), ("\t\t\tx", "Cut. ", 3))
+  var desk = Desk.new(diagram)
+  rest = desk.press(keys).cut_text(start).1 else panic("the screen has {start}")
+  expect rest.lines()[row_count - 1].ends_with("…")
 }

@@ -42,7 +42,9 @@ test "a lit network shows which spare would save it" {
 }
 
 test "a spare that lacks the lit network isn't shown as protection" {
-  expect screen_after("2").contains("Unprotected (2)") and not screen_after("2").contains("save it")
+  expect screen_after("2").contains("Unprotected (2)")
+    and screen_after("2").contains("Would save it (0)")
+  expect not screen_after("2").contains("would save it")
   expect screen_after("2\t").contains("If cut, strands east, pump.")
   expect screen_after("2\t\t").contains("It isn't counted as protection for network 20.")
 }
@@ -161,10 +163,10 @@ test "the side panel counts and lists what the model finds" (seed: u32) {
   )
 
   for (title, cables) in [
-    ("Would save it", positions(found.statuses.map(status => status is :backup))),
     ("Unprotected", found.risks.map(trial => trial.cable)),
+    ("Would save it", positions(found.statuses.map(status => status is :backup))),
   ] {
-    if not cables.is_empty() { expected.push("{title} ({cables.size})") }
+    if lit > 0 { expected.push("{title} ({cables.size})") }
     for cable in cables { expected.push(ports_of(diagram, cable)) }
   }
 
