@@ -22,6 +22,9 @@
 4. A backup link that lacks a needed network is never counted as protection.
 5. Everyone who is cut off from a network is shown as stranded, and nobody else is.
 6. My drawing is never lost or overwritten without my being told.
+7. With a network lit, in a window of 80 by 24 or larger, I can always see how many are stranded and
+   how many cables are unprotected, and those numbers agree with the findings.
+8. A list that's cut short never looks complete.
 
 ## Other rules
 - A cable's cost is 802.1D-2004's for its speed. Between ways of equal cost, a switch takes the
@@ -45,12 +48,20 @@
 - No two nodes share a name or a spot, and the sheet has 100 by 100 spots. Networks are 1 to 4094,
   ports 1 to 4095, and priorities 0 to 65535.
 - Where cables are crowded, their lines may run together. Tab shows each by itself.
-- The side panel lists the stranded, the backups and the unprotected, and then the legend. It ends in
-  `…` where it runs out of room, and `p` has all of the findings.
+- The side panel gives the networks, the stranded, the unprotected, the spares that would save it,
+  and the legend. The unprotected and the spares are only given with a network lit, and then even if
+  there are none.
+- Those three counts and `No room for N signs` get their rows first, so from 80 by 24 up they show
+  whatever the lists, a notice or "Not saved" need. A smaller window shows what fits. A dialog or a
+  page that you open covers the panel until you close it.
+- The other rows go to up to six networks, then to each list in order, and last to the legend. A
+  list that's cut short ends in a row that begins with `…`, or has `…` after its heading. The legend,
+  or the list of networks, is left out if it has no room at all.
+- A notice takes at most 3 rows, and "Not saved" at most 11. A longer one ends in `…`.
 - A port's number is drawn whole, or left out if it has no room. The port list has them all.
 - Each `X`, `▲`, `+` and `?` gets a cell of its own on its cable, in that order of urgency. If all
-  of a cable's cells are taken, the legend says how many signs had no room. A `ø` is left out where
-  cables share its cell, or where its own cable's `▲` needs it.
+  of a cable's cells are taken, the side panel and the export say how many signs had no room. A `ø`
+  is left out where cables share its cell, or where its own cable's `▲` needs it.
 - Cuts are saved with the diagram, and can be undone like any edit. Undo lasts until the program ends.
 - If an edit can't be saved, because the file can't be written or another program has changed it,
   the screen says "Not saved". After any edit, the file is checked again on leaving. If it lacks the

@@ -24,6 +24,9 @@ In the sample, press `2` to light the imaging network. Press Right twice to go t
 to select its cable to radiology, and `x` to cut it. A spare takes over, and the phones keep working,
 but it lacks the imaging network, so the CT scanner is stranded. Press `u` to undo.
 
+The side panel counts the stranded, the unprotected cables and the spares that would save the lit
+network, and lists as many as fit. A `…` marks a list that's cut short, and `p` has them all.
+
 | Keys | What they do |
 |-|-|
 | arrows, `h` `j` `k` `l`, `/` | Move the cursor, or find a node by name |
@@ -85,6 +88,8 @@ that it never panics or how long it takes.
   and the port list. On generated diagrams of up to 12 switches, the words are compared with a plain
   model, in which switches swap messages and each cable is really cut. The marks are counted on
   those, and on crowded drawings of up to 1,500 nodes.
+- That the side panel shows every count from 80 by 24 up, and marks each list that's cut short. This
+  is tried on generated sites, in windows of many sizes, under notices and "Not saved".
 - Which spares are named as taking over without the network, and that no list names a thing twice.
   The same model checks those, and another test really relabels each spare to see whom that saves.
 - The cables' routes, reading a port's list of networks, the forms, and undo.

@@ -37,8 +37,14 @@ pub const caution = Style { color: :yellow }
 
 pub fn status_style(status: Status) -> Style { Style { color: look(status).color } }
 
-// Explains the lines and marks that a scene has.
 pub fn legend(scene: Scene) -> List<Run> {
+  var entries = key(scene)
+  if missing_signs(scene) is some(warning) { entries.push(warning) }
+  entries
+}
+
+// Explains the lines and marks that a scene has.
+pub fn key(scene: Scene) -> List<Run> {
   found = scene.survey
   var entries = List<Run>()
   for status in Status.all.filter(status => found.statuses.has(status)) {
@@ -60,12 +66,13 @@ pub fn legend(scene: Scene) -> List<Run> {
     entries.push(Run { text: " *  root switch" })
   }
 
-  if not scene.signs.left_out.is_empty() {
-    count = scene.signs.left_out.size.with_noun("sign", "signs")
-    entries.push(Run { text: "No room for {count}", style: alarm })
-  }
-
   entries
+}
+
+// Says how many signs the drawing lacks, if it lacks any.
+pub fn missing_signs(scene: Scene) -> Run? {
+  if scene.signs.left_out.is_empty() { return none }
+  Run { text: "No room for {scene.signs.left_out.size.with_noun("sign", "signs")}", style: alarm }
 }
 
 fn glyph(line: Line, arms: u8) -> Text { "{line.glyphs.char_list()[arms]}" }

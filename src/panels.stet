@@ -46,31 +46,57 @@ pub fn sheet(edit frame: Frame, app: App) {
   }
 }
 
-// The list of networks shows this many around the lit one.
-const listed_networks = 6
+// The counts of the stranded, the unprotected, the spares and the signs that have no room.
+pub const side_panel_min_height = 4
 
-pub fn side_panel(app: App, width: Size) {
+// The counts get their rows first. The rest go to the networks, to each list, and to the legend.
+pub fn side_panel(app: App, width: Size, height: Size) {
+  (lists, warning) = (findings(app.scene, width, height), drawing.missing_signs(app.scene))
+  var room: Size = max(height - lists.size - (if warning is none { 0 } else { 1 }), 0)
   ui.column(width: :fixed(width), () => {
-    network_list(app)
-    ui.label("")
-    findings(app.scene)
+    network_list(app, edit room)
+    for list in lists {
+      heading_row(list.title, is_cut_short: room == 0 and not list.rows.is_empty())
+      fitted_rows(list.rows, "… p has the rest", edit room)
+    }
+
     ui.spacer()
-    for entry in drawing.legend(app.scene) { ui.label(entry.text, style: entry.style) }
+    fitted_rows(drawing.key(app.scene), "… ? has the legend", edit room)
+    if warning is some(line) { ui.label(line.text, style: line.style) }
   })
 }
 
-fn network_list(app: App) {
+fn heading_row(title: Run, is_cut_short: Bool) {
+  ui.label(if is_cut_short { "{title.text} …" } else { title.text }, style: title.style)
+}
+
+// Shows the rows that there's room for. If that isn't all of them, the last one is `mark`.
+fn fitted_rows(rows: [Run], mark: Str, edit room: Size) {
+  if rows.size <= room {
+    for row in rows { ui.label(row.text, style: row.style) }
+    room -= rows.size
+  } else if room > 0 {
+    for row in rows[..room - 1] { ui.label(row.text, style: row.style) }
+    ui.label(mark, style: muted)
+    room = 0
+  }
+}
+
+// The list of networks shows up to this many around the lit one.
+const listed_networks = 6
+
+fn network_list(app: App, edit room: Size) {
+  // It needs a heading, at least one row, and a blank one.
+  if room < 3 { return }
+
   networks = app.diagram().networks
-  first = ((app.lit_position() else 0) - listed_networks / 2).clamp(
-    0,
-    max(networks.size - listed_networks, 0),
-  )
-  ui.label(
-    if networks.size > listed_networks { "Networks ({networks.size})" } else { "Networks" },
-    style: heading,
-  )
+  count = min(networks.size, min(listed_networks, room - 2))
+  first = ((app.lit_position() else 0) - count / 2).clamp(0, networks.size - count)
+  is_cut_short = count < networks.size
+  title: Text = if is_cut_short { "Networks ({networks.size})" } else { "Networks" }
+  heading_row(Run { text: title, style: heading }, is_cut_short)
   if networks.is_empty() { ui.label("None yet. Press n.", style: muted) }
-  for at in first..min(first + listed_networks, networks.size) {
+  for at in first..first + count {
     ui.row(gap: 1, style: Style { reverse: app.lit_position() == at }, () => {
       ui.label(if at < 9 { "{at + 1}" } else { " " }, style: muted)
       ui.label(network_name(networks[at]), width: :fill)
@@ -79,34 +105,56 @@ fn network_list(app: App) {
       }
     })
   }
+
+  ui.label("")
+  room -= max(count, 1) + 2
 }
 
-// No panel has room for more than this, and the report has them all.
-const listed_findings = 100
+// The title has the true count. A very long list has only enough rows to overflow the panel.
+data Finding { title: Run, rows: List<Run> = [] }
 
-fn findings(scene: Scene) {
-  stranded = marked(scene.survey.stranded)
-  if not stranded.is_empty() {
-    ui.label("Stranded ({stranded.size})", style: alarm)
-    ui.text(node_list(scene.diagram, stranded.first_items(listed_findings)))
-  } else if not scene.diagram.networks.is_empty() {
-    ui.label("Nobody is stranded.", style: Style { color: :green })
+// The risks come first.
+fn findings(scene: Scene, width: Size, height: Size) -> List<Finding> {
+  claim result.size < side_panel_min_height
+
+  if scene.diagram.networks.is_empty() { return [] }
+  stranded = stranded_list(scene, width, height)
+  if scene.lit is none { return [stranded] }
+
+  risks = scene.survey.risks.map(trial => trial.cable)
+  backups = marked(scene.survey.statuses.map(status => status is :backup))
+  [
+    stranded,
+    cable_list(scene.diagram, "Unprotected", caution, risks, height),
+    cable_list(scene.diagram, "Would save it", drawing.status_style(:backup), backups, height),
+  ]
+}
+
+fn stranded_list(scene: Scene, width: Size, height: Size) -> Finding {
+  nodes = marked(scene.survey.stranded)
+  if nodes.is_empty() {
+    return Finding { title: Run { text: "Nobody is stranded.", style: Style { color: :green } } }
   }
 
-  backups = marked(scene.survey.statuses.map(status => status is :backup))
-  cable_list(scene.diagram, "Would save it", drawing.status_style(:backup), backups)
-  cable_list(scene.diagram, "Unprotected", caution, scene.survey.risks.map(trial => trial.cable))
+  names = node_list(scene.diagram, nodes.first_items(width * height))
+  Finding {
+    title: Run { text: "Stranded ({nodes.size})", style: alarm },
+    rows: words.wrap(names, width).map(row => Run { text: row }),
+  }
 }
 
-fn cable_list(diagram: Diagram, title: Str, style: Style, cables: [Size]) {
-  if cables.is_empty() { return }
-  ui.label("{title} ({cables.size})", style: Style { ..style, bold: true })
-  for cable in cables.first_items(listed_findings) { ui.label(cable_name(diagram, cable)) }
+fn cable_list(diagram: Diagram, title: Str, style: Style, cables: [Size], height: Size) -> Finding {
+  Finding {
+    title: Run { text: "{title} ({cables.size})", style: Style { ..style, bold: true } },
+    rows: cables.first_items(height).map(cable => Run { text: cable_name(diagram, cable) }),
+  }
 }
+
+pub const inspector_height = 4
 
 // Describes what's at the cursor.
 pub fn inspector(app: App) {
-  ui.column(height: :fixed(4), padding: (1, 0), () => {
+  ui.column(height: :fixed(inspector_height), padding: (1, 0), () => {
     if app.mode is :moving(node) {
       ui.text(
         "Moving {app.diagram().nodes[node].name}. Take the cursor to an empty spot.",

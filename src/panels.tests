@@ -45,7 +45,10 @@ test "the three counts show with many networks, during a cut's notice and after 
 
   var desk = Desk.new(diagram)
   expect desk.press("2\t" + "\tx".repeat(5)).contains("Cut. Stranded from 20: idf-5, dev-5.")
-  screen = desk.press(each("", " "))
+
+  // The notice has two rows, and the keys' hints only one.
+  (keys, extra_row) = each(("", ""), (" ", "\ncore-a:7 ↔ idf-6:1"))
+  screen = desk.press(keys)
   expect panel_rows(screen)[0] == "Networks (7) …"
   expect below_networks(screen) == """
     Stranded (10)
@@ -53,8 +56,7 @@ test "the three counts show with many networks, during a cut's notice and after 
     dev-2, idf-3, dev-3,
     idf-4, dev-4, idf-5, dev-5
     Unprotected (6)
-    core-a:1 ↔ core-b:1
-    core-a:7 ↔ idf-6:1
+    core-a:1 ↔ core-b:1{extra_row}
     … p has the rest
     Would save it (20) …
     """
@@ -124,6 +126,14 @@ test "a long path in Not saved doesn't push out the counts" {
   desk.app.save_problem = "{"folder/".repeat(200)}site.json: the disk is full"
   screen = desk.press("2")
   expect screen.contains("Not saved: folder/") and screen.contains("Unprotected (2)")
+}
+
+test "in a smaller window, the list of networks gives way to the counts" {
+  var desk = Desk.new(closets(30, lacking: 10), (80, 13))
+  counts: List<Text> = ["Nobody is stranded.", "Unprotected (11) …", "Would save it (20) …"]
+  expect panel_rows(desk.press("2")) == ["Networks (2) …", "2 20", ""] + counts
+  desk.session.resize((80, 10))
+  expect panel_rows(desk.press("")) == counts
 }
 
 // What the panel has to say of one list. The counts of risks are read from the findings.

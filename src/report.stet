@@ -1,6 +1,5 @@
 // The export: the drawing, what was found for each network, and a list of the ports.
 import unicode
-import extra/tui
 import ./diagram { Diagram, Network }
 import ./drawing
 import ./scene { Scene }
@@ -60,10 +59,7 @@ fn network_section(diagram: Diagram, network: Network, found: Survey) -> Text {
 }
 
 // Wraps a line so that it fits the page on a screen of 80 columns, and indents its later rows.
-fn wrapped(line: Str) -> Text {
-  rows = tui.wrap([tui.Run { text: line }], 72).map(row => row.map(run => run.text).join(""))
-  rows.map(row => Text(row.trim_end())).join("\n  ") + "\n"
-}
+fn wrapped(line: Str) -> Text { words.wrap(line, 72).join("\n  ") + "\n" }
 
 fn spare_fault(status: Status) -> Str {
   if status is :idle { "idle, and would save no single cut" } else { status.meaning }

@@ -10,6 +10,13 @@ import ./routes { Direction }
 
 const help_text: Str = embed "help.txt"
 
+const max_notice_rows = 3
+
+// "Not saved" names the file, whose path may be long. In a window of 24 rows, it has to leave room
+// for the title bar, the side panel's counts, the separator, the inspector and a notice.
+const max_problem_rows =
+  24 - (1 + panels.side_panel_min_height + 1 + panels.inspector_height + max_notice_rows)
+
 // This runs again after every key, so it changes the state only inside a handler.
 pub fn show(edit app: App, file_name: Str) {
   ui.intercept_keys(_ => {
@@ -20,15 +27,20 @@ pub fn show(edit app: App, file_name: Str) {
   if app.mode is :reading(page) { return page_view(edit app, copy page) }
 
   panels.title_bar(app, file_name)
-  if app.save_problem is some(problem) { ui.text("Not saved: {problem}", style: drawing.alarm) }
-  ui.with_size((columns, _) => ui.row(height: :fill, () => {
+  if app.save_problem is some(problem) {
+    ui.column(height: :at_most(max_problem_rows), () => {
+      ui.text("Not saved: {problem}", style: drawing.alarm)
+    })
+  }
+
+  ui.with_size((columns, rows) => ui.row(height: :fill, () => {
     ui.with_size((width, height) => {
       app.keep_cursor_in_view(width, height)
       ui.canvas((edit frame) => panels.sheet(edit frame, app))
     })
 
     ui.separator()
-    panels.side_panel(app, (columns / 3).clamp(20, 40))
+    panels.side_panel(app, (columns / 3).clamp(20, 40), rows)
   }))
 
   ui.separator()
@@ -106,7 +118,7 @@ fn page_view(edit app: App, take page: Page) {
 fn status_line(app: App) {
   notice = app.notice else return ui.key_help()
   style = if notice.is_problem { drawing.alarm } else { Style { bold: true } }
-  ui.column(height: :at_most(3), () => ui.text(notice.text, style: style))
+  ui.column(height: :at_most(max_notice_rows), () => ui.text(notice.text, style: style))
 }
 
 fn is_typed(char: Char, help: Str = "") -> Bool { ui.is_pressed(:char(char), help: help) }

@@ -1,4 +1,5 @@
 // How things are named, on the screen and in the report.
+import extra/tui
 import ./diagram { Diagram, End, Network }
 import ./failover { Failover }
 
@@ -25,6 +26,12 @@ pub fn short_node_list(diagram: Diagram, nodes: [Size]) -> Text {
 
 fn cable_list(diagram: Diagram, cables: [Size]) -> Text {
   cables.map(cable => cable_name(diagram, cable)).join(" and ")
+}
+
+// Breaks a line into rows of at most `width` columns.
+pub fn wrap(line: Str, width: Size) -> List<Text> {
+  rows = tui.wrap([tui.Run { text: line }], width).map(row => row.map(run => run.text).join(""))
+  rows.map(row => Text(row.trim_end()))
 }
 
 // Returns the positions that are marked.
