@@ -8,9 +8,6 @@
   the real choice matters.
 - **Where does a network reach from?** Each network has one source, such as its gateway or server,
   which the administrator chooses.
-- **Can a device use several cables at once?** Here it uses one, and the others are spares. So a
-  gateway with a cable for each network serves only the first, and the others show as stranded. Draw
-  it with one cable that allows them all. The alternative is to choose a cable for each network.
 - **Should a link in the working folder be followed to a diagram elsewhere?** It's refused, since
   the limits in package.stet let no link lead out of a folder that the program may edit. Naming the
   real file works. The alternative is to widen the limits.
@@ -32,7 +29,9 @@
   port. So renaming a switch can change the links if priorities tie.
 - Each part of the diagram that's joined up has its own root.
 - A device never passes traffic on. If it has several cables, it uses its lowest port that isn't
-  cut, whatever that allows, and the others are spares. A cable needs a switch at one end.
+  cut, whatever that allows, and the others are spares. One that really uses several at once is
+  drawn as a device for each cable, and selecting a spare that would reach more says so. A cable
+  needs a switch at one end.
 - Switches can be stranded too. A port that allows "all" has every network, and a node with no
   cables has none. With no network lit, the stranded of every network are marked.
 - A cable is protected only if nobody at all would lose the network, not even a switch. Protection

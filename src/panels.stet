@@ -226,7 +226,10 @@ fn describe_cable(scene: Scene, at: Size) {
 fn why_idle(diagram: Diagram, cable: Cable) -> Text {
   for end in [cable.a, cable.b] {
     node = diagram.nodes[end.node]
-    if not node.is_switch() { return "{node.name} uses its lowest working port." }
+    if not node.is_switch() {
+      return "{node.name} uses its lowest working port. "
+        + "If it uses several at once, draw a device for each cable."
+    }
   }
 
   "The switches prefer other links. A priority or a speed could change that."

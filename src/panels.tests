@@ -5,7 +5,10 @@ import ./desk { Desk }
 import ./diagram { Diagram, Network }
 import ./file_format
 import ./report
-import ./samples { add_network, closets, generated, index_of, join, name_list, ports_of, positions }
+import ./samples {
+  add_device, add_network, add_switch, closets, generated, index_of, join, name_list, ports_of,
+  positions,
+}
 
 const hospital: [u8] = embed "../examples/hospital.json"
 
@@ -261,4 +264,34 @@ test "the inspector and a notice end in a mark if their lists don't fit" {
   var desk = Desk.new(diagram)
   rest = desk.press(keys).cut_text(start).1 else panic("the screen has {start}")
   expect rest.lines()[row_count - 1].ends_with("…")
+}
+
+// Network 10 goes to core from the first device, and network 20 from the second, which may be the
+// same one.
+fn with_gateways(first: Str, second: Str) -> Diagram {
+  var diagram = Diagram.new()
+  add_device(edit diagram, first)
+  if second != first { add_device(edit diagram, second) }
+  add_switch(edit diagram, "core")
+  add_device(edit diagram, "scanner")
+  join(edit diagram, first, "core", "10", "10")
+  join(edit diagram, second, "core", "20", "20")
+  join(edit diagram, "core", "scanner", "20", "20")
+  add_network(edit diagram, 20, second)
+  diagram
+}
+
+test "a gateway with a cable for each network is told to be drawn as a device for each" {
+  var desk = Desk.new(with_gateways("gw", "gw"))
+  expect below_networks(desk.press("1")).starts_with("Stranded (2)\ncore, scanner\n")
+  expect desk.press("\t\t")
+    .words()
+    .list()
+    .join(" ")
+    .contains(
+      "gw uses its lowest working port. If it uses several at once, draw a device for each cable."
+    )
+
+  desk = Desk.new(with_gateways("gw-10", "gw-20"))
+  expect desk.press("1").contains("Nobody is stranded.")
 }
