@@ -1,16 +1,6 @@
 # Notes
 ## Open questions about the spec
-- **Which loop prevention do the hospital's switches run?** This assumes one spanning tree for all
-  networks (802.1D, or RSTP), which is the kind that can choose a backup that lacks a network.
-  Switches that run a tree for each network (PVST+, MSTP) may idle other links.
-- **What breaks a tie between equal priorities?** Real switches compare MAC addresses, which a
-  drawing doesn't have. Here the name that sorts first wins, so give different priorities wherever
-  the real choice matters.
-- **Where does a network reach from?** Each network has one source, such as its gateway or server,
-  which the administrator chooses.
-- **Should a link in the working folder be followed to a diagram elsewhere?** It's refused, since
-  the limits in package.stet let no link lead out of a folder that the program may edit. Naming the
-  real file works. The alternative is to widen the limits.
+None.
 
 ## Rules that must always hold
 1. A network crosses a cable only when both ports allow it, and the cable is neither cut nor idle.
@@ -24,6 +14,10 @@
 8. A list that's cut short never looks complete.
 
 ## Other rules
+- There's one spanning tree for all networks (802.1D, or RSTP).
+- Equal priorities are settled by name, since a drawing has no MAC addresses, and the name that sorts
+  first wins. Names are compared byte by byte, so two that only look alike are different.
+- Each network has one source, such as its gateway or server, which the administrator chooses.
 - A cable's cost is 802.1D-2004's for its speed. Between ways of equal cost, a switch takes the
   neighbor with the lower priority, then the first name (byte by byte), then that neighbor's lower
   port. So renaming a switch can change the links if priorities tie.
@@ -57,7 +51,8 @@
   list that's cut short ends in a row that begins with `…`, or has `…` after its heading. The legend,
   or the list of networks, is left out if it has no room at all.
 - A notice takes at most 3 rows, and "Not saved" at most 11. A longer one ends in `…`.
-- A port's number is drawn whole, or left out if it has no room. The port list has them all.
+- A crowded drawing may leave out a `ø` or a port's number. A number is drawn whole or not at all,
+  and the port list has them all.
 - Each `X`, `▲`, `+` and `?` gets a cell of its own on its cable, in that order of urgency. If all
   of a cable's cells are taken, the side panel and the export say how many signs had no room. A `ø`
   is left out where cables share its cell, or where its own cable's `▲` needs it.
@@ -66,5 +61,7 @@
   the screen says "Not saved". After any edit, the file is checked again on leaving. If it lacks the
   work, that goes to unsaved-N.json in the working folder, or failing that to standard output, and
   the exit code is 1.
+- A link in the working folder to a diagram outside it is refused, and the limits in package.stet
+  aren't to be widened for that. Naming the real file works.
 - An export goes in the working folder. It asks before replacing a file, and never takes the
   diagram's own, even before that has been saved.

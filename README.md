@@ -45,6 +45,8 @@ priority is the root, and each other switch keeps its cheapest way there, going 
 To judge protection, the program cuts each active cable in turn and chooses the links again.
 NOTES.md has the finer rules.
 
+**Switches that run a tree for each network (PVST+, MSTP) may idle other links** than those shown.
+
 A device uses one cable at a time, on its lowest working port, since a drawing can't tell a standby
 cable from a second one in use. So a gateway with a cable for each network serves only the first, and
 the others show as stranded. Draw it as one device for each cable, such as gw-10 and gw-20, and make
