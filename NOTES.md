@@ -12,6 +12,11 @@ None.
 7. With a network lit, in a window of 80 by 24 or larger, I can always see how many are stranded and
    how many cables are unprotected, and those numbers agree with the findings.
 8. A list that's cut short never looks complete.
+9. A repair plan is enough and no more. Each device that it serves has the network now and after any
+   one cut, wherever opening every port between switches would achieve that. Without any one of its
+   additions, that fails or a changed switch is stranded.
+10. Applying a plan takes a network from nobody and strands nobody new. It changes just what the page
+    listed, and leaves just what the page said.
 
 ## Other rules
 - There's one spanning tree for all networks (802.1D, or RSTP).
@@ -65,3 +70,19 @@ None.
   aren't to be widened for that. Naming the real file works.
 - An export goes in the working folder. It asks before replacing a file, and never takes the
   diagram's own, even before that has been saved.
+- A plan only adds networks to ports, and only on cables between two switches that aren't cut. It
+  serves each device that such changes could give the network today, and no switch for its own sake.
+- It has the ports that those devices need now, and after any one more cut, over the links that would
+  then be chosen. It adds none for a cut that leaves a device no way, or a way that a device's cable
+  blocks. It also has the ports on today's way to each switch that it changes.
+- Each network that a port gains has one reason: a device that needs it today, or else one that needs
+  it after a cut, or else a switch that would be stranded. Among several, the first cut by name is
+  given, and the first device or switch by name.
+- The plan's ports are in the port list's order. What would remain covers just the plan's networks,
+  and lists each node or cable once. Risks to devices go by how many devices, and all else by name,
+  byte by byte. Networks go by number.
+- A cable that's a risk to devices on one network, and only to switches on another, is listed among
+  the risks to devices. The second network is marked "switches only".
+- The plan's lines break only at a space or after a comma, so a number is never split.
+- With no ports to change, `y` does nothing, and the plan stays open. `w` writes the plan by the
+  export's rules, and the plan shows again whether that works, fails or is canceled.
