@@ -21,6 +21,10 @@ pub fn Allowed.has(self, network: NetworkId) -> Bool {
   @spans.any(span => span.first <= network <= span.last)
 }
 
+pub fn Allowed.add(edit self, network: NetworkId) {
+  @spans = merged(@spans + [Span { first: network, last: network }])
+}
+
 pub fn parse_network(text: Str) -> NetworkId? { NetworkId.of(try text.trim().parse_digits(10)) }
 
 fn parse_span(text: Str) -> Span? {

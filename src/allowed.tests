@@ -24,3 +24,16 @@ test "a port allows just what was typed" (pairs: List<(NetworkId, NetworkId)>, o
 
   expect Allowed.read("{allowed}") == allowed
 }
+
+test "a network that's added joins the spans beside it" {
+  (before, network, after) = each(
+    ("none", 20, "20"),
+    ("10,30", 20, "10,20,30"),
+    ("10-19,21", 20, "10-21"),
+    ("10-30", 20, "10-30"),
+    ("1-4093", 4094, "all"),
+  )
+  var allowed = Allowed.read(before) else panic("that's a valid list")
+  allowed.add(NetworkId(network))
+  expect "{allowed}" == after
+}

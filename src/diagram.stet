@@ -202,6 +202,12 @@ pub fn Diagram.set_cut(edit self, cable: Size, is_cut: Bool) {
   @cables[cable].is_cut = is_cut
 }
 
+// Adds a network to whichever of a cable's ports lack it.
+pub fn Diagram.allow(edit self, cable: Size, network: NetworkId) {
+  @cables[cable].a.allows.add(network)
+  @cables[cable].b.allows.add(network)
+}
+
 pub fn Diagram.remove_cable(edit self, at: Size) { _ = @cables.remove(at) }
 
 pub fn Diagram.remove_network(edit self, at: Size) { _ = @networks.remove(at) }

@@ -69,3 +69,11 @@ test "a network's source can't be removed" {
   expect diagram.remove_node(index_of(diagram, "core")) fails Refusal { .. }
   expect diagram == triangle()
 }
+
+test "allowing a network on a cable changes just the ports that lack it" {
+  var diagram = triangle(), expected = triangle()
+  diagram.allow(2, 20)
+  cable = expected.cables[2]
+  expected.put_cable(2, Cable { ..cable, b: End { ..cable.b, allows: allowing("10,20") } })
+  expect diagram == expected
+}
