@@ -81,6 +81,20 @@ pub fn Tree.is_between(self, branch: Size, one: Size, other: Size) -> Bool {
   are_joined and @is_under(one, branch) != @is_under(other, branch)
 }
 
+// Returns the active cables that lead from one node to another, in no particular order, or none if
+// the two aren't joined.
+pub fn Tree.way(self, one: Size, other: Size) -> List<Size>? {
+  var cables = List<Size>(), deeper = one, higher = other
+  while deeper != higher {
+    if @levels[deeper] < @levels[higher] { (deeper, higher) = (higher, deeper) }
+    up = try @uplinks[deeper]
+    cables.push(up.cable)
+    deeper = up.parent
+  }
+
+  cables
+}
+
 // A way for a node to join the tree. The fields are in the order that the protocol compares them.
 data Offer {
   cost: Size,

@@ -1,7 +1,7 @@
 import random
 import ./diagram { End, Speed }
 import ./model
-import ./samples { Sketch, add_switch, generated, index_of, join, triangle }
+import ./samples { Sketch, add_switch, generated, index_of, join, positions, triangle }
 
 fn active_cables(diagram: Diagram, failed: Size? = none) -> List<Bool> {
   tree = elect(diagram, failed)
@@ -87,4 +87,19 @@ test "the order of drawing doesn't change which links are chosen" (seed: u32) {
 
   active = active_cables(diagram)
   expect active_cables(redrawn) == order.map(at => active[at])
+}
+
+test "a way has just the active cables without which two nodes are apart" (seed: u32, pick: Size) {
+  diagram = each(generated(seed))
+  (tree, active) = (elect(diagram), model.active_cables(diagram))
+  start = pick % diagram.nodes.size
+  joined = model.flood(diagram, start, active)
+  joined_without = List.filled_by(active.size, gone => {
+    model.flood(diagram, start, List.filled_by(active.size, at => active[at] and at != gone))
+  })
+
+  for node, is_joined in joined {
+    needed = positions(joined_without.map(reached => not reached[node]))
+    expect tree.way(start, node).map(way => way.sorted()) == if is_joined { needed } else { none }
+  }
 }
