@@ -106,6 +106,10 @@ pub fn Cable.allows(self, network: NetworkId) -> Bool {
   @a.allows.has(network) and @b.allows.has(network)
 }
 
+pub fn Diagram.is_between_switches(self, cable: Size) -> Bool {
+  @nodes[@cables[cable].a.node].is_switch() and @nodes[@cables[cable].b.node].is_switch()
+}
+
 pub fn Diagram.node_at(self, spot: Spot) -> Size? { @nodes.find_where(node => node.spot == spot) }
 
 pub fn Diagram.node_named(self, name: Str) -> Size? { @nodes.find_where(node => node.name == name) }

@@ -5,7 +5,7 @@ import ./drawing
 import ./scene { Scene }
 import ./survey { Status, Survey }
 import ./tree { Tree }
-import ./words { cable_name, marked, network_name, node_list, outcome }
+import ./words { cable_name, marked, network_name, node_list, nodes_by_name, outcome }
 
 pub fn export(scene: Scene) -> Text {
   lit = scene.lit_network()
@@ -65,13 +65,9 @@ fn spare_fault(status: Status) -> Str {
   if status is :idle { "idle, and would save no single cut" } else { status.meaning }
 }
 
-fn by_name(diagram: Diagram) -> List<Size> {
-  List<Size>.filled_by(diagram.nodes.size, at => at).sorted_by(at => diagram.nodes[at].name[..])
-}
-
 fn switch_list(diagram: Diagram, tree: Tree) -> Text {
   var rows: List<List<Text>> = [["Switch", "Priority", "Root port"]]
-  for at in by_name(diagram) {
+  for at in nodes_by_name(diagram) {
     :switch(priority) = diagram.nodes[at].role else continue
     root_port: Text = if tree.uplinks[at] is some(up) {
       "{diagram.cables[up.cable].near_end(at).number}"
@@ -89,7 +85,7 @@ fn port_list(diagram: Diagram, tree: Tree) -> Text {
   var rows: List<List<Text>> = [
     ["Node", "Port", "Label", "Allows", "Speed", "Link", "To", "Far end allows"],
   ]
-  for node in by_name(diagram) {
+  for node in nodes_by_name(diagram) {
     for at in diagram.cables_at(node) {
       cable = diagram.cables[at]
       (near, far) = (cable.near_end(node), cable.far_end(node))

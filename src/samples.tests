@@ -165,8 +165,84 @@ pub fn site(seed: u32) -> Diagram {
   diagram
 }
 
+// A generated diagram that's in need of repair. Its switches have many cables, which mostly lack a
+// network. It has few devices, so that some switches are only needed after a cut, and each device
+// may have a spare. Network 10 comes from any node, and 20 from a device.
+pub fn neglected_site(seed: u32) -> Diagram {
+  var rng = random.new(seed), diagram = Diagram.new()
+  switches = site_names[..5 + rng.below(5)]
+  for name in switches {
+    add_switch(edit diagram, name, site_priorities[rng.below(5)])
+  }
+
+  for _ in 0..switches.size * 2 {
+    (a, b) = (switches[rng.below(switches.size)], switches[rng.below(switches.size)])
+    if a == b { continue }
+    (a_allows, b_allows) = (site_lists[rng.below(7)], site_lists[2 + rng.below(5)])
+    join(edit diagram, a, b, a_allows, b_allows, Speed.all[rng.below(Speed.all.size)])
+    diagram.set_cut(diagram.cables.size - 1, rng.below(15) == 0)
+  }
+
+  for name in ["gateway", "pump", "Bed"][..2 + rng.below(2)] {
+    add_device(edit diagram, name)
+    for _ in 0..=rng.below(2) {
+      allows = if rng.below(6) == 0 { "10" } else { "all" }
+      join(edit diagram, switches[rng.below(switches.size)], name, allows)
+    }
+  }
+
+  diagram.put_network(none, Network { id: 10, name: "", source: rng.below(diagram.nodes.size) })
+  add_network(edit diagram, 20, "gateway")
+  diagram
+}
+
+// The scope only needs annex if core:1 is cut, and until then annex is reached by way of hub.
+pub fn laboratory() -> Diagram {
+  var diagram = Diagram.new()
+  add_switch(edit diagram, "core", 4096)
+  for name in ["hub", "lab", "annex"] { add_switch(edit diagram, name) }
+  add_device(edit diagram, "scope")
+  join(edit diagram, "core", "hub")
+  join(edit diagram, "hub", "lab")
+  join(edit diagram, "hub", "lab")
+  join(edit diagram, "hub", "annex", "10", "10")
+  join(edit diagram, "annex", "lab", "10", "10")
+  join(edit diagram, "core", "annex", "10", "10", :megabit_100)
+  join(edit diagram, "lab", "scope", "20", "20")
+  add_network(edit diagram, 20, "core")
+  diagram
+}
+
+// The laboratory, with a few more switches and cables. Other generated diagrams hardly ever have a
+// port that's only needed so that a switch isn't stranded.
+pub fn grown_laboratory(seed: u32) -> Diagram {
+  var rng = random.new(seed), diagram = laboratory()
+  var switches: List<Text> = ["core", "hub", "lab", "annex"]
+  for name in site_names[..rng.below(3)] {
+    add_switch(edit diagram, name)
+    join(edit diagram, switches[rng.below(switches.size)], name, site_lists[rng.below(7)])
+    switches.push(name)
+  }
+
+  for _ in 0..rng.below(4) {
+    a = switches[rng.below(switches.size)]
+    b = copy diagram.nodes[rng.below(diagram.nodes.size)].name
+    if a == b { continue }
+    (a_allows, b_allows) = (site_lists[rng.below(7)], site_lists[rng.below(7)])
+    join(edit diagram, a, b, a_allows, b_allows, sketch_speeds[rng.below(4)])
+  }
+
+  add_network(edit diagram, 4094, switches[rng.below(switches.size)])
+  diagram
+}
+
 // Returns one generated diagram of each kind.
 pub fn generated(seed: u32) -> List<Diagram> { [busy_sketch(seed).diagram(), site(seed)] }
+
+// Returns those, and the two kinds that are made for repair plans.
+pub fn to_repair(seed: u32) -> List<Diagram> {
+  generated(seed) + [neglected_site(seed), grown_laboratory(seed)]
+}
 
 // Returns the names of the nodes that are marked.
 pub fn names(diagram: Diagram, is_marked: [Bool]) -> Text {

@@ -357,7 +357,7 @@ table status_of(
 }
 
 // Returns, for each cable, the device that has no other, if it leads to one.
-fn lone_devices(diagram: Diagram) -> List<Size?> {
+pub fn lone_devices(diagram: Diagram) -> List<Size?> {
   claim result.size == diagram.cables.size and every at, cable in diagram.cables {
     every network: Network {
       is_lone(diagram, network, cable) == (result[at] is some(node) and node != network.source)

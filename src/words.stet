@@ -15,6 +15,16 @@ pub fn network_name(network: Network) -> Text {
   if network.name.is_empty() { "{network.id}" } else { "{network.id} {network.name}" }
 }
 
+// Names are compared byte by byte.
+pub fn nodes_by_name(diagram: Diagram) -> List<Size> {
+  List<Size>.filled_by(diagram.nodes.size, at => at).sorted_by(at => diagram.nodes[at].name[..])
+}
+
+pub fn cables_by_name(diagram: Diagram) -> List<Size> {
+  names = List.filled_by(diagram.cables.size, at => cable_name(diagram, at))
+  List<Size>.filled_by(names.size, at => at).sorted_by(at => names[at][..])
+}
+
 pub fn node_list(diagram: Diagram, nodes: [Size]) -> Text {
   nodes.map(node => Text(diagram.nodes[node].name)).join(", ")
 }
