@@ -236,6 +236,5 @@ fn why_idle(diagram: Diagram, cable: Cable) -> Text {
 }
 
 fn describe_end(diagram: Diagram, end: End) -> Text {
-  label: Text = if end.label.is_empty() { "" } else { " ({end.label})" }
-  "{words.end_name(diagram, end)}{label} allows {end.allows}."
+  "{words.labeled_end_name(diagram, end)} allows {end.allows}."
 }

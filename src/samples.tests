@@ -2,6 +2,7 @@
 import random
 import ./allowed { Allowed, NetworkId }
 import ./diagram { Cable, Diagram, End, Network, Node, PortNumber, Priority, Role, Speed, Spot }
+import ./file_format
 
 pub fn allowing(text: Str) -> Allowed { Allowed.read(text) else panic("that's a valid list") }
 
@@ -58,6 +59,25 @@ pub fn triangle() -> Diagram {
   add_network(edit diagram, 10, "core")
   add_network(edit diagram, 20, "core")
   diagram
+}
+
+const hospital_file: [u8] = embed "../examples/hospital.json"
+
+pub fn hospital() -> Diagram { file_format.decode(hospital_file) }
+
+// Returns the cable that's in a node's port.
+pub fn cable_in(diagram: Diagram, name: Str, number: PortNumber) -> Size {
+  node = index_of(diagram, name)
+  diagram.cables_at(node).first_where(at => diagram.cables[at].near_end(node).number == number)
+    else panic("{name}:{number} has no cable")
+}
+
+pub fn relabel(edit diagram: Diagram, name: Str, number: PortNumber, allows: Str) {
+  at = cable_in(diagram, name, number)
+  var cable = copy diagram.cables[at]
+  edit end = if cable.a.node == index_of(diagram, name) { cable.a } else { cable.b }
+  end.allows = allowing(allows)
+  diagram.put_cable(at, cable)
 }
 
 // A generated diagram. It has few nodes, priorities, speeds and networks, so that ties, parallel

@@ -7,6 +7,11 @@ pub fn end_name(diagram: Diagram, end: End) -> Text {
   "{diagram.nodes[end.node].name}:{end.number}"
 }
 
+pub fn labeled_end_name(diagram: Diagram, end: End) -> Text {
+  label: Text = if end.label.is_empty() { "" } else { " ({end.label})" }
+  "{end_name(diagram, end)}{label}"
+}
+
 pub fn cable_name(diagram: Diagram, at: Size) -> Text {
   "{end_name(diagram, diagram.cables[at].a)} ↔ {end_name(diagram, diagram.cables[at].b)}"
 }
