@@ -1,6 +1,8 @@
 // The state of the interface, and what the user can do to it. There are no ports here.
 import unicode
 import ./diagram { Coordinate, Diagram, Node, Refusal, Spot }
+import ./plan { Plan }
+import ./plan_text
 import ./scene { Scene }
 import ./words
 import ./forms { Form }
@@ -27,10 +29,19 @@ pub type Mode =
 // Text that takes the whole screen. It scrolls sideways, for a wide table.
 pub data Page { title: Text, lines: Frozen<List<Text>>, first_column: Size = 0 }
 
+fn Page.new(title: Str, text: Str) -> Page {
+  Page { title, lines: Frozen.of(text.lines().map(line => Text(line))) }
+}
+
+// A repair plan that's on the screen, and what applying it would do.
+pub data Proposal { page: Page, repaired: Frozen<Diagram>, port_count: Size }
+
 pub data App {
   // This is frozen because the whole state is copied for each key.
   scene: Frozen<Scene>,
   mode: Mode = :browsing,
+  // This takes the drawing's place, and its keys, so the diagram can't change under it.
+  proposal: Proposal? = none,
   cursor: Spot,
   // The selected cable, which is one of those at the cursor.
   cable: Size? = none,
@@ -254,8 +265,36 @@ pub fn App.remove_network(edit self) {
   @notice = Notice { text: "Removed from the list. The ports still allow it. Press u to undo." }
 }
 
-pub fn App.open_page(edit self, title: Str, text: Str) {
-  @mode = :reading(Page { title, lines: Frozen.of(text.lines().map(line => Text(line))) })
+pub fn App.open_page(edit self, title: Str, text: Str) { @mode = :reading(Page.new(title, text)) }
+
+// Plans for the lit network, or for every network if none is lit.
+pub fn App.open_plan(edit self) {
+  networks = @diagram().networks.filter(network => @scene.lit is none or @scene.lit == network.id)
+  if networks.is_empty() {
+    fail Refusal { message: "There are no networks to plan for. Press n to add one." }
+  }
+
+  scope: Text = if @scene.lit is none {
+    "every network"
+  } else {
+    "network {words.network_name(networks[0])}"
+  }
+
+  plan = Plan.new(@diagram(), networks)
+  @proposal = Proposal {
+    page: Page.new("Repair plan for {scope}", plan_text.page(plan, scope)),
+    port_count: plan.changes.size,
+    repaired: Frozen.of(plan.repaired),
+  }
+}
+
+pub fn App.apply_plan(edit self, proposal: Proposal) {
+  if proposal.port_count == 0 { return }
+  @change((edit diagram) => { diagram = proposal.repaired.value })
+  @proposal = none
+  @notice = Notice {
+    text: "{proposal.port_count.with_noun("port", "ports")} changed. Press u to undo.",
+  }
 }
 
 // Goes to the node with this name, or else to the next one that has it in its name.

@@ -18,6 +18,12 @@ NETWORKS
 WHAT IF
   x, X                cut or mend the selected cable, or mend them all
 
+REPAIR
+  f                   plan which ports to change, for the lit network,
+                      or for every network if none is lit
+  y                   in the plan: apply it to the drawing, as one edit
+  Esc                 in the plan: leave, with nothing changed
+
 RESULTS
   p                   read the port list, and every network's findings
   w                   export the diagram with both of those, as text

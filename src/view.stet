@@ -1,7 +1,7 @@
 // How the screen is put together, and what each key does.
 import extra/term_ui as ui
 import extra/tui { Key, Style }
-import ./app { App, Notice, Page }
+import ./app { App, Notice, Page, Proposal }
 import ./drawing
 import ./forms { Form }
 import ./panels
@@ -25,7 +25,18 @@ pub fn show(edit app: App, file_name: Str) {
   })
 
   if app.mode is :reading(page) { return page_view(edit app, copy page) }
+  if edit app.proposal is some(proposal) {
+    plan_view(edit proposal.page)
+  } else {
+    drawing_view(edit app, file_name)
+  }
 
+  handle_keys(edit app, file_name) catch refusal {
+    app.notice = Notice { text: refusal.message, is_problem: true }
+  }
+}
+
+fn drawing_view(edit app: App, file_name: Str) {
   panels.title_bar(app, file_name)
   if app.save_problem is some(problem) {
     ui.column(height: :at_most(max_problem_rows), () => {
@@ -46,15 +57,15 @@ pub fn show(edit app: App, file_name: Str) {
   ui.separator()
   panels.inspector(app)
   status_line(app)
-
-  handle_keys(edit app, file_name) catch refusal {
-    app.notice = Notice { text: refusal.message, is_problem: true }
-  }
 }
 
 fn handle_keys(edit app: App, file_name: Str) {
   match copy app.mode {
-    :browsing => browse(edit app, file_name)
+    :browsing => if copy app.proposal is some(proposal) {
+      consider(edit app, proposal)
+    } else {
+      browse(edit app, file_name)
+    }
     :moving(node) => if choose_spot(edit app, 'm', "put it here") { app.finish_move(node) }
     :wiring(from) => if choose_spot(edit app, 'c', "plug it in") { app.finish_cable(from) }
     :filling(form) => form_dialog(edit app, form)
@@ -100,7 +111,7 @@ fn ask(title: Str, hint: Str, take typed: Text) -> Reply {
   if is_canceled { :canceled } else if is_entered { :entered(typed) } else { :typing(typed) }
 }
 
-fn page_view(edit app: App, take page: Page) {
+fn scrolling_page(edit page: Page) {
   ui.panel(page.title, height: :fill, padding: (1, 0), () => {
     ui.scroll_list(
       "page",
@@ -109,10 +120,27 @@ fn page_view(edit app: App, take page: Page) {
     )
   })
 
-  ui.label("arrows scroll  esc back", style: Style { dim: true })
   if ui.is_pressed(:right) { page.first_column += 8 }
   if ui.is_pressed(:left) { page.first_column = max(page.first_column - 8, 0) }
-  app.mode = if ui.is_pressed(:escape) or is_typed('q') { :browsing } else { :reading(page) }
+}
+
+fn is_leaving_page() -> Bool { ui.is_pressed(:escape) or is_typed('q') }
+
+fn page_view(edit app: App, take page: Page) {
+  scrolling_page(edit page)
+  ui.label("arrows scroll  esc back", style: Style { dim: true })
+  app.mode = if is_leaving_page() { :browsing } else { :reading(page) }
+}
+
+fn plan_view(edit page: Page) {
+  scrolling_page(edit page)
+  ui.label("y apply  arrows scroll  esc back", style: Style { dim: true })
+}
+
+// These are the keys while a plan is open.
+fn consider(edit app: App, proposal: Proposal) {
+  if is_typed('y') { app.apply_plan(proposal) }
+  if is_leaving_page() { app.proposal = none }
 }
 
 fn status_line(app: App) {
@@ -225,6 +253,7 @@ fn browse(edit app: App, file_name: Str) {
     app.open_page("Findings and ports", report.findings(app.diagram()))
   }
 
+  if is_typed('f', help_if(not is_on_node, "repair")) { app.open_plan() }
   if is_typed('w', help_if(not is_on_node, "export")) {
     app.mode = :naming_export(export_name(file_name))
   }

@@ -3,7 +3,10 @@ import ./desk { Desk }
 import ./diagram { Diagram, Network, Spot }
 import ./file_format
 import ./model
-import ./samples { generated, index_of, join, name_list, ports_of, positions, triangle }
+import ./samples {
+  cable_in, closets, generated, hospital, index_of, join, name_list, ports_of, positions, relabel,
+  triangle,
+}
 import ./scene
 
 const back_tab = "\x1b[Z"
@@ -352,11 +355,89 @@ test "a node is found by part of its name" {
   expect screen_after("/icu\r").contains("No name has icu in it.")
 }
 
+test "f plans for the lit network, or for all of them" {
+  var desk = Desk.new(hospital())
+  (keys, scope, risks) = each(("2f", "network 20 Imaging", 1), ("f", "every network", 2))
+  screen = desk.press(keys)
+  expect screen.contains("Repair plan for {scope}") and screen.contains("3 ports to change.")
+  expect screen.contains("What would remain, for {scope}:")
+  expect screen.contains("Still a risk to devices ({risks})")
+  expect screen.contains("y apply") and screen.contains("esc back")
+}
+
+test "f says so if there are no networks" {
+  expect screen_after("1R1Rf").contains("There are no networks to plan for.")
+}
+
+test "y applies a plan as one edit" {
+  var desk = Desk.new(hospital()), repaired = hospital()
+  relabel(edit repaired, "core-a", 3, "10,20,30")
+  relabel(edit repaired, "wards", 1, "10,20,30")
+  relabel(edit repaired, "wards", 3, "20,30")
+
+  screen = desk.press("2fy")
+  expect screen.contains("3 ports changed.") and desk.app.diagram() == repaired
+  expect screen.contains("Nobody is stranded.") and screen.contains("Unprotected (2)")
+  expect desk.press("f").contains("No ports to change.")
+  desk.press(escape + "u")
+  expect desk.app.diagram() == hospital() and desk.app.past.is_empty()
+  desk.press("U")
+  expect desk.app.diagram() == repaired
+}
+
+test "y does nothing if there are no ports to change" {
+  var desk = Desk.new(hospital())
+  page = desk.press("1f")
+  expect desk.press("y") == page and desk.app.revision == 0
+  expect desk.press(escape + "u").contains("There's nothing to undo.")
+}
+
+test "no other key changes the diagram under a plan, and Esc leaves it as it was" {
+  var desk = Desk.new(hospital())
+  before = desk.press("2\t")
+  page = desk.press("f")
+  expect desk.press("xXDuUR1esdnp?/f\r") == page
+  expect desk.press(each(escape, "q")) == before and desk.app.revision == 0
+}
+
+test "a cable that's cut is still cut after a plan" {
+  cable = cable_in(hospital(), "core-b", 2)
+  var desk = desk_at_cable(hospital(), cable)
+  expect desk.press("x2").contains("Stranded (2)")
+  screen = desk.press("fy")
+  expect screen.contains("7 ports changed.") and desk.app.diagram().cables[cable].is_cut
+  expect screen.contains("Nobody is stranded.") and screen.contains("Unprotected (3)")
+}
+
+test "a long plan scrolls, and protects every closet" {
+  var desk = Desk.new(closets(30, 10)), repaired = closets(30, 10)
+  for number in 1..=10 {
+    relabel(edit repaired, "core-b", number + 1, "10,20")
+    relabel(edit repaired, "idf-{number}", 2, "10,20")
+  }
+
+  expect desk.press("2").contains("Unprotected (11)")
+  top = desk.press("f")
+  expect top.contains("20 ports to change.") and top.contains("core-b:2 goes from 10 to 10,20")
+  expect not top.contains("Still") and desk.press("\x1b[F").contains("A risk only to switches (0)")
+  expect desk.press("y").contains("Unprotected (0)") and desk.app.diagram() == repaired
+}
+
+test "a plan's widest rows show in full at 80 by 24, beside the scroll bar" {
+  var diagram = closets(30, 10)
+  relabel(edit diagram, "core-b", 2, List.filled_by(40, at => "{101 + at * 2}").join(","))
+  var desk = Desk.new(diagram)
+  screen = desk.press("2f")
+  proposal = desk.app.proposal else panic("the plan is open")
+  expect proposal.page.lines[..20].all(row => screen.contains(row))
+  expect proposal.page.lines[..20].any(row => row.size == 74)
+}
+
 // Runs of keys that often do something, in any mode.
 const phrases = [
   "h", "j", "k", "l", "\t", "\t", "\r", "\x1b", "s\r", "d\r", "cl\r\r", "cj\r10\t20\r", "ck\r\r",
   "mj\r", "x", "\tx", "X", "D", "\tD", "u", "U", "1", "2", "0", "]", "n30\r", "N5\r", "R", "e\t1\r",
-  "/e\r", "p",
+  "/e\r", "p", "f", "fy",
 ]
 
 test "any keys leave a true picture of a diagram that can be saved, and undone" (seed: u32) {
@@ -364,7 +445,8 @@ test "any keys leave a true picture of a diagram that can be saved, and undone" 
   for _ in 0..25 {
     (before, revision) = (copy desk.app.diagram(), desk.app.revision)
     desk.press(phrases[rng.below(phrases.size)])
-    if rng.below(2) == 0 and desk.app.mode is not :browsing { desk.press(escape) }
+    is_covered = desk.app.mode is not :browsing or desk.app.proposal is not none
+    if rng.below(2) == 0 and is_covered { desk.press(escape) }
 
     (shown, fresh) = (desk.app.scene, scene.Scene.new(desk.app.diagram(), desk.app.scene.lit))
     expect shown.survey == fresh.survey and shown.routes == fresh.routes
