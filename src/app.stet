@@ -3,6 +3,7 @@ import unicode
 import ./diagram { Coordinate, Diagram, Node, Refusal, Spot }
 import ./plan { Plan }
 import ./plan_text
+import ./report
 import ./scene { Scene }
 import ./words
 import ./forms { Form }
@@ -295,6 +296,12 @@ pub fn App.apply_plan(edit self, proposal: Proposal) {
   @notice = Notice {
     text: "{proposal.port_count.with_noun("port", "ports")} changed. Press u to undo.",
   }
+}
+
+// An export is of the plan while one is open, and otherwise of the diagram.
+pub fn App.export_text(self) -> Text {
+  proposal = @proposal else return report.export(@scene)
+  proposal.page.lines.join("\n") + "\n"
 }
 
 // Goes to the node with this name, or else to the next one that has it in its name.

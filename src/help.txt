@@ -22,6 +22,7 @@ REPAIR
   f                   plan which ports to change, for the lit network,
                       or for every network if none is lit
   y                   in the plan: apply it to the drawing, as one edit
+  w                   in the plan: write it to a file, as text
   Esc                 in the plan: leave, with nothing changed
 
 RESULTS

@@ -12,7 +12,6 @@ import extra/term_ui as ui
 import ./app { App, Notice }
 import ./diagram { Refusal }
 import ./file_format
-import ./report
 import ./storage { Storage }
 import ./view
 
@@ -98,12 +97,7 @@ fn State.save_or_rescue(edit self, path: Path) {
 fn export_if_asked(edit app: App, diagram_path: Path) {
   :exporting(name, may_replace) = copy app.mode else return
   app.mode = :browsing
-  is_written = storage.write_export(
-    name,
-    report.export(app.scene),
-    may_replace,
-    diagram_path,
-  ) catch e {
+  is_written = storage.write_export(name, app.export_text(), may_replace, diagram_path) catch e {
     reason: Text = match e {
       io.Error(problem) => "{problem.unquoted()}"
       Refusal(refusal) => refusal.message

@@ -5,8 +5,11 @@ import sockets { FakeSignals }
 import system { FakeDisk, FakeEnv, FakeLog, FakeStdin, FakeStdout }
 import tasks
 import unix { FakeTerminal }
+import ./plan { Plan }
+import ./plan_text
+import ./report
 import ./scene
-import ./samples { triangle }
+import ./samples { closets, hospital, relabel, triangle }
 
 with Env = FakeEnv { vars: Map(), arguments: ["site.json"] },
   Fs, Disk, FileInfo, FileControl = FakeDisk.new(),
@@ -252,10 +255,10 @@ test "of three copies that save at once, one succeeds and the others are told" {
   expect outcomes.find(true) is some(at) and saved("site.json") == triangle_with_cut(at)
 }
 
-// Runs the program on the triangle, with each group of keys a second after the last.
-fn run_with_keys(groups: [Str]) {
+// Runs the program on a diagram, with each group of keys a second after the last.
+fn run_with_keys(groups: [Str], drawn: diagram.Diagram = triangle()) {
   run_as_written()
-  io.save("site.json", file_format.encode(triangle()))
+  io.save("site.json", file_format.encode(drawn))
   for at, keys in groups { Stdin.after(1s * (at + 1), keys) }
   expect main() == 0
 }
@@ -301,4 +304,53 @@ test "nor the name that a link to that diagram leads to" {
   Stdin.after(2s, "score\rq")
   expect main() == 0 and saved("real.json").nodes.size == 1
   expect Stdout.out.contains("Not exported")
+}
+
+test "a plan that's applied is saved, and so is its undo" {
+  is_undone = each(false, true)
+  run_with_keys(["2fy", if is_undone { "u" } else { "j" }, "q"], hospital())
+
+  var repaired = hospital()
+  relabel(edit repaired, "core-a", 3, "10,20,30")
+  relabel(edit repaired, "wards", 1, "10,20,30")
+  relabel(edit repaired, "wards", 3, "20,30")
+  expect saved("site.json") == if is_undone { hospital() } else { repaired }
+}
+
+fn whole_plan(drawn: diagram.Diagram) -> Text {
+  plan_text.page(Plan.new(drawn, drawn.networks), "every network")
+}
+
+test "w writes the whole plan, however long, and changes nothing" {
+  var closed = hospital()
+  relabel(edit closed, "wards", 3, "none")
+  drawn = each(closed, closets(30, 10))
+  run_with_keys(["fw\r", "\x1b", "q"], drawn)
+  expect Fs.files["site-repairs.txt"] == whole_plan(drawn) and saved("site.json") == drawn
+  expect Stdout.out.contains("Exported to site-repairs.txt.")
+}
+
+test "a plan replaces a file only after y, and that y doesn't apply it" {
+  io.save("site-repairs.txt", "my notes")
+  is_replaced = each(true, false)
+  run_with_keys(["fw\r", if is_replaced { "y" } else { "n\x1b" }, "\x1b", "q"])
+  expect Fs.files["site-repairs.txt"]
+    == if is_replaced { whole_plan(triangle()) } else { "my notes" }
+  expect saved("site.json") == triangle()
+}
+
+test "a plan is never written over the diagram, or outside the working folder" {
+  run_with_keys(["fw\x15{each("site.json", "../site.txt", "")}\r", "\x1b", "q"])
+  expect Fs.files.size == 1 and saved("site.json") == triangle()
+  expect Stdout.out.contains("Not exported")
+}
+
+test "the plan is back after a write, whether that works, fails or is canceled" {
+  run_with_keys(["fw", each("\r", "\rw\ry", "\x15site.json\r", "\x1b"), "y", "q"])
+  expect saved("site.json").cables[2].allows(20)
+}
+
+test "once a plan is left, w exports the diagram again" {
+  run_with_keys(["f", "\x1b", "w\r", "q"])
+  expect Fs.files["site.txt"] == report.export(scene.Scene.new(triangle(), none))
 }

@@ -26,7 +26,7 @@ pub fn show(edit app: App, file_name: Str) {
 
   if app.mode is :reading(page) { return page_view(edit app, copy page) }
   if edit app.proposal is some(proposal) {
-    plan_view(edit proposal.page)
+    plan_view(edit proposal.page, app.notice)
   } else {
     drawing_view(edit app, file_name)
   }
@@ -62,7 +62,7 @@ fn drawing_view(edit app: App, file_name: Str) {
 fn handle_keys(edit app: App, file_name: Str) {
   match copy app.mode {
     :browsing => if copy app.proposal is some(proposal) {
-      consider(edit app, proposal)
+      consider(edit app, proposal, file_name)
     } else {
       browse(edit app, file_name)
     }
@@ -132,19 +132,24 @@ fn page_view(edit app: App, take page: Page) {
   app.mode = if is_leaving_page() { :browsing } else { :reading(page) }
 }
 
-fn plan_view(edit page: Page) {
+fn plan_view(edit page: Page, notice: Notice?) {
   scrolling_page(edit page)
-  ui.label("y apply  arrows scroll  esc back", style: Style { dim: true })
+  if notice is some(shown) { notice_rows(shown) }
+  ui.label("y apply  w write to a file  arrows scroll  esc back", style: Style { dim: true })
 }
 
 // These are the keys while a plan is open.
-fn consider(edit app: App, proposal: Proposal) {
+fn consider(edit app: App, proposal: Proposal, file_name: Str) {
   if is_typed('y') { app.apply_plan(proposal) }
+  if is_typed('w') { app.mode = :naming_export("{stem(file_name)}-repairs.txt") }
   if is_leaving_page() { app.proposal = none }
 }
 
 fn status_line(app: App) {
-  notice = app.notice else return ui.key_help()
+  if app.notice is some(notice) { notice_rows(notice) } else { ui.key_help() }
+}
+
+fn notice_rows(notice: Notice) {
   style = if notice.is_problem { drawing.alarm } else { Style { bold: true } }
   ui.column(height: :at_most(max_notice_rows), () => ui.text(notice.text, style: style))
 }
@@ -255,15 +260,15 @@ fn browse(edit app: App, file_name: Str) {
 
   if is_typed('f', help_if(not is_on_node, "repair")) { app.open_plan() }
   if is_typed('w', help_if(not is_on_node, "export")) {
-    app.mode = :naming_export(export_name(file_name))
+    app.mode = :naming_export("{stem(file_name)}.txt")
   }
 
   if is_typed('?', "help") { app.open_page("Help", help_text) }
   if is_typed('q', "quit") { ui.quit() }
 }
 
-// Suggests hospital.txt for plans/hospital.json.
-fn export_name(file_name: Str) -> Text {
+// Returns hospital for plans/hospital.json.
+fn stem(file_name: Str) -> Str {
   (whole, after_slash) = file_name.cut_last('/')
-  "{(after_slash else whole).trim_suffix(".json")}.txt"
+  (after_slash else whole).trim_suffix(".json")
 }

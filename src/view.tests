@@ -423,6 +423,16 @@ test "a long plan scrolls, and protects every closet" {
   expect desk.press("y").contains("Unprotected (0)") and desk.app.diagram() == repaired
 }
 
+test "a plan keeps its place and its keys, through a dialog and under a notice" {
+  var desk = Desk.new(closets(30, 10))
+  end = desk.press("2f\x1b[F")
+  expect desk.press("w").contains("site-repairs.txt")
+  expect desk.press(escape) == end
+
+  desk.app.notice = Notice { text: "Not exported: the disk is full", is_problem: true }
+  expect desk.press("").contains("the disk is full") and desk.press("").contains("w write")
+}
+
 test "a plan's widest rows show in full at 80 by 24, beside the scroll bar" {
   var diagram = closets(30, 10)
   relabel(edit diagram, "core-b", 2, List.filled_by(40, at => "{101 + at * 2}").join(","))
