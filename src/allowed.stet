@@ -15,6 +15,12 @@ pub fn Allowed.only(network: NetworkId) -> Allowed {
   Allowed { spans: [Span { first: network, last: network }] }
 }
 
+spec fn includes(spans: [Span], id: NetworkId) -> Bool {
+  any span in spans { span.first <= id <= span.last }
+}
+
+pub spec fn lists(allowed: Allowed, id: NetworkId) -> Bool { includes(allowed.spans, id) }
+
 pub fn Allowed.has(self, network: NetworkId) -> Bool {
   claim result == any span in @spans { span.first <= network <= span.last }
 
@@ -22,7 +28,12 @@ pub fn Allowed.has(self, network: NetworkId) -> Bool {
 }
 
 pub fn Allowed.add(edit self, network: NetworkId) {
-  @spans = merged(@spans + [Span { first: network, last: network }])
+  claim every id: NetworkId { lists(self, id) == (id == network or lists(old self, id)) }
+  claim if lists(old self, network) { self == old self }
+
+  if not @has(network) {
+    @spans = merged(@spans + [Span { first: network, last: network }])
+  }
 }
 
 pub fn parse_network(text: Str) -> NetworkId? { NetworkId.of(try text.trim().parse_digits(10)) }
@@ -35,8 +46,18 @@ fn parse_span(text: Str) -> Span? {
 }
 
 fn merged(spans: [Span]) -> List<Span> {
+  claim every id: NetworkId { includes(result, id) == includes(spans, id) }
+
   var joined = List<Span>()
+  spec sorted = spans.sorted_by(span => span.first)
+  spec var done = 0
   for span in spans.sorted_by(span => span.first) {
+    invariant every id: NetworkId { includes(joined, id) == includes(sorted[..done], id) }
+    invariant if joined.last() is some(previous) {
+      done > 0 and previous.first <= sorted[done - 1].first
+    }
+
+    spec done += 1
     if joined.last() is some(previous) and span.first <= previous.last + 1 {
       joined[joined.size - 1].last = max(previous.last, span.last)
     } else {

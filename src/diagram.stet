@@ -1,7 +1,7 @@
 // What the administrator has drawn: switches and devices, the cables between them, and the virtual
 // networks. A node or a cable is known by its position in its list.
 import unicode
-import ./allowed { Allowed, NetworkId }
+import ./allowed { Allowed, NetworkId, lists }
 
 // The sheet is a grid with this many spots each way, and a spot holds one node.
 pub const sheet_size = 100
@@ -206,8 +206,34 @@ pub fn Diagram.set_cut(edit self, cable: Size, is_cut: Bool) {
   @cables[cable].is_cut = is_cut
 }
 
+// This is `before`, but for what its ports allow.
+pub spec fn Diagram.is_relabeling_of(self, before: Diagram) -> Bool {
+  @nodes == before.nodes
+    and @networks == before.networks
+    and @cables.size == before.cables.size
+    and every at, was in before.cables {
+      @cables[at].a == End { ..was.a, allows: @cables[at].a.allows }
+        and @cables[at].b == End { ..was.b, allows: @cables[at].b.allows }
+        and @cables[at].speed == was.speed
+        and @cables[at].is_cut == was.is_cut
+    }
+}
+
+// Each port lists the network just if it did before, or it has been added.
+pub spec fn Cable.keeps_or_gains(self, was: Cable, id: NetworkId, is_added: Bool) -> Bool {
+  lists(@a.allows, id) == (is_added or lists(was.a.allows, id))
+    and lists(@b.allows, id) == (is_added or lists(was.b.allows, id))
+}
+
 // Adds a network to whichever of a cable's ports lack it.
 pub fn Diagram.allow(edit self, cable: Size, network: NetworkId) {
+  claim @is_relabeling_of(old self)
+  claim every at, was in (old self).cables {
+    every id: NetworkId {
+      @cables[at].keeps_or_gains(was, id, at == cable and id == network)
+    }
+  }
+
   @cables[cable].a.allows.add(network)
   @cables[cable].b.allows.add(network)
 }

@@ -29,6 +29,8 @@ pub data Plan {
 }
 
 pub fn Plan.new(diagram: Diagram, networks: [Network]) -> Plan {
+  proved require every network in networks { network.source < diagram.nodes.size }
+
   repairs = repair.of_networks(diagram, networks)
   repaired = repair.applied(diagram, repairs)
   surveys = survey.of_networks(repaired, elect(repaired), networks)

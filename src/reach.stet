@@ -1,11 +1,7 @@
 // Works out where a virtual network reaches over the active links, and who is stranded.
-import ./allowed { Allowed, NetworkId }
+import ./allowed { NetworkId, lists }
 import ./diagram { Cable, Diagram, Network }
 import ./tree { Tree }
-
-spec fn lists(allowed: Allowed, id: NetworkId) -> Bool {
-  any span in allowed.spans { span.first <= id <= span.last }
-}
 
 pub spec fn both_ports_allow(cable: Cable, id: NetworkId) -> Bool {
   lists(cable.a.allows, id) and lists(cable.b.allows, id)

@@ -1,5 +1,6 @@
 // Works out which ports need a network, so that its devices have it now and after any one cut.
 // What a port allows never changes the links, so each device has just one way to open for each cut.
+import ./allowed { NetworkId }
 import ./diagram { Diagram, Network }
 import ./survey
 import ./tree { Tree, elect }
@@ -100,10 +101,38 @@ fn Repair.changed_nodes(self, diagram: Diagram) -> List<Bool> {
   is_changed
 }
 
+spec fn adds(repairs: [Repair], cable: Size, id: NetworkId) -> Bool {
+  any repair in repairs { repair.network.id == id and repair.reasons.has(cable) }
+}
+
+// The ports have gained just what the repairs add, and nothing else has changed.
+pub spec fn is_applied(repaired: Diagram, diagram: Diagram, repairs: [Repair]) -> Bool {
+  repaired.is_relabeling_of(diagram) and every at, was in diagram.cables {
+    every id: NetworkId {
+      repaired.cables[at].keeps_or_gains(was, id, adds(repairs, Size(at), id))
+    }
+  }
+}
+
 pub fn applied(diagram: Diagram, repairs: [Repair]) -> Diagram {
+  claim is_applied(result, diagram, repairs)
+
   var repaired = copy diagram
-  for repair in repairs {
-    for cable, _ in repair.reasons { repaired.allow(cable, repair.network.id) }
+  for done, repair in repairs {
+    invariant is_applied(repaired, diagram, repairs[..done])
+
+    spec before = repaired
+    cables = repair.reasons.keys()
+    for count, cable in cables {
+      invariant repaired.is_relabeling_of(diagram) and every at, was in before.cables {
+        every id: NetworkId {
+          is_added = id == repair.network.id and cables[..count].has(Size(at))
+          repaired.cables[at].keeps_or_gains(was, id, is_added)
+        }
+      }
+
+      repaired.allow(cable, repair.network.id)
+    }
   }
 
   repaired
