@@ -1,6 +1,6 @@
 // Works out which cables are active and which are idled, as the spanning tree protocol does. Like
 // the protocol, it pays no attention to the networks that a port allows.
-part protocol, proofs/growing, proofs/joined, proofs/no_loop, proofs/same_links
+part protocol, proofs/growing, proofs/joined, proofs/no_loop, proofs/same_links, proofs/ways
 
 import ./diagram { Cable, Diagram, End, Node, PortNumber }
 
@@ -81,12 +81,39 @@ pub fn Tree.is_between(self, branch: Size, one: Size, other: Size) -> Bool {
   are_joined and @is_under(one, branch) != @is_under(other, branch)
 }
 
+// One of the two nodes is under `branch`, and the other isn't.
+pub spec fn Tree.divides(self, branch: Int, one: Int, other: Int) -> Bool {
+  require 0 <= branch < @levels.size and 0 <= one < @levels.size and 0 <= other < @levels.size
+
+  @descends(one, branch) != @descends(other, branch)
+}
+
+// The way between two nodes takes this link. If that's none, they have no way.
+pub spec fn Tree.takes(self, link: Size?, one: Int, other: Int) -> Bool {
+  require 0 <= one < @levels.size and 0 <= other < @levels.size
+
+  any branch, uplink in @uplinks { uplink?.cable == link and @divides(branch, one, other) }
+}
+
 // Returns the active cables that lead from one node to another, in no particular order, or none if
 // the two aren't joined.
 pub fn Tree.way(self, one: Size, other: Size) -> List<Size>? {
+  require one < @levels.size and other < @levels.size
+  claim (result is none) == @takes(none, one, other)
+  claim if result is some(way) {
+    every cable: Size { way.has(cable) == @takes(cable, one, other) }
+  }
+
   var cables = List<Size>(), deeper = one, higher = other
   while deeper != higher {
+    invariant deeper < @levels.size and higher < @levels.size
+    invariant @takes(none, one, other) == @takes(none, deeper, higher)
+    invariant every cable: Size {
+      @takes(cable, one, other) == (cables.has(cable) or @takes(cable, deeper, higher))
+    }
+
     if @levels[deeper] < @levels[higher] { (deeper, higher) = (higher, deeper) }
+    proof steps_up(self, deeper, higher)
     up = try @uplinks[deeper]
     cables.push(up.cable)
     deeper = up.parent
