@@ -72,7 +72,7 @@ spec fn Tree.is_content(self, diagram: Diagram, node: Int, cable: Cable) -> Bool
     }
 }
 
-spec fn is_trunk(diagram: Diagram, cable: Cable) -> Bool {
+pub spec fn is_trunk(diagram: Diagram, cable: Cable) -> Bool {
   diagram.nodes[cable.a.node].is_switch() and diagram.nodes[cable.b.node].is_switch()
 }
 

@@ -1,9 +1,15 @@
 // Works out which ports need a network, so that its devices have it now and after any one cut.
 // What a port allows never changes the links, so each device has just one way to open for each cut.
-import ./allowed { NetworkId }
-import ./diagram { Diagram, Network }
+part needs, proofs/needed
+
+import ./allowed { NetworkId, lists }
+import ./diagram { Cable, Diagram, Network }
+import ./reach { both_ports_allow }
 import ./survey
-import ./tree { Tree, elect }
+import ./tree {
+  Tree, elect, has_one_way, ignores_idle_cut, ignores_only_cable, is_only_cable, is_trunk,
+  passes_through,
+}
 import ./words
 
 pub type Reason = today(device: Size) | after_cut(device: Size, cut: Size) | stranded(switch: Size)
@@ -14,21 +20,44 @@ pub data Repair { network: Network, reasons: Map<Size, Reason> = Map() }
 
 // Repairs several networks together, so that they share the election that follows each cut.
 pub fn of_networks(diagram: Diagram, networks: [Network]) -> List<Repair> {
+  proved require every network in networks { network.source < diagram.nodes.size }
+  claim result.size == networks.size
+    and every at, repair in result { repair.network == networks[at] and repair.is_exact(diagram) }
+
   tree = elect(diagram)
-  nodes = words.nodes_by_name(diagram)
+  (nodes, cuts) = (words.nodes_by_name(diagram), cuts_to_try(diagram, tree))
   var drafts = networks.map(network => Draft.new(diagram, tree, nodes, network))
-  for cut in cuts_to_try(diagram, tree) {
+  for tried, cut in cuts {
+    invariant drafts.size == networks.size and every at, draft in drafts {
+      draft.repair.network == networks[at] and draft.covers(diagram, cuts, tried)
+    }
+
     next = elect(diagram, cut)
-    for edit draft in drafts { draft.serve(diagram, next, cut) }
+    for done, edit draft in drafts {
+      invariant drafts.size == networks.size and every at, each in drafts {
+        each.repair.network == networks[at]
+          and each.covers(diagram, cuts, if at < done { tried + 1 } else { tried })
+      }
+
+      draft.serve(diagram, next, cut)
+    }
   }
 
-  for edit draft in drafts { draft.repair.reach_changed_switches(diagram, tree, nodes) }
+  prove every draft in drafts { draft.repair.serves_devices(diagram) } by {
+    covers_every_cut(draft, diagram, tree, cuts)
+  }
 
-  drafts.map(draft => copy draft.repair)
+  drafts.map(draft => draft.finish(diagram, tree, nodes))
 }
 
 // Cutting an idle cable changes no links, and nothing can make up for a device's only cable.
 fn cuts_to_try(diagram: Diagram, tree: Tree) -> List<Size> {
+  proved require tree.fits(diagram, none)
+  claim every cut in result { cut < diagram.cables.size }
+  claim every cut in 0..diagram.cables.size {
+    result.has(Size(cut)) or is_skipped(diagram, tree, Size(cut))
+  }
+
   owners = survey.lone_devices(diagram)
   words.cables_by_name(diagram).filter(at => tree.is_active(diagram, at) and owners[at] is none)
 }
@@ -36,20 +65,52 @@ fn cuts_to_try(diagram: Diagram, tree: Tree) -> List<Size> {
 // Returns the cables from the source to a node, unless there's no way or a device's cable blocks
 // it.
 fn repairable_way(diagram: Diagram, tree: Tree, network: Network, node: Size) -> List<Size>? {
+  proved require tree.fits(diagram, none)
+  proved require network.source < diagram.nodes.size and node < diagram.nodes.size
+  claim (result is not none) == is_repairable(diagram, tree, network, node)
+  claim if result is some(way) {
+    every cable: Size { way.has(cable) == tree.takes(cable, network.source, node) }
+  }
+
   way = try tree.way(network.source, node)
-  is_repairable =
-    way.all(at => diagram.is_between_switches(at) or diagram.cables[at].allows(network.id))
-  if is_repairable { way } else { none }
+  is_clear = way.all(at => diagram.is_between_switches(at) or diagram.cables[at].allows(network.id))
+  if is_clear { way } else { none }
 }
 
 // A repair that's under way, and the devices that it serves.
 data Draft { repair: Repair, served: List<Size> }
 
+// It provides for each served device today, and after each of the first `tried` cuts.
+spec fn Draft.covers(self, diagram: Diagram, cuts: [Size], tried: Int) -> Bool {
+  @repair.network.source < diagram.nodes.size
+    and @repair.has_true_reasons(diagram)
+    and (every node: Size {
+      @served.has(node) == is_served(diagram, @repair.network, node)
+    })
+    and every node in @served {
+      @repair.provides(diagram, none, node) and every at, cut in cuts {
+        if at < tried { @repair.provides(diagram, cut, node) }
+      }
+    }
+}
+
 // Serves each device that could have the network today, and opens its way.
 fn Draft.new(diagram: Diagram, tree: Tree, nodes: [Size], network: Network) -> Draft {
+  proved require tree.is_settled(diagram, none) and network.source < diagram.nodes.size
+  proved require every node: Size { nodes.has(node) == (node < diagram.nodes.size) }
+  claim result.repair.network == network and result.covers(diagram, [], 0)
+
   var repair = Repair { network }, served = List<Size>()
-  for node in nodes {
+  for done, node in nodes {
+    invariant repair.network == network and repair.has_true_reasons(diagram)
+    invariant every each: Size {
+      served.has(each) == (nodes[..done].has(each) and is_served(diagram, network, each))
+    }
+
+    invariant every each in served { repair.provides(diagram, none, each) }
+
     if diagram.nodes[node].is_switch() { continue }
+    proof one_tree_tells(diagram, network, none, tree, node)
     way = repairable_way(diagram, tree, network, node) else continue
     served.push(node)
     repair.open(diagram, way, :today(node))
@@ -60,15 +121,55 @@ fn Draft.new(diagram: Diagram, tree: Tree, nodes: [Size], network: Network) -> D
 
 // `next` is the tree after the cut.
 fn Draft.serve(edit self, diagram: Diagram, next: Tree, cut: Size) {
-  for device in @served {
+  proved require cut < diagram.cables.size
+    and next.is_settled(diagram, cut)
+    and @covers(diagram, [], 0)
+  claim @served == old @served
+    and @repair.extends(old @repair)
+    and @repair.has_true_reasons(diagram)
+  claim every device in @served { @repair.provides(diagram, cut, device) }
+
+  for done, device in @served {
+    invariant @repair.extends(old @repair) and @repair.has_true_reasons(diagram)
+    invariant every each in @served[..done] { @repair.provides(diagram, cut, each) }
+
+    proof one_tree_tells(diagram, @repair.network, cut, next, device)
     way = repairable_way(diagram, next, @repair.network, device) else continue
     @repair.open(diagram, way, :after_cut(device, cut))
   }
 }
 
+spec fn Repair.extends(self, before: Repair) -> Bool {
+  @network == before.network and every cable: Size {
+    if before.reasons.has(cable) { @reasons.has(cable) }
+  }
+}
+
 // A cable keeps the first reason that it's given.
 fn Repair.open(edit self, diagram: Diagram, way: [Size], reason: Reason) {
-  for cable in way {
+  proved require @has_true_reasons(diagram) and every cable in way {
+    cable < diagram.cables.size
+      and (@reasons.has(cable)
+        or both_ports_allow(diagram.cables[cable], @network.id)
+        or @is_true_reason(diagram, cable, reason))
+  }
+
+  claim @network == old @network and @has_true_reasons(diagram)
+  claim every cable: Size {
+    @reasons.has(cable)
+      == ((old @reasons).has(cable)
+        or (way.has(cable) and not both_ports_allow(diagram.cables[cable], @network.id)))
+  }
+
+  for done, cable in way {
+    invariant @network == old @network
+    invariant every each, given in @reasons { (old self).is_true_reason(diagram, each, given) }
+    invariant every each: Size {
+      @reasons.has(each)
+        == ((old @reasons).has(each)
+          or (way[..done].has(each) and not both_ports_allow(diagram.cables[each], @network.id)))
+    }
+
     if not diagram.cables[cable].allows(@network.id) and not @reasons.has(cable) {
       @reasons[cable] = reason
     }
@@ -77,23 +178,58 @@ fn Repair.open(edit self, diagram: Diagram, way: [Size], reason: Reason) {
 
 // A switch that gains a port for the network would be stranded if it didn't have it today. One pass
 // is enough, since the way to it is also the way to each switch that it passes through.
-fn Repair.reach_changed_switches(edit self, diagram: Diagram, tree: Tree, nodes: [Size]) {
-  is_changed = @changed_nodes(diagram)
-  for node in nodes {
+fn Draft.finish(self, diagram: Diagram, tree: Tree, nodes: [Size]) -> Repair {
+  proved require tree.is_settled(diagram, none) and @covers(diagram, [], 0)
+  proved require every node: Size { nodes.has(node) == (node < diagram.nodes.size) }
+  proved require @repair.serves_devices(diagram)
+  claim result.network == @repair.network and result.is_exact(diagram)
+
+  var repair = copy @repair
+  network = @repair.network
+  is_changed = @repair.changed_nodes(diagram)
+  for done, node in nodes {
+    invariant repair.extends(@repair) and repair.has_true_reasons(diagram)
+    invariant every each in 0..diagram.nodes.size {
+      if repair.changes(diagram, each) {
+        (could_reach(diagram, network, none, each) and repair.provides(diagram, none, each))
+          or (is_changed[each] and not nodes[..done].has(Size(each)))
+      }
+    }
+
     if not is_changed[node] { continue }
 
     // One cut can't move both the source and a device that it serves to another part of the
     // diagram.
-    way = repairable_way(diagram, tree, @network, node)
+    proof one_tree_tells(diagram, network, none, tree, node)
+    way = repairable_way(diagram, tree, network, node)
       else panic("a switch that's changed has a way from the source today")
-    @open(diagram, way, :stranded(node))
+    repair.open(diagram, way, :stranded(node))
+    prove repair.provides(diagram, none, node)
+    prove every each in 0..diagram.nodes.size {
+      if any cable in way { diagram.cables[cable].touches(Size(each)) } {
+        could_reach(diagram, network, none, each) and repair.provides(diagram, none, each)
+      }
+    } by {
+      cable = way.first_where(at => diagram.cables[at].touches(Size(each))) else 0
+      passes_through(diagram, tree, cable, network.source, Size(each), node)
+      one_tree_tells(diagram, network, none, tree, each)
+    }
   }
+
+  repair
 }
 
 fn Repair.changed_nodes(self, diagram: Diagram) -> List<Bool> {
+  claim result.size == diagram.nodes.size
+    and every node, is_marked in result { is_marked == @changes(diagram, node) }
+
   var is_changed = List.filled(diagram.nodes.size, false)
-  for at, _ in @reasons {
-    cable = diagram.cables[at]
+  for at, cable in diagram.cables {
+    invariant is_changed.size == diagram.nodes.size and every node, is_marked in is_changed {
+      is_marked == any earlier in 0..at { @changes_port(diagram, Size(earlier), node) }
+    }
+
+    if not @reasons.has(at) { continue }
     if not cable.a.allows.has(@network.id) { is_changed[cable.a.node] = true }
     if not cable.b.allows.has(@network.id) { is_changed[cable.b.node] = true }
   }

@@ -6,7 +6,7 @@ import ./failover { Failover, ignores_unused, is_fit_spare, predict, would_reach
 import ./reach {
   are_stranded, both_ports_allow, is_reach, is_stranded, reached_nodes, stranded_nodes,
 }
-import ./tree { Tree, elect, ignores_idle_cut }
+import ./tree { Tree, elect, ignores_idle_cut, is_only_cable }
 
 // With no network lit, a cable is just cut, active or idle.
 pub table Status | meaning: Str {
@@ -358,6 +358,10 @@ table status_of(
 
 // Returns, for each cable, the device that has no other, if it leads to one.
 pub fn lone_devices(diagram: Diagram) -> List<Size?> {
+  claim every at, owner in result {
+    if owner is some(device) { is_only_cable(diagram, at, device) }
+  }
+
   claim result.size == diagram.cables.size and every at, cable in diagram.cables {
     every network: Network {
       is_lone(diagram, network, cable) == (result[at] is some(node) and node != network.source)

@@ -22,10 +22,14 @@ pub fn network_name(network: Network) -> Text {
 
 // Names are compared byte by byte.
 pub fn nodes_by_name(diagram: Diagram) -> List<Size> {
+  claim every node: Size { result.has(node) == (node < diagram.nodes.size) }
+
   List<Size>.filled_by(diagram.nodes.size, at => at).sorted_by(at => diagram.nodes[at].name[..])
 }
 
 pub fn cables_by_name(diagram: Diagram) -> List<Size> {
+  claim every cable: Size { result.has(cable) == (cable < diagram.cables.size) }
+
   names = List.filled_by(diagram.cables.size, at => cable_name(diagram, at))
   List<Size>.filled_by(names.size, at => at).sorted_by(at => names[at][..])
 }

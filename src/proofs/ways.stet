@@ -142,17 +142,18 @@ pub proof fn ignores_only_cable(
   cut: Size,
   device: Size,
   tree: Tree,
-  next: Tree,
   one: Int,
   other: Int,
 ) {
-  require tree.is_settled(diagram, none) and next.is_settled(diagram, cut)
+  require tree.is_settled(diagram, none)
   require cut < diagram.cables.size and is_only_cable(diagram, cut, device)
   require 0 <= one < diagram.nodes.size and 0 <= other < diagram.nodes.size
-  claim next.takes(none, one, other)
-    or every link: Size? { next.takes(link, one, other) == tree.takes(link, one, other) }
+  claim any next: Tree {
+    next.is_settled(diagram, cut)
+      and (next.takes(none, one, other)
+        or every link: Size? { next.takes(link, one, other) == tree.takes(link, one, other) })
+  }
 
-  if one == other { return }
   rest = Tree {
     ..tree,
     uplinks: tree.uplinks.with_item_at(device, none),
@@ -161,7 +162,7 @@ pub proof fn ignores_only_cable(
 
   prove rest.fits(diagram, cut)
   prove rest.is_settled(diagram, cut)
-  has_one_way(diagram, cut, rest, next, one, other)
+  if one == other { return }
   prove every node in 0..diagram.nodes.size {
     if node != device {
       not rest.descends(node, device) and not tree.descends(node, device)

@@ -1,0 +1,107 @@
+// Which cables a repair has to open, stated as a rule. It doesn't say how to find them.
+part of repair
+
+// The node has a way from the source, and no device's cable blocks it.
+spec fn is_repairable(diagram: Diagram, tree: Tree, network: Network, node: Int) -> Bool {
+  tree.levels.size == diagram.nodes.size
+    and network.source < diagram.nodes.size
+    and 0 <= node < diagram.nodes.size
+    and not tree.takes(none, network.source, node)
+    and every at, cable in diagram.cables {
+      if tree.takes(Size(at), network.source, node) {
+        is_trunk(diagram, cable) or both_ports_allow(cable, network.id)
+      }
+    }
+}
+
+// These two go by the links that are chosen after a cut, or today if that's none.
+spec fn could_reach(diagram: Diagram, network: Network, cut: Size?, node: Int) -> Bool {
+  opaque
+  every tree: Tree {
+    if tree.is_settled(diagram, cut) { is_repairable(diagram, tree, network, node) }
+  }
+}
+
+spec fn needs(diagram: Diagram, network: Network, cut: Size?, node: Int, cable: Size) -> Bool {
+  opaque
+  every tree: Tree {
+    if tree.is_settled(diagram, cut) {
+      is_repairable(diagram, tree, network, node) and tree.takes(cable, network.source, node)
+    }
+  }
+}
+
+spec fn is_served(diagram: Diagram, network: Network, node: Int) -> Bool {
+  0 <= node < diagram.nodes.size
+    and not diagram.nodes[node].is_switch()
+    and could_reach(diagram, network, none, node)
+}
+
+// Each cable that the node needs has the network, or gains it.
+spec fn Repair.provides(self, diagram: Diagram, cut: Size?, node: Int) -> Bool {
+  every at, cable in diagram.cables {
+    if needs(diagram, @network, cut, node, Size(at)) {
+      both_ports_allow(cable, @network.id) or @reasons.has(Size(at))
+    }
+  }
+}
+
+// The node's port on this cable gains the network.
+spec fn Repair.changes_port(self, diagram: Diagram, cable: Size, node: Int) -> Bool {
+  cable < diagram.cables.size
+    and @reasons.has(cable)
+    and lacks(diagram.cables[cable], node, @network.id)
+}
+
+spec fn lacks(cable: Cable, node: Int, id: NetworkId) -> Bool {
+  (cable.a.node == node and not lists(cable.a.allows, id))
+    or (cable.b.node == node and not lists(cable.b.allows, id))
+}
+
+spec fn Repair.changes(self, diagram: Diagram, node: Int) -> Bool {
+  any at in 0..diagram.cables.size { @changes_port(diagram, Size(at), node) }
+}
+
+// The cable lacks the network, and the one who's named needs it. A switch is named only if it's
+// changed anyway.
+spec fn Repair.is_true_reason(self, diagram: Diagram, cable: Size, reason: Reason) -> Bool {
+  cable < diagram.cables.size
+    and not both_ports_allow(diagram.cables[cable], @network.id)
+    and match reason {
+      :today(device) =>
+        is_served(diagram, @network, device) and needs(diagram, @network, none, device, cable)
+      :after_cut(device, cut) => cut < diagram.cables.size
+        and is_served(diagram, @network, device)
+        and needs(diagram, @network, cut, device, cable)
+      :stranded(switch) => needs(diagram, @network, none, switch, cable)
+        and any other in 0..diagram.cables.size {
+          other != cable and @changes_port(diagram, Size(other), switch)
+        }
+    }
+}
+
+spec fn Repair.has_true_reasons(self, diagram: Diagram) -> Bool {
+  every cable, reason in @reasons { @is_true_reason(diagram, cable, reason) }
+}
+
+// It provides for each served device, today and after any cut.
+spec fn Repair.serves_devices(self, diagram: Diagram) -> Bool {
+  every node in 0..diagram.nodes.size {
+    if is_served(diagram, @network, node) {
+      @provides(diagram, none, node)
+        and every cut in 0..diagram.cables.size { @provides(diagram, Size(cut), node) }
+    }
+  }
+}
+
+spec fn Repair.reaches_its_switches(self, diagram: Diagram) -> Bool {
+  every node in 0..diagram.nodes.size {
+    if @changes(diagram, node) {
+      could_reach(diagram, @network, none, node) and @provides(diagram, none, node)
+    }
+  }
+}
+
+pub spec fn Repair.is_exact(self, diagram: Diagram) -> Bool {
+  @has_true_reasons(diagram) and @serves_devices(diagram) and @reaches_its_switches(diagram)
+}
