@@ -1,4 +1,5 @@
 // Which cables a repair has to open, stated as a rule. It doesn't say how to find them.
+// proofs/repairs shows what comes of following it.
 part of repair
 
 // The node has a way from the source, and no device's cable blocks it.
@@ -84,12 +85,17 @@ spec fn Repair.has_true_reasons(self, diagram: Diagram) -> Bool {
   every cable, reason in @reasons { @is_true_reason(diagram, cable, reason) }
 }
 
+spec fn is_possible(diagram: Diagram, cut: Size?) -> Bool {
+  if cut is some(at) { at < diagram.cables.size }
+}
+
 // It provides for each served device, today and after any cut.
 spec fn Repair.serves_devices(self, diagram: Diagram) -> Bool {
   every node in 0..diagram.nodes.size {
-    if is_served(diagram, @network, node) {
-      @provides(diagram, none, node)
-        and every cut in 0..diagram.cables.size { @provides(diagram, Size(cut), node) }
+    every cut: Size? {
+      if is_served(diagram, @network, node) and is_possible(diagram, cut) {
+        @provides(diagram, cut, node)
+      }
     }
   }
 }

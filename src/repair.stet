@@ -1,14 +1,15 @@
 // Works out which ports need a network, so that its devices have it now and after any one cut.
 // What a port allows never changes the links, so each device has just one way to open for each cut.
-part needs, proofs/needed
+part needs, proofs/needed, proofs/repairs
 
 import ./allowed { NetworkId, lists }
 import ./diagram { Cable, Diagram, Network }
-import ./reach { both_ports_allow }
+import ./failover { is_sealed_without, reaches_without }
+import ./reach { both_ports_allow, is_sealed, is_stranded }
 import ./survey
 import ./tree {
   Tree, elect, has_one_way, ignores_idle_cut, ignores_only_cable, is_only_cable, is_trunk,
-  passes_through,
+  passes_through, way_is_enough, way_is_needed,
 }
 import ./words
 
