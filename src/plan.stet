@@ -1,7 +1,7 @@
 // All that a repair plan says: the ports to change, and what would remain afterward.
 import ./allowed { Allowed }
 import ./diagram { Diagram, End, Network }
-import ./repair { Reason, Repair }
+import ./repair { Reason, Repair, is_repaired }
 import ./survey { Survey }
 import ./tree { elect }
 import ./words { cables_by_name, marked, nodes_by_name }
@@ -9,7 +9,7 @@ import ./words { cables_by_name, marked, nodes_by_name }
 pub data Addition { network: Network, reason: Reason }
 
 // `port` is as it stands today.
-pub data Change { port: End, will_allow: Allowed, additions: List<Addition> = [] }
+pub data Change { port: End, will_allow: Allowed, additions: List<Addition> }
 
 pub data Stranded { node: Size, networks: List<Network> }
 
@@ -17,7 +17,7 @@ pub data Stranded { node: Size, networks: List<Network> }
 pub data Loss { network: Network, has_devices: Bool }
 
 // An unprotected cable, and the devices that its cut would strand from any of those networks.
-pub data Risk { cable: Size, losses: List<Loss> = [], devices: List<Size> = [] }
+pub data Risk { cable: Size, losses: List<Loss>, devices: List<Size> }
 
 // Each list is in the order of the page.
 pub data Plan {
@@ -29,7 +29,14 @@ pub data Plan {
 }
 
 pub fn Plan.new(diagram: Diagram, networks: [Network]) -> Plan {
-  proved require every network in networks { network.source < diagram.nodes.size }
+  proved require every network in networks { diagram.networks.has(network) }
+  claim any repairs: List<Repair> {
+    is_repaired(result.repaired, diagram, repairs)
+      and repairs.size == networks.size
+      and every at, each in repairs { each.network == networks[at] }
+  }
+
+  claim are_changes(result.changes, diagram, result.repaired, diagram.cables.size)
 
   repairs = repair.of_networks(diagram, networks)
   repaired = repair.applied(diagram, repairs)
@@ -46,23 +53,62 @@ pub fn Plan.new(diagram: Diagram, networks: [Network]) -> Plan {
   }
 }
 
+spec fn Change.is_of(self, port: End, after: End) -> Bool {
+  @port == port and @will_allow == after.allows and port != after
+}
+
+// These are just the ports that differ on the first `count` cables, before and after.
+spec fn are_changes(changes: [Change], diagram: Diagram, repaired: Diagram, count: Int) -> Bool {
+  0 <= count <= diagram.cables.size
+    and repaired.cables.size == diagram.cables.size
+    and (every change in changes {
+      any at in 0..count {
+        change.is_of(diagram.cables[at].a, repaired.cables[at].a)
+          or change.is_of(diagram.cables[at].b, repaired.cables[at].b)
+      }
+    })
+    and every at in 0..count {
+      is_same_or_listed(changes, diagram.cables[at].a, repaired.cables[at].a)
+        and is_same_or_listed(changes, diagram.cables[at].b, repaired.cables[at].b)
+    }
+}
+
+spec fn is_same_or_listed(changes: [Change], port: End, after: End) -> Bool {
+  port == after or any change in changes { change.is_of(port, after) }
+}
+
 fn changes_of(diagram: Diagram, repaired: Diagram, repairs: [Repair]) -> List<Change> {
+  proved require repaired.cables.size == diagram.cables.size
+  claim are_changes(result, diagram, repaired, diagram.cables.size)
+
   var changes = List<Change>()
   for at, cable in diagram.cables {
-    for (port, after) in [(cable.a, repaired.cables[at].a), (cable.b, repaired.cables[at].b)] {
-      if port == after { continue }
-      var change = Change { port, will_allow: after.allows }
-      for repair in repairs {
-        if repair.reasons.get(at) is some(reason) and not port.allows.has(repair.network.id) {
-          change.additions.push(Addition { network: repair.network, reason })
-        }
-      }
+    invariant are_changes(changes, diagram, repaired, at)
 
-      changes.push(change)
+    after = repaired.cables[at]
+    if cable.a != after.a {
+      changes.push(Change.new(repairs, at, cable.a, after.a.allows))
+    }
+
+    if cable.b != after.b {
+      changes.push(Change.new(repairs, at, cable.b, after.b.allows))
     }
   }
 
   changes.sorted_by(change => (diagram.nodes[change.port.node].name[..], change.port.number))
+}
+
+fn Change.new(repairs: [Repair], cable: Size, port: End, will_allow: Allowed) -> Change {
+  claim result.port == port and result.will_allow == will_allow
+
+  var additions = List<Addition>()
+  for repair in repairs {
+    if repair.reasons.get(cable) is some(reason) and not port.allows.has(repair.network.id) {
+      additions.push(Addition { network: repair.network, reason })
+    }
+  }
+
+  Change { port, will_allow, additions }
 }
 
 // There's a survey for each network.

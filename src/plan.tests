@@ -1,5 +1,5 @@
 import ./model
-import ./samples { ports_of, positions, to_repair }
+import ./samples { cable_in, ports_of, positions, to_repair }
 
 // The plan is for every network, or for all but the first.
 fn any_plan(seed: u32) -> (Diagram, List<Network>, Plan) {
@@ -30,6 +30,19 @@ test "making just the listed changes by hand gives the repaired diagram" (seed: 
   expect by_hand == plan.repaired
   ports = plan.changes.map(each => (Text(diagram.nodes[each.port.node].name), each.port.number))
   expect ports.is_sorted()
+}
+
+test "each network that a port gains is given its own repair's reason" (seed: u32) {
+  (diagram, _, plan) = any_plan(seed)
+  repairs = repair.of_networks(diagram, diagram.networks)
+  for change in plan.changes {
+    cable = cable_in(diagram, diagram.nodes[change.port.node].name, change.port.number)
+    for addition in change.additions {
+      expect repairs.any(each => {
+        each.network == addition.network and each.reasons.get(cable) == addition.reason
+      })
+    }
+  }
 }
 
 fn in_name_order(diagram: Diagram, is_marked: [Bool]) -> List<Size> {
