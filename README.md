@@ -37,6 +37,7 @@ network, and lists as many as fit. A `…` marks a list that's cut short, and `p
 | `n`, `N`, `R` | Add a network whose source is at the cursor. Edit or remove the lit one |
 | `1` to `9`, `]`, `[`, `0` | Light one network, or none |
 | `x`, `X` | Cut or mend the selected cable, or mend them all |
+| `f` | Plan which ports to change. In the plan, `y` applies it, `w` writes it to a file, and Esc leaves |
 | `p`, `w` | Read the findings and the port list, or export them with the drawing, as text |
 | `u`, `U`, `?`, `q` | Undo, redo, help, quit |
 
@@ -51,6 +52,24 @@ A device uses one cable at a time, on its lowest working port, since a drawing c
 cable from a second one in use. So a gateway with a cable for each network serves only the first, and
 the others show as stranded. Draw it as one device for each cable, such as gw-10 and gw-20, and make
 each the source of its own network. A device passes nothing on, so that gives the right answers.
+
+## Repair plans
+Press `f` for a plan for the lit network, or for every network if none is lit. It lists the ports that
+need a network so that the devices have it now, and keep it after any one more cut. Each port is given
+with what it allows before and after, and why. In the sample, `2` and `f` give three, starting with:
+
+    core-a:3 (riser A) goes from 10,30 to 10,20,30
+      20 Imaging is for ct-scanner, if core-b:2 ↔ radiology:1 is cut.
+
+The page ends with who would still be stranded, and which cables would still be a risk. `y` applies
+the whole plan as one edit, which `u` undoes. `w` writes the page to a file, such as site-repairs.txt
+for site.json. Esc leaves with nothing changed.
+
+**A plan changes only the drawing.** Take its list to the real switches yourself.
+
+A plan only adds networks, and only on cables between two switches that aren't cut. It serves devices,
+and not switches for their own sake. If a switch needs a network itself, as for its management, draw
+it with a device on it.
 
 ## What's proved
 These hold for every diagram. They're about the answers that the program works out, and don't say
@@ -78,6 +97,15 @@ that it never panics or how long it takes.
   "would save it" just when it's the backup of some cut. It "would reach more" only if it allows the
   network, and leads from a switch that has it, or from the source, to a node that doesn't.
 
+**A repair plan**
+- It's enough. If any changes to the ports between switches would give a device the network today,
+  the plan does. If they'd also keep it there after a given cut, so does the plan.
+- It's no more. Each cable that gains a network has a device that would lose it without that cable,
+  today or after the cut that's named, or else a switch that's changed anyway and would lose it.
+- It only adds its own networks, and only on cables between two switches that aren't cut. The same
+  links are chosen afterward. It takes a network from nobody, and strands nobody new.
+- Its list has just the ports that change, with what each allows before and after.
+
 **What the screen is drawn from**
 - Those results, the stranded count of each network, and the stranded when none is lit are always
   those of the diagram and the network that are being shown.
@@ -99,15 +127,25 @@ that it never panics or how long it takes.
   is tried on generated sites, in windows of many sizes, under notices and "Not saved".
 - Which spares are named as taking over without the network, and that no list names a thing twice.
   The same model checks those, and another test really relabels each spare to see whom that saves.
+- The rest of a plan: its words and their order, that each port is listed once and with the right
+  reasons, which reason is chosen if there are several, and that `f`, `y` and `w` act on the plan
+  that's shown. What would remain comes from the proved results for the repaired diagram, but merging
+  those across networks is only tested, against the model.
 - The cables' routes, reading a port's list of networks, the forms, and undo.
 - That your work is saved, or that you're told where it went. This is simulated with a failing disk,
   a power cut afterward, panics in the interface, three copies saving at once, and another program
   replacing or removing the file.
 
 ## Checked as it runs
-A file is checked as it's opened, and one that's damaged is refused and left alone.
+A file is checked as it's opened, and one that's damaged is refused and left alone. Each plan checks
+that the switches that it changes have a way from the source today. That's expected always to hold,
+and isn't proved.
 
 ## Speed
 With 450 nodes, the slowest edits take about 0.2 s, and with 3,300 about a second. A script tests a
 full sheet of 10,000. The findings and the export cover every network, so they take longer: about 2 s
 for 200 switches and 200 networks, and 10 s for 300 of each.
+
+A repair plan for 60 closets of 24 devices opens in well under a second, and a script holds that to
+2 s. On a full sheet it takes about 2 s, or 8 s if all 400 switches are in one ring. For 200 switches
+and 200 networks it takes 2 to 7 s.
