@@ -83,8 +83,6 @@ fn changes_of(diagram: Diagram, repaired: Diagram, repairs: [Repair]) -> List<Ch
 
   var changes = List<Change>()
   for at, cable in diagram.cables {
-    invariant are_changes(changes, diagram, repaired, at)
-
     after = repaired.cables[at]
     if cable.a != after.a {
       changes.push(Change.new(repairs, at, cable.a, after.a.allows))

@@ -108,8 +108,6 @@ fn Draft.new(diagram: Diagram, tree: Tree, nodes: [Size], network: Network) -> D
       served.has(each) == (nodes[..done].has(each) and is_served(diagram, network, each))
     }
 
-    invariant every each in served { repair.provides(diagram, none, each) }
-
     if diagram.nodes[node].is_switch() { continue }
     proof one_tree_tells(diagram, network, none, tree, node)
     way = repairable_way(diagram, tree, network, node) else continue
@@ -130,9 +128,8 @@ fn Draft.serve(edit self, diagram: Diagram, next: Tree, cut: Size) {
     and @repair.has_true_reasons(diagram)
   claim every device in @served { @repair.provides(diagram, cut, device) }
 
-  for done, device in @served {
+  for device in @served {
     invariant @repair.extends(old @repair) and @repair.has_true_reasons(diagram)
-    invariant every each in @served[..done] { @repair.provides(diagram, cut, each) }
 
     proof one_tree_tells(diagram, @repair.network, cut, next, device)
     way = repairable_way(diagram, next, @repair.network, device) else continue
@@ -163,8 +160,6 @@ fn Repair.open(edit self, diagram: Diagram, way: [Size], reason: Reason) {
   }
 
   for done, cable in way {
-    invariant @network == old @network
-    invariant every each, given in @reasons { (old self).is_true_reason(diagram, each, given) }
     invariant every each: Size {
       @reasons.has(each)
         == ((old @reasons).has(each)
@@ -226,10 +221,6 @@ fn Repair.changed_nodes(self, diagram: Diagram) -> List<Bool> {
 
   var is_changed = List.filled(diagram.nodes.size, false)
   for at, cable in diagram.cables {
-    invariant is_changed.size == diagram.nodes.size and every node, is_marked in is_changed {
-      is_marked == any earlier in 0..at { @changes_port(diagram, Size(earlier), node) }
-    }
-
     if not @reasons.has(at) { continue }
     if not cable.a.allows.has(@network.id) { is_changed[cable.a.node] = true }
     if not cable.b.allows.has(@network.id) { is_changed[cable.b.node] = true }

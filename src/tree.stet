@@ -106,14 +106,12 @@ pub fn Tree.way(self, one: Size, other: Size) -> List<Size>? {
 
   var cables = List<Size>(), deeper = one, higher = other
   while deeper != higher {
-    invariant deeper < @levels.size and higher < @levels.size
     invariant @takes(none, one, other) == @takes(none, deeper, higher)
     invariant every cable: Size {
       @takes(cable, one, other) == (cables.has(cable) or @takes(cable, deeper, higher))
     }
 
     if @levels[deeper] < @levels[higher] { (deeper, higher) = (higher, deeper) }
-    proof steps_up(self, deeper, higher)
     up = try @uplinks[deeper]
     cables.push(up.cable)
     deeper = up.parent

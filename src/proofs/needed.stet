@@ -47,7 +47,6 @@ proof fn skipped_cut_is_no_news(diagram: Diagram, network: Network, tree: Tree, 
     one_tree_tells(diagram, network, none, tree, node)
     if not tree.has_link(diagram, cut) {
       ignores_idle_cut(diagram, cut, tree)
-      one_tree_tells(diagram, network, cut, tree, node)
     } else {
       (a, b) = (diagram.cables[cut].a.node, diagram.cables[cut].b.node)
       device = if diagram.nodes[a].is_switch() { b } else { a }

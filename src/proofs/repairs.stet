@@ -124,9 +124,6 @@ pub proof fn takes_from_nobody(
   require is_applied(repaired, diagram, repairs) and tree.is_settled(diagram, cut)
   require network.source < diagram.nodes.size and node < diagram.nodes.size
   claim if reaches(diagram, tree, network, node) { reaches(repaired, tree, network, node) }
-
-  follows_way(diagram, cut, tree, network, none, node)
-  follows_way(repaired, cut, tree, network, none, node)
 }
 
 // This covers every network, and not just those that the plan is for.
@@ -155,7 +152,6 @@ pub proof fn strands_nobody_new(
       reaches(repaired, tree, network, node)
     }
   } by {
-    prove repair.network == network
     gets_what_is_provided(diagram, repairs, repaired, repair, none, tree, node)
   }
 }
@@ -237,7 +233,6 @@ proof fn meets_need(
   require needs(diagram, repair.network, cut, node, cable) and repair.provides(diagram, cut, node)
   claim depends_on(repaired, tree, repair.network, node, cable)
 
-  one_tree_tells(diagram, repair.network, cut, tree, node)
   gets_what_is_provided(diagram, repairs, repaired, repair, cut, tree, node)
   follows_way(repaired, cut, tree, repair.network, cable, node)
 }

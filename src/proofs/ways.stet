@@ -1,26 +1,6 @@
 // What's known of the way between two nodes.
 part of tree
 
-// The way from the deeper of two nodes is its uplink, and then the way from its parent.
-proof fn steps_up(tree: Tree, deeper: Int, higher: Int) {
-  require 0 <= deeper < tree.levels.size and 0 <= higher < tree.levels.size
-  require deeper != higher and tree.levels[deeper] >= tree.levels[higher]
-  claim tree.takes(tree.uplinks[deeper]?.cable, deeper, higher)
-  claim if tree.uplinks[deeper] is some(up) {
-    every link: Size? {
-      tree.takes(link, deeper, higher) == (link == up.cable or tree.takes(link, up.parent, higher))
-    }
-  }
-
-  prove tree.divides(deeper, deeper, higher)
-
-  up = tree.uplinks[deeper] else return
-  prove every branch in 0..tree.levels.size {
-    tree.divides(branch, deeper, higher)
-      == (branch == deeper or tree.divides(branch, up.parent, higher))
-  }
-}
-
 // A way is enough: if it never leaves a group, then both its ends are in that group or neither is.
 pub proof fn way_is_enough(
   diagram: Diagram,
@@ -41,11 +21,7 @@ pub proof fn way_is_enough(
 
   if one == other { return }
   (deeper, higher) = if tree.levels[one] < tree.levels[other] { (other, one) } else { (one, other) }
-  prove every link: Size? {
-    tree.takes(link, one, other) == tree.takes(link, deeper, higher)
-  }
 
-  steps_up(tree, deeper, higher)
   up = tree.uplinks[deeper] else return
   way_is_enough(diagram, failed, tree, group, up.parent, higher)
 }
@@ -126,7 +102,6 @@ proof fn keeps_uplink(diagram: Diagram, failed: Size?, tree: Tree, twin: Tree, n
 
   up = tree.uplinks[node] else return
   (one, other) = (Election { diagram, failed, tree }, Election { diagram, failed, tree: twin })
-  prove are_alike(one, other)
   same_uplink(one, node, up.cable, other, node, up.cable)
 }
 
@@ -169,7 +144,6 @@ pub proof fn ignores_only_cable(
     }
   } by {
     only_switches_branch(diagram, cut, rest, node, device)
-    only_switches_branch(diagram, none, tree, node, device)
   }
 
   if one == device or other == device {
