@@ -1,6 +1,10 @@
 # Notes
 ## Open questions about the spec
-None.
+- Should a plan protect a device if that would strand a switch? A device's way after a cut may have
+  no locked cable on it, and yet pass a switch that a lock keeps from the network today. If that
+  switch has no port for the network, giving it one would strand it. The ticket on locks says that
+  such a way gets its ports, and rule 10 that nobody new is stranded. Rule 10 is kept: that way gets
+  no ports, and the plan lists the cut as a risk.
 
 ## Rules that must always hold
 1. A network crosses a cable only when both ports allow it, and the cable is neither cut nor idle.
@@ -13,10 +17,12 @@ None.
    how many cables are unprotected, and those numbers agree with the findings.
 8. A list that's cut short never looks complete.
 9. A repair plan is enough and no more. Each device that it serves has the network now and after any
-   one cut, wherever opening every port between switches would achieve that. Without any one of its
-   additions, that fails or a changed switch is stranded.
+   one cut, wherever opening ports on unlocked cables between switches would achieve that without
+   breaking rule 10. Without any one of its additions, that fails or a changed switch is stranded.
 10. Applying a plan takes a network from nobody and strands nobody new. It changes just what the page
     listed, and leaves just what the page said.
+11. A plan never changes a locked cable.
+12. Locking a cable never changes the active links, whom a network reaches, or what's unprotected.
 
 ## Other rules
 - There's one spanning tree for all networks (802.1D, or RSTP).
@@ -62,6 +68,10 @@ None.
   of a cable's cells are taken, the side panel and the export say how many signs had no room. A `ø`
   is left out where cables share its cell, or where its own cable's `▲` needs it.
 - Cuts are saved with the diagram, and can be undone like any edit. Undo lasts until the program ends.
+- Any cable can be locked. A lock is saved and undone like any edit, and lasts when its cable is
+  edited, cut or mended. New cables, and those in older files, aren't locked.
+- A selected cable that's locked has "locked" before its name, so that long names can't hide it. The
+  drawing, the side panel, the findings and the diagram's export don't show locks.
 - If an edit can't be saved, because the file can't be written or another program has changed it,
   the screen says "Not saved". After any edit, the file is checked again on leaving. If it lacks the
   work, that goes to unsaved-N.json in the working folder, or failing that to standard output, and
@@ -70,11 +80,15 @@ None.
   aren't to be widened for that. Naming the real file works.
 - An export goes in the working folder. It asks before replacing a file, and never takes the
   diagram's own, even before that has been saved.
-- A plan only adds networks to ports, and only on cables between two switches that aren't cut. It
-  serves each device that such changes could give the network today, and no switch for its own sake.
+- A plan only adds networks to ports, and only on cables between two switches that aren't cut or
+  locked. It serves each device that such changes could give the network today, and no switch for its
+  own sake. So a device that a lock blocks today gets no ports, even for its ways after a cut.
 - It has the ports that those devices need now, and after any one more cut, over the links that would
   then be chosen. It adds none for a cut that leaves a device no way, or a way that a device's cable
-  blocks. It also has the ports on today's way to each switch that it changes.
+  or a locked one blocks. Those block a way unless both their ports allow the network.
+- It also has the ports on today's way to each switch that it changes. If a lock blocks that way, the
+  switch is changed only if it's stranded already, and it stays so. Otherwise no way through it gets
+  any ports.
 - Each network that a port gains has one reason: a device that needs it today, or else one that needs
   it after a cut, or else a switch that would be stranded. Among several, the first cut by name is
   given, and the first device or switch by name.
@@ -83,6 +97,7 @@ None.
   byte by byte. Networks go by number.
 - A cable that's a risk to devices on one network, and only to switches on another, is listed among
   the risks to devices. The second network is marked "switches only".
+- If the diagram has locked cables, the plan ends with all of them, whatever their networks.
 - The plan's lines break only at a space or after a comma, so a number is never split.
 - With no ports to change, `y` does nothing, and the plan stays open. `w` writes the plan by the
   export's rules, and the plan shows again whether that works, fails or is canceled.
