@@ -39,7 +39,14 @@ pub table Speed | label: Str | cost: Int {
 
 // One end of a cable: the port that it's plugged into.
 pub data End { node: Size, number: PortNumber, allows: Allowed, label: Label = "" }
-pub data Cable { a: End, b: End, speed: Speed = :gigabit_1, is_cut: Bool = false }
+
+pub data Cable {
+  a: End,
+  b: End,
+  speed: Speed = :gigabit_1,
+  is_cut: Bool = false,
+  is_locked: Bool = false,  // against repair plans, and not against the administrator
+}
 
 // A network's reach is measured from its source, such as its gateway.
 pub data Network { id: NetworkId, name: Label, source: Size }
@@ -206,6 +213,10 @@ pub fn Diagram.set_cut(edit self, cable: Size, is_cut: Bool) {
   @cables[cable].is_cut = is_cut
 }
 
+pub fn Diagram.set_locked(edit self, cable: Size, is_locked: Bool) {
+  @cables[cable].is_locked = is_locked
+}
+
 // This is `before`, but for what its ports allow.
 pub spec fn Diagram.is_relabeling_of(self, before: Diagram) -> Bool {
   @nodes == before.nodes
@@ -216,6 +227,7 @@ pub spec fn Diagram.is_relabeling_of(self, before: Diagram) -> Bool {
         and @cables[at].b == End { ..was.b, allows: @cables[at].b.allows }
         and @cables[at].speed == was.speed
         and @cables[at].is_cut == was.is_cut
+        and @cables[at].is_locked == was.is_locked
     }
 }
 

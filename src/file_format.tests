@@ -4,6 +4,18 @@ test "a diagram reads back as it was" (sketch: Sketch) {
   expect decode(encode(sketch.diagram())) == sketch.diagram()
 }
 
+test "a lock is saved with its cable" {
+  var diagram = triangle()
+  diagram.set_locked(each(0..4), true)
+  expect decode(encode(diagram)) == diagram and diagram != triangle()
+}
+
+test "the cables of a file from before there were locks aren't locked" {
+  older = encode(triangle()).lines().filter(line => not line.contains("is_locked")).join("\n")
+  expect decode(older.replace(`"is_cut": false,`, `"is_cut": false`)) == triangle()
+  expect not triangle().cables.any(cable => cable.is_locked)
+}
+
 test "a file can be written by hand" {
   diagram = decode(`
     {"nodes": [

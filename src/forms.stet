@@ -136,7 +136,7 @@ pub fn edit_cable(diagram: Diagram, at: Size) -> Form {
   form
 }
 
-fn read_cable(fields: [Field], a: Size, b: Size, is_cut: Bool) -> Cable {
+fn read_cable(fields: [Field], a: Size, b: Size, is_cut: Bool, is_locked: Bool) -> Cable {
   [a_allows, b_allows, speed, a_port, a_label, b_port, b_label] =
     fields else panic("a cable has seven fields")
   Cable {
@@ -145,6 +145,7 @@ fn read_cable(fields: [Field], a: Size, b: Size, is_cut: Bool) -> Cable {
     speed: Speed.all.first_where(each => each.label == speed.answer().upper_ascii())
       else fail speed.refusal("must be one of {speed_list()}"),
     is_cut,
+    is_locked,
   }
 }
 
@@ -197,7 +198,8 @@ pub fn Form.apply(self, edit diagram: Diagram) {
     :node(at, is_switch, spot) => diagram.put_node(at, read_node(@fields, is_switch, spot))
     :cable(at, a, b) => {
       is_cut = at is some(index) and diagram.cables[index].is_cut
-      diagram.put_cable(at, read_cable(@fields, a, b, is_cut))
+      is_locked = at is some(index) and diagram.cables[index].is_locked
+      diagram.put_cable(at, read_cable(@fields, a, b, is_cut, is_locked))
     }
     :network(at) => diagram.put_network(at, read_network(@fields, diagram))
   }

@@ -1,6 +1,6 @@
 import random
 import ./desk { Desk }
-import ./diagram { Diagram, Network, Spot }
+import ./diagram { Cable, Diagram, Network, Spot }
 import ./file_format
 import ./model
 import ./samples {
@@ -321,6 +321,26 @@ test "editing a cable changes only what's typed" {
   before = copy desk.app.diagram()
   desk.press("e\re{clear}\r")
   expect desk.app.diagram() == before and desk.app.past.size == 1
+}
+
+test "a locked cable can be edited, cut and mended, and stays locked" {
+  var locked = triangle()
+  locked.set_locked(2, true)
+  var desk = desk_at_cable(locked, 2)
+  desk.press("e\t,20\rx")
+  relabel(edit locked, "west", 2, "10,20")
+  expect desk.app.diagram().cables[2] == Cable { ..locked.cables[2], is_cut: true }
+  desk.press(each("x", "X"))
+  expect desk.app.diagram() == locked
+}
+
+test "a locked cable can be removed, and one that's drawn in its place isn't locked" {
+  var locked = triangle()
+  locked.set_locked(2, true)
+  var desk = desk_at_cable(locked, 2)
+  desk.press("Dcll\r\r")
+  expect desk.app.past.size == 2 and desk.app.diagram().cables.size == 4
+  expect not desk.app.diagram().cables.any(cable => cable.is_locked)
 }
 
 test "a new network comes from the node at the cursor, and is lit" {
