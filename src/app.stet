@@ -72,6 +72,10 @@ fn App.required_node(self) -> Size {
   @node() else fail Refusal { message: "Put the cursor on a switch or a device first." }
 }
 
+fn App.required_cable(self) -> Size {
+  @cable else fail Refusal { message: "Choose a cable with Tab first." }
+}
+
 // The cursor stops at the edge of the sheet.
 pub fn App.step(edit self, direction: Direction) {
   column = Coordinate.of(@cursor.column + direction.dx) else return
@@ -159,7 +163,7 @@ fn App.restore(edit self, version: Version) {
 
 // Cuts the selected cable, or mends it if it's cut.
 pub fn App.toggle_cut(edit self) {
-  cable = @cable else fail Refusal { message: "Choose a cable with Tab first." }
+  cable = @required_cable()
   before = @scene
   is_cut = not @diagram().cables[cable].is_cut
   @change((edit diagram) => diagram.set_cut(cable, is_cut))
@@ -186,6 +190,16 @@ fn cut_notice(before: Scene, after: Scene) -> Notice {
 
 pub fn App.mend_all(edit self) {
   @change((edit diagram) => for cable in 0..diagram.cables.size { diagram.set_cut(cable, false) })
+}
+
+// Locks the selected cable, or unlocks it if it's locked.
+pub fn App.toggle_lock(edit self) {
+  cable = @required_cable()
+  is_locked = not @diagram().cables[cable].is_locked
+  @change((edit diagram) => diagram.set_locked(cable, is_locked))
+  @notice = Notice {
+    text: if is_locked { "Locked. A repair plan leaves this cable alone." } else { "Unlocked." },
+  }
 }
 
 // Removes the selected cable, or else the node at the cursor.

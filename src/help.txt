@@ -24,6 +24,8 @@ REPAIR
   y                   in the plan: apply it to the drawing, as one edit
   w                   in the plan: write it to a file, as text
   Esc                 in the plan: leave, with nothing changed
+  L                   lock the selected cable, so that a plan leaves it
+                      alone, or unlock it
 
 RESULTS
   p                   read the port list, and every network's findings

@@ -9,7 +9,7 @@ import ./plan { Plan }
 import ./plan_text
 import ./report
 import ./scene
-import ./samples { closets, hospital, relabel, triangle }
+import ./samples { cable_in, closets, hospital, relabel, triangle }
 
 with Env = FakeEnv { vars: Map(), arguments: ["site.json"] },
   Fs, Disk, FileInfo, FileControl = FakeDisk.new(),
@@ -273,6 +273,20 @@ test "w exports the lit diagram with its port list" {
   run_with_keys(["2w\r", "q"])
   expect Fs.files["site.txt"] == report.export(scene.Scene.new(triangle(), 20))
   expect Stdout.out.contains("Exported to site.txt.")
+}
+
+// These keys go to wards in the sample, and select wards:3 ↔ radiology:2.
+const to_spare = "/wards\r\t\t\t"
+
+test "a lock is still there when the file is opened again, and isn't in the export" {
+  run_with_keys(["2{to_spare}L", "x", "X", "w\r", "q"], hospital())
+  var locked = hospital()
+  locked.set_locked(cable_in(locked, "wards", 3), true)
+  expect saved("site.json") == locked
+  expect Fs.files["site.txt"] == report.export(scene.Scene.new(hospital(), 20))
+
+  Stdin.after(1s, "{to_spare}Lq")
+  expect main() == 0 and saved("site.json") == hospital()
 }
 
 test "an export replaces a file only after y" {

@@ -202,6 +202,8 @@ fn describe_cable(scene: Scene, at: Size) {
   (diagram, cable, status) = (scene.diagram, scene.diagram.cables[at], scene.survey.statuses[at])
   ui.styled_text(
     [
+      // This comes first, so that long names can't push it off the screen.
+      Run { text: if cable.is_locked { "locked  " } else { "" }, style: caution },
       Run { text: cable_name(diagram, at), style: heading },
       Run { text: "  {cable.speed.label}  " },
       Run { text: status.meaning, style: drawing.status_style(status) },

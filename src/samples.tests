@@ -256,6 +256,13 @@ pub fn grown_laboratory(seed: u32) -> Diagram {
   diagram
 }
 
+// Locks about one cable in four, whatever it joins and whether or not it's cut.
+pub fn with_some_locks(diagram: Diagram, seed: u32) -> Diagram {
+  var rng = random.new(~seed), locked = copy diagram
+  for at in 0..diagram.cables.size { locked.set_locked(at, rng.below(4) == 0) }
+  locked
+}
+
 // Returns one generated diagram of each kind.
 pub fn generated(seed: u32) -> List<Diagram> { [busy_sketch(seed).diagram(), site(seed)] }
 

@@ -239,6 +239,7 @@ fn browse(edit app: App, file_name: Str) {
 
   if is_typed('x', help_if(is_on_cable, "cut/mend")) { app.toggle_cut() }
   if is_typed('X', help_if(is_on_cable, "mend all")) { app.mend_all() }
+  if is_typed('L') { app.toggle_lock() }
   if ui.is_pressed(:delete) or is_typed('D') { app.remove() }
   if is_typed('u') { app.undo() }
   if is_typed('U') { app.redo() }

@@ -3,9 +3,10 @@ import ./desk { Desk }
 import ./diagram { Cable, Diagram, Network, Spot }
 import ./file_format
 import ./model
+import ./report
 import ./samples {
   cable_in, closets, generated, hospital, index_of, join, name_list, ports_of, positions, relabel,
-  triangle,
+  triangle, with_some_locks,
 }
 import ./scene
 
@@ -323,6 +324,46 @@ test "editing a cable changes only what's typed" {
   expect desk.app.diagram() == before and desk.app.past.size == 1
 }
 
+test "L locks or unlocks any cable, as one edit, and says which" {
+  var drawn = triangle()
+  drawn.set_cut(1, true)
+  cable = each(0..drawn.cables.size)
+  var desk = desk_at_cable(drawn, cable), locked = copy drawn
+  locked.set_locked(cable, true)
+  expect desk.press("L").contains("Locked.") and desk.app.diagram() == locked
+  expect desk.press("L").contains("Unlocked.") and desk.app.diagram() == drawn
+  desk.press("u")
+  expect desk.app.diagram() == locked
+  desk.press("u")
+  expect desk.app.diagram() == drawn and desk.app.past.is_empty()
+}
+
+test "L needs a cable" {
+  var desk = Desk.new(hospital())
+  expect desk.press(each("2L", "2jjjL")).contains("Choose a cable with Tab first.")
+  expect desk.press("u").contains("There's nothing to undo.")
+  expect desk.press("?\x1b[6~").contains("L                   lock the selected cable")
+}
+
+test "a selected cable says that it's locked at 80 by 24, however long its names" {
+  name = "x".repeat(each(1, 30, 100))
+  var desk = desk_with_switches("{name}a", "{name}b")
+  expect not desk.press("chc\r\t").contains("locked")
+  desk.press("L")
+  desk.app.save_problem = each(none, "the disk is full ".repeat(80))
+  expect desk.press(each(" ", "x", "n10\r")).contains(" locked  x")
+  expect not desk.press(escape).contains("locked")
+}
+
+test "locks change nothing in the results, the drawing, the side panel or the export" (seed: u32) {
+  diagram = each(generated(seed))
+  var plain = Desk.new(diagram), desk = Desk.new(with_some_locks(diagram, seed))
+  expect desk.press("{seed % 3}") == plain.press("{seed % 3}")
+  expect desk.app.scene.survey == plain.app.scene.survey
+  expect report.export(desk.app.scene) == report.export(plain.app.scene)
+  expect desk.press("p") == plain.press("p")
+}
+
 test "a locked cable can be edited, cut and mended, and stays locked" {
   var locked = triangle()
   locked.set_locked(2, true)
@@ -416,7 +457,7 @@ test "no other key changes the diagram under a plan, and Esc leaves it as it was
   var desk = Desk.new(hospital())
   before = desk.press("2\t")
   page = desk.press("f")
-  expect desk.press("xXDuUR1esdnp?/f\r") == page
+  expect desk.press("xXLDuUR1esdnp?/f\r") == page
   expect desk.press(each(escape, "q")) == before and desk.app.revision == 0
 }
 
@@ -467,7 +508,7 @@ test "a plan's widest rows show in full at 80 by 24, beside the scroll bar" {
 const phrases = [
   "h", "j", "k", "l", "\t", "\t", "\r", "\x1b", "s\r", "d\r", "cl\r\r", "cj\r10\t20\r", "ck\r\r",
   "mj\r", "x", "\tx", "X", "D", "\tD", "u", "U", "1", "2", "0", "]", "n30\r", "N5\r", "R", "e\t1\r",
-  "/e\r", "p", "f", "fy",
+  "/e\r", "p", "f", "fy", "L", "\tL",
 ]
 
 test "any keys leave a true picture of a diagram that can be saved, and undone" (seed: u32) {
