@@ -2,7 +2,43 @@
 // proofs/repairs shows what comes of following it.
 part of repair
 
-// The node has a way from the source, and no device's cable blocks it.
+// The node's way from the source takes a locked cable that lacks the network.
+spec fn is_behind_lock(diagram: Diagram, tree: Tree, network: Network, node: Int) -> Bool {
+  tree.levels.size == diagram.nodes.size
+    and network.source < diagram.nodes.size
+    and 0 <= node < diagram.nodes.size
+    and not tree.takes(none, network.source, node)
+    and any at, cable in diagram.cables {
+      tree.takes(Size(at), network.source, node)
+        and cable.is_locked
+        and not both_ports_allow(cable, network.id)
+    }
+}
+
+// No plan can give the node the network today, because of a lock.
+spec fn is_locked_out(diagram: Diagram, network: Network, node: Int) -> Bool {
+  opaque
+  every tree: Tree {
+    if tree.is_settled(diagram, none) { is_behind_lock(diagram, tree, network, node) }
+  }
+}
+
+// The switch isn't stranded, but it would be if it gained a port for the network.
+spec fn is_off_limits(diagram: Diagram, network: Network, node: Int) -> Bool {
+  0 <= node < diagram.nodes.size
+    and diagram.nodes[node].is_switch()
+    and is_locked_out(diagram, network, node)
+    and not any cable in diagram.cables { has_port(cable, node, network.id) }
+}
+
+spec fn may_open(diagram: Diagram, network: Network, cable: Cable) -> Bool {
+  is_trunk(diagram, cable)
+    and not cable.is_locked
+    and not is_off_limits(diagram, network, cable.a.node)
+    and not is_off_limits(diagram, network, cable.b.node)
+}
+
+// The node has a way from the source, whose cables all have the network or may gain it.
 spec fn is_repairable(diagram: Diagram, tree: Tree, network: Network, node: Int) -> Bool {
   tree.levels.size == diagram.nodes.size
     and network.source < diagram.nodes.size
@@ -10,7 +46,7 @@ spec fn is_repairable(diagram: Diagram, tree: Tree, network: Network, node: Int)
     and not tree.takes(none, network.source, node)
     and every at, cable in diagram.cables {
       if tree.takes(Size(at), network.source, node) {
-        is_trunk(diagram, cable) or both_ports_allow(cable, network.id)
+        may_open(diagram, network, cable) or both_ports_allow(cable, network.id)
       }
     }
 }
@@ -63,11 +99,12 @@ spec fn Repair.changes(self, diagram: Diagram, node: Int) -> Bool {
   any at in 0..diagram.cables.size { @changes_port(diagram, Size(at), node) }
 }
 
-// The cable lacks the network, and the one who's named needs it. A switch is named only if it's
-// changed anyway.
+// The cable lacks the network and may gain it, and the one who's named needs it. A switch is named
+// only if it's changed anyway.
 spec fn Repair.is_true_reason(self, diagram: Diagram, cable: Size, reason: Reason) -> Bool {
   cable < diagram.cables.size
     and not both_ports_allow(diagram.cables[cable], @network.id)
+    and may_open(diagram, @network, diagram.cables[cable])
     and match reason {
       :today(device) =>
         is_served(diagram, @network, device) and needs(diagram, @network, none, device, cable)
@@ -100,9 +137,10 @@ spec fn Repair.serves_devices(self, diagram: Diagram) -> Bool {
   }
 }
 
+// A switch that's changed though it's locked out isn't off limits, so it's stranded already.
 spec fn Repair.reaches_its_switches(self, diagram: Diagram) -> Bool {
   every node in 0..diagram.nodes.size {
-    if @changes(diagram, node) {
+    if @changes(diagram, node) and not is_locked_out(diagram, @network, node) {
       could_reach(diagram, @network, none, node) and @provides(diagram, none, node)
     }
   }

@@ -97,7 +97,7 @@ pub fn stranded_nodes(diagram: Diagram, id: NetworkId, reached: [Bool]) -> List<
   marks
 }
 
-spec fn has_port(cable: Cable, node: Int, id: NetworkId) -> Bool {
+pub spec fn has_port(cable: Cable, node: Int, id: NetworkId) -> Bool {
   (cable.a.node == node and lists(cable.a.allows, id))
     or (cable.b.node == node and lists(cable.b.allows, id))
 }

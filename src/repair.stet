@@ -5,7 +5,7 @@ part needs, proofs/needed, proofs/repairs
 import ./allowed { NetworkId, lists }
 import ./diagram { Cable, Diagram, Network }
 import ./failover { is_sealed_without, reaches_without }
-import ./reach { both_ports_allow, is_sealed, is_stranded }
+import ./reach { both_ports_allow, has_port, is_sealed, is_stranded }
 import ./survey
 import ./tree {
   Tree, elect, has_one_way, ignores_idle_cut, ignores_only_cable, is_only_cable, is_trunk,
@@ -63,10 +63,63 @@ fn cuts_to_try(diagram: Diagram, tree: Tree) -> List<Size> {
   words.cables_by_name(diagram).filter(at => tree.is_active(diagram, at) and owners[at] is none)
 }
 
-// Returns the cables from the source to a node, unless there's no way or a device's cable blocks
-// it.
-fn repairable_way(diagram: Diagram, tree: Tree, network: Network, node: Size) -> List<Size>? {
-  proved require tree.fits(diagram, none)
+// Returns whether a locked cable keeps the network from a node today, whatever else is opened.
+fn is_blocked_by_lock(diagram: Diagram, tree: Tree, network: Network, node: Size) -> Bool {
+  proved require tree.is_settled(diagram, none)
+  proved require network.source < diagram.nodes.size and node < diagram.nodes.size
+  claim result == is_locked_out(diagram, network, node)
+
+  way = tree.way(network.source, node) else return false
+  way.any(at => diagram.cables[at].is_locked and not diagram.cables[at].allows(network.id))
+}
+
+// Marks the switches that a lock keeps from the network, and that have no port for it. Giving them
+// one would strand them, so a plan leaves them alone even if a device would need them after a cut.
+fn off_limits_switches(diagram: Diagram, tree: Tree, network: Network) -> List<Bool> {
+  proved require tree.is_settled(diagram, none) and network.source < diagram.nodes.size
+  claim result.size == diagram.nodes.size
+    and every node, is_marked in result { is_marked == is_off_limits(diagram, network, node) }
+
+  var marks = List.filled_by(diagram.nodes.size, node => {
+    diagram.nodes[node].is_switch() and is_blocked_by_lock(diagram, tree, network, node)
+  })
+
+  for cable in diagram.cables {
+    if cable.a.allows.has(network.id) { marks[cable.a.node] = false }
+    if cable.b.allows.has(network.id) { marks[cable.b.node] = false }
+  }
+
+  marks
+}
+
+spec fn are_usable(marks: [Bool], diagram: Diagram, network: Network) -> Bool {
+  marks.size == diagram.cables.size and every at, cable in diagram.cables {
+    marks[at] == (both_ports_allow(cable, network.id) or may_open(diagram, network, cable))
+  }
+}
+
+// Marks the cables that have the network, or that a plan may add it to. Any other blocks a way.
+fn usable_cables(diagram: Diagram, tree: Tree, network: Network) -> List<Bool> {
+  proved require tree.is_settled(diagram, none) and network.source < diagram.nodes.size
+  claim are_usable(result, diagram, network)
+
+  off_limits = off_limits_switches(diagram, tree, network)
+  List.filled_by(diagram.cables.size, at => {
+    cable = diagram.cables[at]
+    is_left_alone = cable.is_locked or off_limits[cable.a.node] or off_limits[cable.b.node]
+    cable.allows(network.id) or (diagram.is_between_switches(at) and not is_left_alone)
+  })
+}
+
+// Returns the cables from the source to a node, unless there's no way or one of them blocks it.
+fn repairable_way(
+  diagram: Diagram,
+  tree: Tree,
+  network: Network,
+  usable: [Bool],
+  node: Size,
+) -> List<Size>? {
+  proved require tree.fits(diagram, none) and are_usable(usable, diagram, network)
   proved require network.source < diagram.nodes.size and node < diagram.nodes.size
   claim (result is not none) == is_repairable(diagram, tree, network, node)
   claim if result is some(way) {
@@ -74,17 +127,17 @@ fn repairable_way(diagram: Diagram, tree: Tree, network: Network, node: Size) ->
   }
 
   way = try tree.way(network.source, node)
-  is_clear = way.all(at => diagram.is_between_switches(at) or diagram.cables[at].allows(network.id))
-  if is_clear { way } else { none }
+  if way.all(at => usable[at]) { way } else { none }
 }
 
-// A repair that's under way, and the devices that it serves.
-data Draft { repair: Repair, served: List<Size> }
+// A repair that's under way, the cables that it can use, and the devices that it serves.
+data Draft { repair: Repair, usable: List<Bool>, served: List<Size> }
 
 // It provides for each served device today, and after each of the first `tried` cuts.
 spec fn Draft.covers(self, diagram: Diagram, cuts: [Size], tried: Int) -> Bool {
   @repair.network.source < diagram.nodes.size
     and @repair.has_true_reasons(diagram)
+    and are_usable(@usable, diagram, @repair.network)
     and (every node: Size {
       @served.has(node) == is_served(diagram, @repair.network, node)
     })
@@ -101,6 +154,7 @@ fn Draft.new(diagram: Diagram, tree: Tree, nodes: [Size], network: Network) -> D
   proved require every node: Size { nodes.has(node) == (node < diagram.nodes.size) }
   claim result.repair.network == network and result.covers(diagram, [], 0)
 
+  usable = usable_cables(diagram, tree, network)
   var repair = Repair { network }, served = List<Size>()
   for done, node in nodes {
     invariant repair.network == network and repair.has_true_reasons(diagram)
@@ -110,12 +164,12 @@ fn Draft.new(diagram: Diagram, tree: Tree, nodes: [Size], network: Network) -> D
 
     if diagram.nodes[node].is_switch() { continue }
     proof one_tree_tells(diagram, network, none, tree, node)
-    way = repairable_way(diagram, tree, network, node) else continue
+    way = repairable_way(diagram, tree, network, usable, node) else continue
     served.push(node)
     repair.open(diagram, way, :today(node))
   }
 
-  Draft { repair, served }
+  Draft { repair, usable, served }
 }
 
 // `next` is the tree after the cut.
@@ -124,6 +178,7 @@ fn Draft.serve(edit self, diagram: Diagram, next: Tree, cut: Size) {
     and next.is_settled(diagram, cut)
     and @covers(diagram, [], 0)
   claim @served == old @served
+    and @usable == old @usable
     and @repair.extends(old @repair)
     and @repair.has_true_reasons(diagram)
   claim every device in @served { @repair.provides(diagram, cut, device) }
@@ -132,7 +187,7 @@ fn Draft.serve(edit self, diagram: Diagram, next: Tree, cut: Size) {
     invariant @repair.extends(old @repair) and @repair.has_true_reasons(diagram)
 
     proof one_tree_tells(diagram, @repair.network, cut, next, device)
-    way = repairable_way(diagram, next, @repair.network, device) else continue
+    way = repairable_way(diagram, next, @repair.network, @usable, device) else continue
     @repair.open(diagram, way, :after_cut(device, cut))
   }
 }
@@ -173,7 +228,8 @@ fn Repair.open(edit self, diagram: Diagram, way: [Size], reason: Reason) {
 }
 
 // A switch that gains a port for the network would be stranded if it didn't have it today. One pass
-// is enough, since the way to it is also the way to each switch that it passes through.
+// is enough, since the way to it is also the way to each switch that it passes through. If a lock
+// blocks that way, the switch was stranded already, and stays so.
 fn Draft.finish(self, diagram: Diagram, tree: Tree, nodes: [Size]) -> Repair {
   proved require tree.is_settled(diagram, none) and @covers(diagram, [], 0)
   proved require every node: Size { nodes.has(node) == (node < diagram.nodes.size) }
@@ -186,18 +242,18 @@ fn Draft.finish(self, diagram: Diagram, tree: Tree, nodes: [Size]) -> Repair {
   for done, node in nodes {
     invariant repair.extends(@repair) and repair.has_true_reasons(diagram)
     invariant every each in 0..diagram.nodes.size {
-      if repair.changes(diagram, each) {
+      if repair.changes(diagram, each) and not is_locked_out(diagram, network, each) {
         (could_reach(diagram, network, none, each) and repair.provides(diagram, none, each))
           or (is_changed[each] and not nodes[..done].has(Size(each)))
       }
     }
 
-    if not is_changed[node] { continue }
+    if not is_changed[node] or is_blocked_by_lock(diagram, tree, network, node) { continue }
 
     // One cut can't move both the source and a device that it serves to another part of the
     // diagram.
     proof one_tree_tells(diagram, network, none, tree, node)
-    way = repairable_way(diagram, tree, network, node)
+    way = repairable_way(diagram, tree, network, @usable, node)
       else panic("a switch that's changed has a way from the source today")
     repair.open(diagram, way, :stranded(node))
     prove repair.provides(diagram, none, node)

@@ -1,19 +1,29 @@
-// These check the two rules that must hold of a plan, by really cutting cables and closing ports.
+// These check the rules that must hold of a plan, by really cutting cables and closing ports.
 import ./allowed { Allowed }
 import ./diagram { Cable, End }
 import ./model
-import ./samples { add_switch, join, ports_of, positions, to_repair, triangle }
+import ./samples {
+  add_switch, join, laboratory, lock, ports_of, positions, relabel, to_repair, triangle,
+}
 
-fn with_every_trunk_open(diagram: Diagram) -> Diagram {
+fn with_trunks_open(diagram: Diagram, is_spared: fn(Cable) -> Bool) -> Diagram {
   var opened = copy diagram
   for at, cable in diagram.cables {
-    if [cable.a, cable.b].all(end => diagram.nodes[end.node].is_switch()) {
+    if [cable.a, cable.b].all(end => diagram.nodes[end.node].is_switch()) and not is_spared(cable) {
       (a, b) = (End { ..cable.a, allows: Allowed.all() }, End { ..cable.b, allows: Allowed.all() })
       opened.put_cable(at, Cable { ..cable, a, b })
     }
   }
 
   opened
+}
+
+// Returns those whom opening every unlocked trunk would newly strand, only because of the locks.
+fn endangered(diagram: Diagram, network: Network) -> List<Size> {
+  today = model.stranded_nodes(diagram, network)
+  with_locks = model.stranded_nodes(with_trunks_open(diagram, cable => cable.is_locked), network)
+  without_locks = model.stranded_nodes(with_trunks_open(diagram, _ => false), network)
+  positions(with_locks).filter(node => not today[node] and not without_locks[node])
 }
 
 // Today, or one more cut: the links then, and the served devices that could have the network.
@@ -26,7 +36,9 @@ fn reached_over(active: [Bool], diagram: Diagram, network: Network) -> List<Bool
 
 // Today's comes first. Every cable is cut in turn, even an idle one or a device's only one.
 fn outlooks(diagram: Diagram, network: Network) -> List<Outlook> {
-  opened = with_every_trunk_open(diagram)
+  spared = endangered(diagram, network)
+  opened =
+    with_trunks_open(diagram, cable => cable.is_locked or spared.any(node => cable.touches(node)))
   served =
     positions(model.reached_nodes(opened, network)).filter(at => not diagram.nodes[at].is_switch())
   var found: List<Outlook> = [
@@ -116,13 +128,12 @@ test "a plan takes a network from nobody, and strands nobody new" (seed: u32) {
   }
 }
 
-test "a plan leaves devices' cables and cut cables alone, and nothing to plan" (seed: u32) {
+test "a plan leaves cut, locked and devices' cables alone, and nothing to plan" (seed: u32) {
   diagram = each(to_repair(seed))
   repaired = applied(diagram, of_networks(diagram, diagram.networks))
   for at, cable in diagram.cables {
-    if cable.is_cut or [cable.a, cable.b].any(end => not diagram.nodes[end.node].is_switch()) {
-      expect repaired.cables[at] == cable
-    }
+    has_device = [cable.a, cable.b].any(end => not diagram.nodes[end.node].is_switch())
+    if cable.is_cut or cable.is_locked or has_device { expect repaired.cables[at] == cable }
   }
 
   expect of_networks(repaired, diagram.networks).all(repair => repair.reasons.is_empty())
@@ -154,4 +165,62 @@ test "a device's spare is provided for, unless it lacks the network itself" {
   join(edit diagram, "annex", "pump", allows)
   reasons = of_networks(diagram, diagram.networks)[1].reasons.values()
   expect reasons == if allows == "20" { [Reason.after_cut(3, 2)] } else { [] }
+}
+
+fn opened_cables(diagram: Diagram) -> List<Text> {
+  of_networks(diagram, diagram.networks)[0].reasons.keys().map(at => ports_of(diagram, at)).sorted()
+}
+
+test "a way gets no ports if they'd strand a switch that's behind a lock" {
+  var diagram = laboratory()
+  lock(edit diagram, "hub", 4)
+  expect opened_cables(diagram).is_empty()
+}
+
+test "a way through a switch that's stranded already gets its ports, though a lock keeps it so" {
+  var diagram = laboratory()
+  lock(edit diagram, "hub", 4)
+  relabel(edit diagram, "annex", each(1, 2, 3), "10,20")
+  expect opened_cables(diagram) == ["annex:2 ↔ lab:3", "core:2 ↔ annex:3"]
+}
+
+test "a locked cable that has the network is used to reach a switch that's changed" {
+  var diagram = laboratory()
+  diagram.allow(3, 20)
+  lock(edit diagram, "hub", 4)
+  expect opened_cables(diagram) == ["annex:2 ↔ lab:3", "core:2 ↔ annex:3"]
+}
+
+test "a device that a lock blocks today gets no ports for its way after a cut" {
+  var diagram = triangle()
+  diagram.remove_network(0)
+  relabel(edit diagram, "east", 1, "10")
+  expect opened_cables(diagram) == ["core:1 ↔ east:1", "east:2 ↔ west:2"]
+  lock(edit diagram, "east", 1)
+  expect opened_cables(diagram).is_empty()
+}
+
+test "the generated sites have switches behind locks that are spared, and others that are changed" {
+  var spared = 0, changed = 0
+  for diagram in List.filled_by(200, seed => u32(seed)).flat_map(seed => to_repair(seed)[4..]) {
+    opened = with_trunks_open(diagram, cable => cable.is_locked)
+    for repair in of_networks(diagram, diagram.networks) {
+      (network, repaired) = (repair.network, applied(diagram, [copy repair]))
+      stranded = model.stranded_nodes(repaired, network)
+      if changed_switches(diagram, repaired).any(node => stranded[node]) { changed += 1 }
+
+      // Some device would be better off if those switches weren't spared.
+      if endangered(diagram, network).is_empty() { continue }
+      reached = model.reached_nodes(repaired, network)
+      is_worse_off = outlooks(diagram, network).any(outlook => {
+        positions(reached_over(outlook.active, opened, network)).any(node => {
+          reached[node] and not diagram.nodes[node].is_switch() and not outlook.devices.has(node)
+        })
+      })
+
+      if is_worse_off { spared += 1 }
+    }
+  }
+
+  expect spared >= 10 and changed >= 10
 }

@@ -80,6 +80,11 @@ pub fn relabel(edit diagram: Diagram, name: Str, number: PortNumber, allows: Str
   diagram.put_cable(at, cable)
 }
 
+// Locks the cable that's in a node's port.
+pub fn lock(edit diagram: Diagram, name: Str, number: PortNumber) {
+  diagram.set_locked(cable_in(diagram, name, number), true)
+}
+
 // A generated diagram. It has few nodes, priorities, speeds and networks, so that ties, parallel
 // cables and loops are common. The first five nodes are switches, and the other three devices.
 pub type Pick = Int where 0 <= it < 8
@@ -266,9 +271,10 @@ pub fn with_some_locks(diagram: Diagram, seed: u32) -> Diagram {
 // Returns one generated diagram of each kind.
 pub fn generated(seed: u32) -> List<Diagram> { [busy_sketch(seed).diagram(), site(seed)] }
 
-// Returns those, and the two kinds that are made for repair plans.
+// Returns those, and the two kinds that are made for repair plans, each without locks and with.
 pub fn to_repair(seed: u32) -> List<Diagram> {
-  generated(seed) + [neglected_site(seed), grown_laboratory(seed)]
+  unlocked = generated(seed) + [neglected_site(seed), grown_laboratory(seed)]
+  unlocked + unlocked.map(diagram => with_some_locks(diagram, seed))
 }
 
 // Returns the names of the nodes that are marked.
