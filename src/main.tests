@@ -344,6 +344,14 @@ test "w writes the whole plan, however long, and changes nothing" {
   expect Stdout.out.contains("Exported to site-repairs.txt.")
 }
 
+test "a plan's file ends with the locked cables" {
+  run_with_keys(["2{to_spare}L", "fw\r", "\x1b", "q"], hospital())
+  locked = saved("site.json")
+  page = plan_text.page(Plan.new(locked, locked.networks[1..2]), "network 20 Imaging")
+  expect Fs.files["site-repairs.txt"] == page
+  expect page.ends_with("\nLocked cables (1)\n  wards:3 ↔ radiology:2\n")
+}
+
 test "a plan replaces a file only after y, and that y doesn't apply it" {
   io.save("site-repairs.txt", "my notes")
   is_replaced = each(true, false)

@@ -26,6 +26,7 @@ pub data Plan {
   stranded: List<Stranded>,
   device_risks: List<Risk>,
   switch_risks: List<Risk>,
+  locked: List<Size>,
 }
 
 pub fn Plan.new(diagram: Diagram, networks: [Network]) -> Plan {
@@ -49,6 +50,7 @@ pub fn Plan.new(diagram: Diagram, networks: [Network]) -> Plan {
       .filter(risk => not risk.devices.is_empty())
       .sorted_by(risk => -risk.devices.size),
     switch_risks: risks.filter(risk => risk.devices.is_empty()),
+    locked: cables_by_name(diagram).filter(cable => diagram.cables[cable].is_locked),
     repaired,
   }
 }

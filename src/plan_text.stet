@@ -29,6 +29,9 @@ pub fn page(plan: Plan, scope: Str) -> Text {
   text += "\nA risk only to switches ({plan.switch_risks.size})\n"
   for risk in plan.switch_risks { text += risk_entry(diagram, risk) }
 
+  if not plan.locked.is_empty() { text += "\nLocked cables ({plan.locked.size})\n" }
+  for cable in plan.locked { text += line(2, cable_name(diagram, cable)) }
+
   text
 }
 

@@ -1,5 +1,8 @@
 import ./allowed { NetworkId }
-import ./samples { add_network, cable_in, hospital, laboratory, relabel, to_repair, triangle }
+import ./samples {
+  add_network, cable_in, hospital, laboratory, lock, ports_of, positions, relabel, to_repair,
+  triangle,
+}
 
 fn page_for(diagram: Diagram, ids: [NetworkId]) -> Text {
   page(Plan.new(diagram, diagram.networks.filter(network => ids.has(network.id))), "these")
@@ -183,6 +186,121 @@ test "a cable is listed once, and counts once a device that would lose two netwo
     """)
 }
 
+test "a locked spare gets no ports, so its risks remain" {
+  var diagram = hospital()
+  lock(edit diagram, "wards", 3)
+  expect page_for(diagram, [20]) == """
+    No ports to change.
+
+    What would remain, for these:
+
+    Still stranded (0)
+
+    Still a risk to devices (2)
+      core-b:2 ↔ radiology:1, for 20 Imaging
+        1 device: ct-scanner
+      core-b:3 ↔ pacs:1, for 20 Imaging
+        1 device: ct-scanner
+
+    A risk only to switches (1)
+      core-a:1 ↔ core-b:1, for 20 Imaging
+
+    Locked cables (1)
+      wards:3 ↔ radiology:2
+
+    """
+}
+
+test "locked cables that have the network are used as before" {
+  var diagram = hospital()
+  lock(edit diagram, "radiology", 4)
+  lock(edit diagram, "core-a", 1)
+  expect page_for(diagram, [20]) == page_for(hospital(), [20]) + """
+
+    Locked cables (2)
+      core-a:1 ↔ core-b:1
+      radiology:4 ↔ ct-scanner:1
+
+    """
+}
+
+test "a lock on a device's way after a cut leaves it the ports for today" {
+  var diagram = hospital()
+  diagram.set_cut(cable_in(diagram, "core-b", 2), true)
+  lock(edit diagram, "icu", 2)
+  expect page_for(diagram, [20]) == """
+    3 ports to change.
+
+    core-a:3 (riser A) goes from 10,30 to 10,20,30
+      20 Imaging is for ct-scanner.
+    wards:1 (uplink) goes from 10,30 to 10,20,30
+      20 Imaging is for ct-scanner.
+    wards:3 goes from 30 to 20,30
+      20 Imaging is for ct-scanner.
+
+    What would remain, for these:
+
+    Still stranded (0)
+
+    Still a risk to devices (4)
+      core-a:1 ↔ core-b:1, for 20 Imaging
+        1 device: ct-scanner
+      core-a:3 ↔ wards:1, for 20 Imaging
+        1 device: ct-scanner
+      core-b:3 ↔ pacs:1, for 20 Imaging
+        1 device: ct-scanner
+      wards:3 ↔ radiology:2, for 20 Imaging
+        1 device: ct-scanner
+
+    A risk only to switches (0)
+
+    Locked cables (1)
+      icu:2 ↔ wards:2
+
+    """
+}
+
+test "a lock on a device's way today leaves it stranded" {
+  var diagram = hospital()
+  diagram.set_cut(cable_in(diagram, "core-b", 2), true)
+  lock(edit diagram, "core-a", 3)
+  expect page_for(diagram, [20]).starts_with("""
+    No ports to change.
+
+    What would remain, for these:
+
+    Still stranded (2)
+      ct-scanner, from 20 Imaging
+      radiology, from 20 Imaging
+
+    """)
+}
+
+test "a cut that can't be made up for without stranding a switch is listed as a risk" {
+  var diagram = laboratory()
+  lock(edit diagram, "hub", 4)
+  expect page_for(diagram, [20]).starts_with("""
+    No ports to change.
+
+    What would remain, for these:
+
+    Still stranded (0)
+
+    Still a risk to devices (1)
+      core:1 ↔ hub:1, for 20
+        1 device: scope
+
+    """)
+}
+
+test "any plan ends with every locked cable by name, if there are some" (seed: u32) {
+  diagram = each(to_repair(seed))
+  locked = positions(diagram.cables.map(cable => cable.is_locked))
+  rows = locked.map(at => ports_of(diagram, at)).sorted().map(name => "  {name}\n")
+  ending = page_for(diagram, [20]).cut_text("\nLocked cables").1.map(rest => Text(rest))
+  expect ending == if locked.is_empty() { none } else { " ({locked.size})\n{rows.join("")}" }
+}
+
 test "a long list of networks fits the page, and no number is split" {
   var diagram = triangle()
   listed = List.filled_by(40, at => "{1001 + at * 2}").join(",")
@@ -208,5 +326,6 @@ test "any plan's page fits the screen, and has an entry for each thing that it c
   expect rows.count(row => row.contains(", from ")) == found.stranded.size
 
   remaining = text.cut_text("What would remain").1 else panic("it says what would remain")
-  expect remaining.count(" ↔ ") == found.device_risks.size + found.switch_risks.size
+  expect remaining.count(" ↔ ")
+    == found.device_risks.size + found.switch_risks.size + found.locked.size
 }

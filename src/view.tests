@@ -5,8 +5,8 @@ import ./file_format
 import ./model
 import ./report
 import ./samples {
-  cable_in, closets, generated, hospital, index_of, join, name_list, ports_of, positions, relabel,
-  triangle, with_some_locks,
+  cable_in, closets, generated, hospital, index_of, join, lock, name_list, ports_of, positions,
+  relabel, triangle, with_some_locks,
 }
 import ./scene
 
@@ -482,6 +482,60 @@ test "a long plan scrolls, and protects every closet" {
   expect top.contains("20 ports to change.") and top.contains("core-b:2 goes from 10 to 10,20")
   expect not top.contains("Still") and desk.press("\x1b[F").contains("A risk only to switches (0)")
   expect desk.press("y").contains("Unprotected (0)") and desk.app.diagram() == repaired
+}
+
+// Goes to a node by its name, and locks the cable in one of its ports, which are numbered from 1.
+fn Desk.lock(edit self, name: Str, port: Size) -> ignorable Text {
+  @press("/{name}\r" + "\t".repeat(port) + "L")
+}
+
+test "undoing a lock gives the plan its ports back" {
+  var desk = Desk.new(hospital())
+  unlocked = desk.press("2f")
+  desk.press(escape)
+  expect desk.lock("wards", 3).contains("Unprotected (3)")
+  screen = desk.press("f")
+  expect screen.contains("No ports to change.") and screen.contains("Locked cables (1)")
+  desk.press(escape)
+  expect desk.press("uf") == unlocked and not unlocked.contains("Locked")
+}
+
+test "cables are still locked after a plan is applied" {
+  var desk = Desk.new(hospital()), repaired = hospital()
+  lock(edit repaired, "core-a", 1)
+  lock(edit repaired, "radiology", 4)
+  relabel(edit repaired, "core-a", 3, "10,20,30")
+  relabel(edit repaired, "wards", 1, "10,20,30")
+  relabel(edit repaired, "wards", 3, "20,30")
+
+  desk.lock("core-a", 1)
+  desk.lock("radiology", 4)
+  expect desk.press("2fy").contains("3 ports changed.") and desk.app.diagram() == repaired
+}
+
+test "a plan uses a locked cable once it has been opened by hand" {
+  var desk = Desk.new(hospital())
+  desk.lock("wards", 3)
+  expect desk.press("2e{clear}20,30\r").contains("locked  wards:3 ↔ radiology:2")
+  screen = desk.press("f")
+  expect screen.contains("2 ports to change.") and screen.contains("Still stranded (0)")
+  expect screen.contains("core-a:3 (riser A) goes") and screen.contains("wards:1 (uplink) goes")
+}
+
+test "a plan protects the closets whose spares aren't locked" {
+  var desk = Desk.new(closets(30, 10)), repaired = closets(30, 10)
+  for number in 1..=3 {
+    desk.lock("idf-{number}", 2)
+    lock(edit repaired, "idf-{number}", 2)
+  }
+
+  for number in 4..=10 {
+    relabel(edit repaired, "core-b", number + 1, "10,20")
+    relabel(edit repaired, "idf-{number}", 2, "10,20")
+  }
+
+  expect desk.press("2f").contains("14 ports to change.")
+  expect desk.press("y").contains("Unprotected (4)") and desk.app.diagram() == repaired
 }
 
 test "a plan keeps its place and its keys, through a dialog and under a notice" {
