@@ -69,6 +69,7 @@ fn is_blocked_by_lock(diagram: Diagram, tree: Tree, network: Network, node: Size
   proved require network.source < diagram.nodes.size and node < diagram.nodes.size
   claim result == is_locked_out(diagram, network, node)
 
+  proof one_tree_tells_of_locks(diagram, network, tree, node)
   way = tree.way(network.source, node) else return false
   way.any(at => diagram.cables[at].is_locked and not diagram.cables[at].allows(network.id))
 }
@@ -257,15 +258,7 @@ fn Draft.finish(self, diagram: Diagram, tree: Tree, nodes: [Size]) -> Repair {
       else panic("a switch that's changed has a way from the source today")
     repair.open(diagram, way, :stranded(node))
     prove repair.provides(diagram, none, node)
-    prove every each in 0..diagram.nodes.size {
-      if any cable in way { diagram.cables[cable].touches(Size(each)) } {
-        could_reach(diagram, network, none, each) and repair.provides(diagram, none, each)
-      }
-    } by {
-      cable = way.first_where(at => diagram.cables[at].touches(Size(each))) else 0
-      passes_through(diagram, tree, cable, network.source, Size(each), node)
-      one_tree_tells(diagram, network, none, tree, each)
-    }
+    proof provides_along_way(diagram, repair, tree, node)
   }
 
   repair

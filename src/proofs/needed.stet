@@ -21,6 +21,39 @@ proof fn one_tree_tells(diagram: Diagram, network: Network, cut: Size?, tree: Tr
   }
 }
 
+proof fn one_tree_tells_of_locks(diagram: Diagram, network: Network, tree: Tree, node: Int) {
+  require tree.is_settled(diagram, none)
+  require network.source < diagram.nodes.size and 0 <= node < diagram.nodes.size
+  claim is_locked_out(diagram, network, node) == is_behind_lock(diagram, tree, network, node)
+
+  prove every twin: Tree {
+    if twin.is_settled(diagram, none) {
+      every link: Size? {
+        tree.takes(link, network.source, node) == twin.takes(link, network.source, node)
+      }
+    }
+  } by {
+    has_one_way(diagram, none, tree, twin, network.source, node)
+  }
+}
+
+// Today's way to a node is also the way to each node that it passes through.
+proof fn provides_along_way(diagram: Diagram, repair: Repair, tree: Tree, node: Size) {
+  require tree.is_settled(diagram, none) and is_repairable(diagram, tree, repair.network, node)
+  require repair.provides(diagram, none, node)
+  claim every at, cable in diagram.cables {
+    every stop in 0..diagram.nodes.size {
+      if tree.takes(Size(at), repair.network.source, node) and cable.touches(Size(stop)) {
+        could_reach(diagram, repair.network, none, stop) and repair.provides(diagram, none, stop)
+      }
+    }
+  } by {
+    one_tree_tells(diagram, repair.network, none, tree, node)
+    passes_through(diagram, tree, Size(at), repair.network.source, Size(stop), node)
+    one_tree_tells(diagram, repair.network, none, tree, stop)
+  }
+}
+
 // After this cut, nobody needs a cable that they don't need today.
 spec fn is_no_news(diagram: Diagram, network: Network, cut: Size) -> Bool {
   every node in 0..diagram.nodes.size {

@@ -18,8 +18,9 @@ pub proof fn keeps_links(diagram: Diagram, relabeled: Diagram, cut: Size?, tree:
   claim tree.is_settled(relabeled, cut)
 }
 
-// `opened` is the diagram with any changes at all to the ports between switches. If those would
-// give a device the network today and after a cut, then so does the plan. The cut may be none.
+// `opened` is the diagram with any changes at all to the ports of unlocked cables between switches,
+// so long as they newly strand nobody who's behind a lock. If those would give a device the network
+// today and after a cut, then so does the plan. The cut may be none.
 pub proof fn is_enough(
   diagram: Diagram,
   repairs: [Repair],
@@ -32,23 +33,41 @@ pub proof fn is_enough(
   device: Size,
 ) {
   require is_repaired(repaired, diagram, repairs) and repairs.has(repair)
-  require opened.is_relabeling_of(diagram)
-    and every at, cable in diagram.cables { is_trunk(diagram, cable) or opened.cables[at] == cable }
-
-  require is_possible(diagram, cut)
+  require is_opening(opened, diagram) and is_possible(diagram, cut)
   require today.is_settled(diagram, none) and next.is_settled(diagram, cut)
+  require strands_nobody_behind_locks(opened, diagram, today, repair.network)
   require device < diagram.nodes.size and not diagram.nodes[device].is_switch()
   require reaches(opened, today, repair.network, device)
     and reaches(opened, next, repair.network, device)
   claim reaches(repaired, next, repair.network, device)
 
-  follows_way(opened, none, today, repair.network, none, device)
-  follows_way(opened, cut, next, repair.network, none, device)
-  one_tree_tells(diagram, repair.network, none, today, device)
-  one_tree_tells(diagram, repair.network, cut, next, device)
+  could_reach_if_opened(diagram, opened, repair.network, none, today, today, device)
+  could_reach_if_opened(diagram, opened, repair.network, cut, today, next, device)
   prove is_served(diagram, repair.network, device)
-  prove could_reach(diagram, repair.network, cut, device)
   gets_what_is_provided(diagram, repairs, repaired, repair, cut, next, device)
+}
+
+spec fn is_opening(opened: Diagram, diagram: Diagram) -> Bool {
+  opened.is_relabeling_of(diagram) and every at, cable in diagram.cables {
+    (is_trunk(diagram, cable) and not cable.is_locked) or opened.cables[at] == cable
+  }
+}
+
+// This is always so if the diagram has no locks.
+spec fn strands_nobody_behind_locks(
+  opened: Diagram,
+  diagram: Diagram,
+  today: Tree,
+  network: Network,
+) -> Bool {
+  require today.fits(diagram, none) and opened.is_relabeling_of(diagram)
+  require network.source < diagram.nodes.size
+
+  every node in 0..diagram.nodes.size {
+    if is_behind_lock(diagram, today, network, node) and is_stranded(opened, today, network, node) {
+      is_stranded(diagram, today, network, node)
+    }
+  }
 }
 
 // Whoever a reason names has the network once the plan is applied, and wouldn't if this cable
@@ -87,6 +106,7 @@ pub proof fn is_no_more(
     }
     :stranded(switch) => {
       prove repair.changes(diagram, switch)
+      provides_for_changed_switch(diagram, repair, today, switch, cable)
       meets_need(diagram, repairs, repaired, repair, none, today, switch, cable)
     }
   }
@@ -150,10 +170,102 @@ pub proof fn strands_nobody_new(
   prove every repair in repairs {
     if repair.network.id == network.id and repair.changes(diagram, node) {
       reaches(repaired, tree, network, node)
+        or any cable in diagram.cables { has_port(cable, node, network.id) }
     }
   } by {
-    gets_what_is_provided(diagram, repairs, repaired, repair, none, tree, node)
+    if is_locked_out(diagram, repair.network, node) {
+      changes_nobody_off_limits(diagram, repair, node)
+    } else {
+      gets_what_is_provided(diagram, repairs, repaired, repair, none, tree, node)
+    }
   }
+}
+
+proof fn provides_for_changed_switch(
+  diagram: Diagram,
+  repair: Repair,
+  today: Tree,
+  switch: Size,
+  cable: Size,
+) {
+  require today.is_settled(diagram, none) and repair.reaches_its_switches(diagram)
+  require repair.changes(diagram, switch) and needs(diagram, repair.network, none, switch, cable)
+  claim repair.provides(diagram, none, switch)
+
+  one_tree_tells(diagram, repair.network, none, today, switch)
+  one_tree_tells_of_locks(diagram, repair.network, today, switch)
+  prove not is_locked_out(diagram, repair.network, switch)
+}
+
+proof fn changes_nobody_off_limits(diagram: Diagram, repair: Repair, node: Size) {
+  require repair.has_true_reasons(diagram) and repair.changes(diagram, node)
+  claim diagram.nodes[node].is_switch() and not is_off_limits(diagram, repair.network, node)
+
+  cable = range_list(0, diagram.cables.size)
+      .first_where(at => repair.changes_port(diagram, Size(at), node))
+    else return
+  prove repair.is_true_reason(diagram, Size(cable), repair.reasons[Size(cable)])
+}
+
+// No opening brings the network past a lock, so a port behind one would strand its switch.
+proof fn is_stranded_by_a_port(
+  diagram: Diagram,
+  opened: Diagram,
+  network: Network,
+  today: Tree,
+  node: Int,
+) {
+  require is_opening(opened, diagram) and today.is_settled(diagram, none)
+  require is_behind_lock(diagram, today, network, node)
+  require any cable in opened.cables { has_port(cable, node, network.id) }
+  claim is_stranded(opened, today, network, node)
+
+  follows_way(opened, none, today, network, none, node)
+  prove not reaches(opened, today, network, node)
+  prove every group: List<Bool> {
+    is_sealed(group, opened, today, network.id)
+      == is_sealed_without(group, opened, today, network.id, none)
+  }
+}
+
+proof fn could_reach_if_opened(
+  diagram: Diagram,
+  opened: Diagram,
+  network: Network,
+  cut: Size?,
+  today: Tree,
+  next: Tree,
+  node: Size,
+) {
+  require network.source < diagram.nodes.size and node < diagram.nodes.size
+  require today.is_settled(diagram, none) and next.is_settled(diagram, cut)
+  require is_opening(opened, diagram)
+    and strands_nobody_behind_locks(opened, diagram, today, network)
+  require reaches(opened, next, network, node)
+  claim could_reach(diagram, network, cut, node)
+
+  prove every each in 0..diagram.nodes.size {
+    if any cable in opened.cables { has_port(cable, each, network.id) } {
+      not is_off_limits(diagram, network, each)
+    }
+  } by {
+    one_tree_tells_of_locks(diagram, network, today, each)
+    if is_behind_lock(diagram, today, network, each) {
+      is_stranded_by_a_port(diagram, opened, network, today, each)
+    }
+  }
+
+  prove every at, cable in diagram.cables {
+    if both_ports_allow(opened.cables[at], network.id) {
+      both_ports_allow(cable, network.id) or may_open(diagram, network, cable)
+    }
+  } by {
+    prove has_port(opened.cables[at], cable.a.node, network.id)
+      and has_port(opened.cables[at], cable.b.node, network.id)
+  }
+
+  follows_way(opened, cut, next, network, none, node)
+  one_tree_tells(diagram, network, cut, next, node)
 }
 
 // A network reaches a node just when it has a way there, and every cable of that way allows it.
