@@ -246,6 +246,8 @@ pub fn Diagram.allow(edit self, cable: Size, network: NetworkId) {
     }
   }
 
+  claim every at, was in (old self).cables { at == cable or @cables[at] == was }
+
   @cables[cable].a.allows.add(network)
   @cables[cable].b.allows.add(network)
 }

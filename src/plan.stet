@@ -39,6 +39,15 @@ pub fn Plan.new(diagram: Diagram, networks: [Network]) -> Plan {
 
   claim are_changes(result.changes, diagram, result.repaired, diagram.cables.size)
 
+  // A plan never changes a locked cable.
+  claim every at, cable in diagram.cables {
+    if cable.is_locked { result.repaired.cables[at] == cable }
+  }
+
+  claim every at: Size {
+    result.locked.has(at) == (at < diagram.cables.size and diagram.cables[at].is_locked)
+  }
+
   repairs = repair.of_networks(diagram, networks)
   repaired = repair.applied(diagram, repairs)
   surveys = survey.of_networks(repaired, elect(repaired), networks)

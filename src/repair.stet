@@ -291,12 +291,20 @@ pub spec fn is_applied(repaired: Diagram, diagram: Diagram, repairs: [Repair]) -
   }
 }
 
+// A cable that no repair names is just as it was.
+spec fn keeps_the_rest(repaired: Diagram, diagram: Diagram, repairs: [Repair]) -> Bool {
+  repaired.cables.size == diagram.cables.size and every at, was in diagram.cables {
+    repaired.cables[at] == was or any repair in repairs { repair.reasons.has(Size(at)) }
+  }
+}
+
 pub fn applied(diagram: Diagram, repairs: [Repair]) -> Diagram {
-  claim is_applied(result, diagram, repairs)
+  claim is_applied(result, diagram, repairs) and keeps_the_rest(result, diagram, repairs)
 
   var repaired = copy diagram
   for done, repair in repairs {
     invariant is_applied(repaired, diagram, repairs[..done])
+    invariant keeps_the_rest(repaired, diagram, repairs)
 
     spec before = repaired
     cables = repair.reasons.keys()
@@ -307,6 +315,8 @@ pub fn applied(diagram: Diagram, repairs: [Repair]) -> Diagram {
           repaired.cables[at].keeps_or_gains(was, id, is_added)
         }
       }
+
+      invariant keeps_the_rest(repaired, diagram, repairs)
 
       repaired.allow(cable, repair.network.id)
     }
