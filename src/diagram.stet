@@ -213,7 +213,19 @@ pub fn Diagram.set_cut(edit self, cable: Size, is_cut: Bool) {
   @cables[cable].is_cut = is_cut
 }
 
+// This is `before` with one cable locked or unlocked.
+pub spec fn Diagram.is_with_lock(self, before: Diagram, cable: Int, is_locked: Bool) -> Bool {
+  @nodes == before.nodes
+    and @networks == before.networks
+    and @cables.size == before.cables.size
+    and every at, was in before.cables {
+      @cables[at] == if at == cable { Cable { ..was, is_locked } } else { was }
+    }
+}
+
 pub fn Diagram.set_locked(edit self, cable: Size, is_locked: Bool) {
+  claim @is_with_lock(old self, cable, is_locked)
+
   @cables[cable].is_locked = is_locked
 }
 

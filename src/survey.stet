@@ -1,12 +1,14 @@
 // All that the screen and the export say about a diagram, with one network lit or none.
-part proofs/untried
+part proofs/locks, proofs/untried
 
 import ./diagram { Cable, Diagram, Network }
-import ./failover { Failover, ignores_unused, is_fit_spare, predict, would_reach, would_save }
-import ./reach {
-  are_stranded, both_ports_allow, is_reach, is_stranded, reached_nodes, stranded_nodes,
+import ./failover {
+  Failover, ignores_unused, is_fit_spare, predict, reaches_without, would_reach, would_save,
 }
-import ./tree { Tree, elect, ignores_idle_cut, is_only_cable }
+import ./reach {
+  are_stranded, both_ports_allow, is_reach, is_sealed, is_stranded, reached_nodes, stranded_nodes,
+}
+import ./tree { Tree, elect, has_one_outcome, ignores_idle_cut, is_only_cable }
 
 // With no network lit, a cable is just cut, active or idle.
 pub table Status | meaning: Str {
