@@ -38,6 +38,7 @@ network, and lists as many as fit. A `…` marks a list that's cut short, and `p
 | `1` to `9`, `]`, `[`, `0` | Light one network, or none |
 | `x`, `X` | Cut or mend the selected cable, or mend them all |
 | `f` | Plan which ports to change. In the plan, `y` applies it, `w` writes it to a file, and Esc leaves |
+| `L` | Lock the selected cable, so that a plan leaves it alone, or unlock it |
 | `p`, `w` | Read the findings and the port list, or export them with the drawing, as text |
 | `u`, `U`, `?`, `q` | Undo, redo, help, quit |
 
@@ -67,9 +68,22 @@ for site.json. Esc leaves with nothing changed.
 
 **A plan changes only the drawing.** Take its list to the real switches yourself.
 
-A plan only adds networks, and only on cables between two switches that aren't cut. It serves devices,
-and not switches for their own sake. If a switch needs a network itself, as for its management, draw
-it with a device on it.
+A plan only adds networks, and only on cables between two switches that aren't cut or locked. It serves
+devices, and not switches for their own sake. If a switch needs a network itself, as for its
+management, draw it with a device on it.
+
+### Locked cables
+If a cable carries few networks on purpose, or belongs to a vendor, select it and press `L`. It then
+says "locked" whenever it's selected. You can still edit, cut, mend or remove it, and `L` unlocks it.
+
+A plan adds nothing to a locked cable, and uses it only for the networks that both its ports allow.
+For any other it blocks the way, so a device may stay stranded or at risk, and the plan says so. The
+page and its file end with all the locked cables.
+
+A plan also leaves out a spare way that would strand a switch. That happens if the switch has no port
+for the network yet, and a lock keeps the network from it today.
+
+Older files open with nothing locked. Once one is saved, versions from before locks refuse it.
 
 ## What's proved
 These hold for every diagram. They're about the answers that the program works out, and don't say
@@ -98,13 +112,19 @@ that it never panics or how long it takes.
   network, and leads from a switch that has it, or from the source, to a node that doesn't.
 
 **A repair plan**
-- It's enough. If any changes to the ports between switches would give a device the network today,
-  the plan does. If they'd also keep it there after a given cut, so does the plan.
+- It's enough. If any changes to unlocked cables' ports between switches would give a device the
+  network today, the plan does. If they'd also keep it there after a given cut, so does the plan.
+  Changes that would newly strand a switch behind a lock don't count.
 - It's no more. Each cable that gains a network has a device that would lose it without that cable,
   today or after the cut that's named, or else a switch that's changed anyway and would lose it.
 - It only adds its own networks, and only on cables between two switches that aren't cut. The same
   links are chosen afterward. It takes a network from nobody, and strands nobody new.
 - Its list has just the ports that change, with what each allows before and after.
+
+**Locks**
+- A plan never changes a locked cable, and its list of locked cables has just those that are.
+- Locking or unlocking a cable changes nothing else in the diagram. The active links stay the same,
+  and for each network so do whom it reaches, who's stranded and which cables are unprotected.
 
 **What the screen is drawn from**
 - Those results, the stranded count of each network, and the stranded when none is lit are always
@@ -131,6 +151,8 @@ that it never panics or how long it takes.
   reasons, which reason is chosen if there are several, and that `f`, `y` and `w` act on the plan
   that's shown. What would remain comes from the proved results for the repaired diagram, but merging
   those across networks is only tested, against the model.
+- That `L` acts on the selected cable, that a lock is shown and saved and lasts through the cable's
+  form, and that the drawing, the side panel and the diagram's export look the same with locks.
 - The cables' routes, reading a port's list of networks, the forms, and undo.
 - That your work is saved, or that you're told where it went. This is simulated with a failing disk,
   a power cut afterward, panics in the interface, three copies saving at once, and another program
@@ -138,8 +160,8 @@ that it never panics or how long it takes.
 
 ## Checked as it runs
 A file is checked as it's opened, and one that's damaged is refused and left alone. Each plan checks
-that the switches that it changes have a way from the source today. That's expected always to hold,
-and isn't proved.
+that the switches that it changes have a way from the source today, unless a lock blocks it. That's
+expected always to hold, and isn't proved.
 
 ## Speed
 With 450 nodes, the slowest edits take about 0.2 s, and with 3,300 about a second. A script tests a
