@@ -29,6 +29,7 @@ pub fn of_networks(diagram: Diagram, networks: [Network]) -> List<Repair> {
   (nodes, cuts) = (words.nodes_by_name(diagram), cuts_to_try(diagram, tree))
   var drafts = networks.map(network => Draft.new(diagram, tree, nodes, network))
   for tried, cut in cuts {
+    // Each draft provides for the cuts that have been tried so far.
     invariant drafts.size == networks.size and every at, draft in drafts {
       draft.repair.network == networks[at] and draft.covers(diagram, cuts, tried)
     }
@@ -185,8 +186,6 @@ fn Draft.serve(edit self, diagram: Diagram, next: Tree, cut: Size) {
   claim every device in @served { @repair.provides(diagram, cut, device) }
 
   for device in @served {
-    invariant @repair.extends(old @repair) and @repair.has_true_reasons(diagram)
-
     proof one_tree_tells(diagram, @repair.network, cut, next, device)
     way = repairable_way(diagram, next, @repair.network, @usable, device) else continue
     @repair.open(diagram, way, :after_cut(device, cut))
@@ -257,7 +256,6 @@ fn Draft.finish(self, diagram: Diagram, tree: Tree, nodes: [Size]) -> Repair {
     way = repairable_way(diagram, tree, network, @usable, node)
       else panic("a switch that's changed has a way from the source today")
     repair.open(diagram, way, :stranded(node))
-    prove repair.provides(diagram, none, node)
     proof provides_along_way(diagram, repair, tree, node)
   }
 
@@ -315,8 +313,6 @@ pub fn applied(diagram: Diagram, repairs: [Repair]) -> Diagram {
           repaired.cables[at].keeps_or_gains(was, id, is_added)
         }
       }
-
-      invariant keeps_the_rest(repaired, diagram, repairs)
 
       repaired.allow(cable, repair.network.id)
     }

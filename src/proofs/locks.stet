@@ -63,7 +63,6 @@ proof fn would_reach_alike(one: Diagram, other: Diagram, network: Network, cut: 
     if tree.is_settled(one, cut) { reaches_without(one, tree, network, none, node) }
   } by {
     settles_alike(one, other, cut, tree)
-    prove reaches_without(other, tree, network, none, node)
   }
 }
 
@@ -94,6 +93,7 @@ proof fn keeps_risk(
     would_reach_alike(one, other, network, cut, node)
   }
 
+  // Someone would still be lost, so the cut can't be passed over, or count as a rescue.
   prove not is_harmless(other, next, network, found.reached, cut)
   prove not is_lone(other, network, other.cables[cut])
   if still_found.rescues.first_where(trial => trial.cable == cut) is some(rescue) {

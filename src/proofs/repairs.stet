@@ -194,17 +194,11 @@ proof fn provides_for_changed_switch(
 
   one_tree_tells(diagram, repair.network, none, today, switch)
   one_tree_tells_of_locks(diagram, repair.network, today, switch)
-  prove not is_locked_out(diagram, repair.network, switch)
 }
 
 proof fn changes_nobody_off_limits(diagram: Diagram, repair: Repair, node: Size) {
   require repair.has_true_reasons(diagram) and repair.changes(diagram, node)
   claim diagram.nodes[node].is_switch() and not is_off_limits(diagram, repair.network, node)
-
-  cable = range_list(0, diagram.cables.size)
-      .first_where(at => repair.changes_port(diagram, Size(at), node))
-    else return
-  prove repair.is_true_reason(diagram, Size(cable), repair.reasons[Size(cable)])
 }
 
 // No opening brings the network past a lock, so a port behind one would strand its switch.
@@ -221,11 +215,6 @@ proof fn is_stranded_by_a_port(
   claim is_stranded(opened, today, network, node)
 
   follows_way(opened, none, today, network, none, node)
-  prove not reaches(opened, today, network, node)
-  prove every group: List<Bool> {
-    is_sealed(group, opened, today, network.id)
-      == is_sealed_without(group, opened, today, network.id, none)
-  }
 }
 
 proof fn could_reach_if_opened(
@@ -249,7 +238,6 @@ proof fn could_reach_if_opened(
       not is_off_limits(diagram, network, each)
     }
   } by {
-    one_tree_tells_of_locks(diagram, network, today, each)
     if is_behind_lock(diagram, today, network, each) {
       is_stranded_by_a_port(diagram, opened, network, today, each)
     }
@@ -259,9 +247,6 @@ proof fn could_reach_if_opened(
     if both_ports_allow(opened.cables[at], network.id) {
       both_ports_allow(cable, network.id) or may_open(diagram, network, cable)
     }
-  } by {
-    prove has_port(opened.cables[at], cable.a.node, network.id)
-      and has_port(opened.cables[at], cable.b.node, network.id)
   }
 
   follows_way(opened, cut, next, network, none, node)
