@@ -86,8 +86,8 @@ for the network yet, and a lock keeps the network from it today.
 Older files open with nothing locked. Once one is saved, versions from before locks refuse it.
 
 ## What's proved
-These hold for every diagram. They're about the answers that the program works out, and don't say
-that it never panics or how long it takes.
+These hold for every diagram. They're about the answers that the program works out. Putting those on
+the screen or in a file is only tested, and nothing proves that it never crashes or how long it takes.
 
 **The links**
 - The active links never form a loop, and none of them is cut.
@@ -96,12 +96,13 @@ that it never panics or how long it takes.
 - They follow the rules in NOTES.md: the best switch is the root, each other switch keeps its best
   way there, and a device uses its lowest working port. Each speed's cost is only tested.
 - The same priorities always choose the same links. Two diagrams with the same names, priorities,
-  ports and speeds have the same active cables, however they were drawn.
+  ports, speeds and cuts have the same active cables, however they were drawn.
 - No edit or file can give two nodes the same name or spot, or put two cables in one port.
 
 **A lit network**
 - It reaches exactly the nodes that its source can get to over active cables whose ports both allow
-  it. Its stranded nodes are exactly the others that have a port for it.
+  it. Its stranded nodes are exactly the others that have a port for it. So a node whose cables have
+  all been removed is never counted as stranded.
 - The prediction for a cut names exactly those who lose the network when that cable is really cut.
 - A cable is unprotected exactly when its cut would strand someone, apart from the only cable of a
   device that isn't the source. One that's listed as protected keeps everyone on the network.
@@ -112,11 +113,11 @@ that it never panics or how long it takes.
   network, and leads from a switch that has it, or from the source, to a node that doesn't.
 
 **A repair plan**
-- It's enough. If any changes to unlocked cables' ports between switches would give a device the
-  network today, the plan does. If they'd also keep it there after a given cut, so does the plan.
-  Changes that would newly strand a switch behind a lock don't count.
-- It's no more. Each cable that gains a network has a device that would lose it without that cable,
-  today or after the cut that's named, or else a switch that's changed anyway and would lose it.
+- It's enough. If opening unlocked cables between switches could give a device the network today, the
+  plan does so. If that could also keep it there after one more cut, the plan does that too. The
+  exception is a spare way that would strand a switch, as "Locked cables" describes above.
+- It's no more. A cable gains a network only if a device needs it there, today or after one cut, or if
+  a switch that the plan changes would be stranded without it.
 - It only adds its own networks, and only on cables between two switches that aren't cut. The same
   links are chosen afterward. It takes a network from nobody, and strands nobody new.
 - Its list has just the ports that change, with what each allows before and after.
@@ -127,16 +128,18 @@ that it never panics or how long it takes.
   and for each network so do whom it reaches, who's stranded and which cables are unprotected.
 
 **What the screen is drawn from**
-- Those results, the stranded count of each network, and the stranded when none is lit are always
-  those of the diagram and the network that are being shown.
-- The notice after a cut is made from exactly the nodes that weren't stranded before and now are.
+- The links, the lit network's results, the stranded when none is lit, and each network's count of
+  stranded are never out of date. They belong to the diagram and the network that are being shown.
+- For any one network, those found to be newly stranded by a cut are exactly the nodes that weren't
+  stranded before and now are. That the cut's notice reports them, for every network, is only tested.
 - Each `X`, `▲`, `+` and `?` is given a cell of its own on its cable. One is left out only if all of
   those cells have another.
 
 **Files**
-- The program only calls for a file to be written if it's new, if it matches a snapshot, or for an
-  export. An export replaces a file only when it has permission, and after checking that it isn't the
-  diagram's own. That the snapshot is the right one, and that only `y` gives permission, are tested.
+- A save replaces a file only after checking that its contents are as expected. That it expects what
+  it last read or wrote, and so spares another program's changes, is only tested.
+- An export replaces a file only if it's told that it may, and after checking that the file isn't the
+  diagram's own. That only your `y` tells it so is only tested. Nothing else replaces or removes a file.
 
 ## What's only tested
 - Turning the results into text and lines: the drawing, the side panel, the notices, the findings
@@ -147,10 +150,11 @@ that it never panics or how long it takes.
   is tried on generated sites, in windows of many sizes, under notices and "Not saved".
 - Which spares are named as taking over without the network, and that no list names a thing twice.
   The same model checks those, and another test really relabels each spare to see whom that saves.
+- A plan's lists of who would still be stranded and which cables would still be a risk, even for one
+  network. They're compared with the model.
 - The rest of a plan: its words and their order, that each port is listed once and with the right
   reasons, which reason is chosen if there are several, and that `f`, `y` and `w` act on the plan
-  that's shown. What would remain comes from the proved results for the repaired diagram, but merging
-  those across networks is only tested, against the model.
+  that's shown.
 - That `L` acts on the selected cable, that a lock is shown and saved and lasts through the cable's
   form, and that the drawing, the side panel and the diagram's export look the same with locks.
 - The cables' routes, reading a port's list of networks, the forms, and undo.
@@ -161,7 +165,7 @@ that it never panics or how long it takes.
 ## Checked as it runs
 A file is checked as it's opened, and one that's damaged is refused and left alone. Each plan checks
 that the switches that it changes have a way from the source today, unless a lock blocks it. That's
-expected always to hold, and isn't proved.
+expected always to hold, but isn't proved. If it didn't, you'd get an error and no plan.
 
 ## Speed
 With 450 nodes, the slowest edits take about 0.2 s, and with 3,300 about a second. A script tests a
