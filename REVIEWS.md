@@ -82,3 +82,46 @@ These follow NOTES.md, so they aren't counted as bugs, but each could hurt a use
    page nor its file says that this cable is cut, and the file is what goes to the real switches.
 4. **Should a number ever be split between rows?** A plan never splits one, but a node's "Ports:" lines
    do. With a long list, 1030 showed as `1` at the end of a row and `030` on the next.
+
+## 2027-01-09, second review, at c8074b3
+No new bug. The code hasn't changed since the review above, so its three bugs are still open.
+
+### What was tried
+All of it was in the built program.
+- 600 sessions that each drew a site by keys, with up to 140 edits, moves, removals, cuts, locks, undos
+  and redos, against a separate model. The saved file agreed every time. So did the export's port list,
+  reach, stranded and unprotected cables, and each number in its drawing was a port of its box.
+- 8,000 names that mix emoji, combining marks and wide characters were drawn and exported with no panic.
+- Files with a key twice, a misspelled key, a number out of range or two diagrams are refused with a
+  reason. One with a byte-order mark and CRLF opens.
+- A folder that's missing, or renamed, replaced or removed while in use, a limit on file size, and Ctrl-Z
+  straight after an edit, with the terminal then closed. The work was saved, rescued or printed each
+  time. A save keeps the file's mode, but another hard link to the file keeps the old diagram.
+- Shapes that are hard to route or survey: a switch with 4,095 ports, a full mesh of 100 switches, 3,300
+  scattered nodes, and 2,880 devices with two cables each. The slowest edit took about 4 s, where
+  README.md gives a second for 3,300 nodes. With 2,941 nodes, 500 edits took 450 MB, for undo.
+- Up to 3,000 arrow keys at once, and an arrow held while the program was busy. None removed a node.
+- Not tried: a file that the user may not write, since the review ran as root.
+
+### For the owner to decide
+These go on from the four above. None breaks a rule in NOTES.md, but each could hurt a user.
+
+5. **Should a spare that saves devices be said to save nothing?** Draw switches core (priority 0), a, b
+   and c, with a scanner on b, and network 20 from core. The cables core–a, a–b and b–c are 10G, and the
+   spares core–b and core–c are 1G. core–c allows only 10, the scanner's cable only 20, and the rest all.
+   If core–a or a–b is cut, core–b keeps the scanner on the network, and only c loses it. Yet the findings
+   say `No protection: core:2 ↔ b:3 is idle, and would save no single cut.`, since a cut counts as saved
+   only if nobody at all is lost. Someone who trusts that may pull the scanner's only backup. With it
+   removed and core–a cut, the scanner is stranded.
+6. **Should "It strands nobody" mention networks that weren't added?** In the sample, press `2` and `R`,
+   and cut core-b:2 ↔ radiology:1. The CT scanner's ports still allow 20, and it has lost its way to
+   pacs, but the notice is "Cut. It strands nobody." Only networks added with `n` are reported. Nothing
+   says that the ports list others, so forgetting to add one makes a cut look safe.
+7. **Should two boxes ever show the same name?** A name wider than 12 columns loses its middle. The switches
+   stmary-main-core-sw01, stmary-east-flr1-sw01 and stmary-west-flr2-sw01 are all drawn as `stmary…-sw01`.
+   On the screen, the cursor tells them apart. In an export, a reader has to work it out from the ports.
+8. **Should `D` remove a node without asking?** A terminal sends Left as Esc, `[` and `D`. If the Esc
+   arrives 0.1 s before the rest, as it might on a poor remote link, they're read as three keys. In the
+   sample, with the cursor on wards, that removed wards and its four cables, and saved the file. `u` brings
+   it back, but the notice goes at the next key, and undo ends with the program. I made that delay by
+   hand, and 0.02 s did no harm.
