@@ -29,28 +29,56 @@ class Site:
             json.dump({"nodes": self.nodes, "cables": self.cables, "networks": networks}, file)
 
 
-def run(keys, shown):
-    """Opens site.json in $PROGRAM, types `keys`, and quits once the screen has `shown`."""
-    keyboard, terminal = pty.openpty()
-    fcntl.ioctl(terminal, termios.TIOCSWINSZ, struct.pack("4H", 40, 120, 0, 0))
-    program = subprocess.Popen([os.environ["PROGRAM"], "site.json"], stdin=terminal, stdout=terminal)
-    os.close(terminal)
+def ring(count, allows):
+    """Switches that each have a cable from their port 1 to the next one's port 2."""
+    site = Site()
+    for i in range(count):
+        site.place(f"sw-{i}", {"switch": 32768}, i % 100, i // 100)
+    for i in range(count):
+        site.join(i, (i + 1) % count, allows)
+        site.cables[i]["a"]["number"], site.cables[i]["b"]["number"] = 1, 2
+    return site
 
-    def wait_for(text):
+
+class Program:
+    """$PROGRAM, with site.json open on a terminal of its own. Use it in a `with`."""
+
+    def __enter__(self):
+        self.keyboard, terminal = pty.openpty()
+        fcntl.ioctl(terminal, termios.TIOCSWINSZ, struct.pack("4H", 40, 120, 0, 0))
+        self.process = subprocess.Popen(
+            [os.environ["PROGRAM"], "site.json"], stdin=terminal, stdout=terminal, stderr=subprocess.PIPE,
+            start_new_session=True, preexec_fn=lambda: fcntl.ioctl(0, termios.TIOCSCTTY, 0))
+        os.close(terminal)
+        self.press(b"", b"links")
+        return self
+
+    def __exit__(self, *_):
+        self.process.kill()
+
+    def press(self, keys, shown=b""):
+        """Types the keys, and waits until the screen has `shown`."""
+        os.write(self.keyboard, keys)
         screen = b""
-        while text not in screen:
-            screen += os.read(keyboard, 65536)
+        while shown not in screen:
+            screen += os.read(self.keyboard, 65536)
 
-    try:
-        wait_for(b"links")
-        os.write(keyboard, keys)
-        wait_for(shown)
-        os.write(keyboard, b"q")
+    def close_terminal(self):
+        os.close(self.keyboard)
+        return self.process.wait()
+
+    def wait_for_end(self):
         try:
-            while os.read(keyboard, 65536):
+            while os.read(self.keyboard, 65536):
                 pass
         except OSError:
             pass  # On Linux, this is how a read says that the program has closed the terminal.
-        assert program.wait() == 0
-    finally:
-        program.kill()
+        return self.close_terminal()
+
+
+def run(keys, shown):
+    """Opens site.json in $PROGRAM, types `keys`, and quits once the screen has `shown`."""
+    with Program() as program:
+        program.press(keys, shown)
+        program.press(b"q")
+        assert program.wait_for_end() == 0, program.process.stderr.read()
