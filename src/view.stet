@@ -7,6 +7,8 @@ import ./forms { Form }
 import ./panels
 import ./report
 import ./routes { Direction }
+import ./scene { Scene }
+import ./tree
 
 const help_text: Str = embed "help.txt"
 
@@ -19,6 +21,11 @@ const max_problem_rows =
 
 // This runs again after every key, so it changes the state only inside a handler.
 pub fn show(edit app: App, file_name: Str) {
+  // Nothing is saved, and no signal is seen, while this runs. So it leaves all long work to main.
+  // That work always chooses the links or draws the cables, and one cut's forecast is quick.
+  claim never uses tree.elect except [Scene.if_cut]
+  claim never uses routes.route_cables
+
   ui.intercept_keys(_ => {
     app.notice = none
     false

@@ -73,3 +73,43 @@ for stop in (hang_up, terminate):
         time.sleep(1)
         stop(program)
         expect_saved([0])
+
+# On this ring, even lighting one network takes that long. Each run of keys has a wait of another
+# kind, and is given with the locks that it leaves.
+site, networks = ring(3000, "all"), [2]
+WAITS = [
+    (b"\tL1", [0]),
+    (b"\tL]", [0]),
+    (b"\tL\tLu1", [0]),
+    (b"\tLn9\r", [0]),  # This edit lights its network, so it's slow itself.
+    (b"1\tL\tL", [0, 2999]),  # These were typed before the wait began.
+    (b"\tLpL", [0]),  # These last keys are meant for a page, and aren't edits.
+    (b"\tLfL", [0]),
+    (b"\tLw\r", [0]),
+]
+
+
+def expect_networks(name, keys):
+    with open(name) as file:
+        assert [network["id"] for network in json.load(file)["networks"]] == ([2, 9] if b"n9" in keys else [2])
+
+
+for number, (keys, locks) in enumerate(WAITS):
+    for is_changed in (False, True):
+        site.save(networks)
+        with Program() as program:
+            program.press(keys)
+            time.sleep(1)
+            theirs = change_from_outside() if is_changed else None
+            (hang_up, terminate)[(number + is_changed) % 2](program)
+            expect_networks("unsaved-1.json" if is_changed else "site.json", keys)
+            expect_rescue(program, theirs, locks) if is_changed else expect_saved(locks)
+
+# Saving goes on during a wait, so even a kill, which allows no time, finds the work in the file.
+site.save(networks)
+with Program() as program:
+    program.press(b"\tLf")
+    deadline = time.monotonic() + 10
+    while locks_in("site.json") != [0]:
+        assert time.monotonic() < deadline, "the work wasn't saved during the wait"
+        time.sleep(0.1)
