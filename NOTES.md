@@ -23,6 +23,7 @@
     listed, and leaves just what the page said.
 11. A plan never changes a locked cable.
 12. Locking a cable never changes the active links, whom a network reaches, or what's unprotected.
+13. Stopping the program while it's busy never loses an edit that I made before.
 
 ## Other rules
 - There's one spanning tree for all networks (802.1D, or RSTP).
@@ -76,6 +77,9 @@
   the screen says "Not saved". After any edit, the file is checked again on leaving. If it lacks the
   work, that goes to unsaved-N.json in the working folder, or failing that to standard output, and
   the exit code is 1.
+- Saving goes on while the program is busy. A signal or a closed terminal ends the wait, and it leaves
+  in the same way, with any edit whose results it was working out. An unfinished export isn't written.
+  Ctrl-C is a key like any other, so it waits its turn.
 - A link in the working folder to a diagram outside it is refused, and the limits in package.stet
   aren't to be widened for that. Naming the real file works.
 - An export goes in the working folder. It asks before replacing a file, and never takes the

@@ -1,5 +1,6 @@
 // The state of the interface, and what the user can do to it. There are no ports here.
 import unicode
+import ./allowed { NetworkId }
 import ./diagram { Coordinate, Diagram, Node, Refusal, Spot }
 import ./plan { Plan }
 import ./plan_text
@@ -37,9 +38,21 @@ fn Page.new(title: Str, text: Str) -> Page {
 // A repair plan that's on the screen, and what applying it would do.
 pub data Proposal { page: Page, repaired: Frozen<Diagram>, port_count: Size }
 
+// Work that may take long. A key only asks for it, and main has it done before the next key, in a
+// way that lets it go on saving and see a signal.
+pub type Job =
+  | scene  // for the diagram and the lit network as they now are
+  | cut    // the same, and a notice of whom the cut has stranded
+  | findings
+  | plan
+
 pub data App {
-  // This is frozen because the whole state is copied for each key.
+  // These are frozen because the whole state is copied for each key. An edit is in `drawn` at once,
+  // so that it can be saved, and in `scene` once its job is done.
+  drawn: Frozen<Diagram>,
   scene: Frozen<Scene>,
+  lit: NetworkId? = none,
+  job: Job? = none,
   mode: Mode = :browsing,
   // This takes the drawing's place, and its keys, so the diagram can't change under it.
   proposal: Proposal? = none,
@@ -59,12 +72,32 @@ pub data App {
 
 pub fn App.new(diagram: Diagram) -> App {
   App {
+    drawn: Frozen.of(diagram),
     scene: Frozen.of(Scene.new(diagram, none)),
     cursor: diagram.nodes.first()?.spot else Spot { column: 0, row: 0 },
   }
 }
 
-pub fn App.diagram(self) -> read Diagram { @scene.diagram }
+pub fn App.diagram(self) -> read Diagram { @drawn.value }
+
+// Returns the app with its job done.
+pub fn App.after_job(self) -> App {
+  var app = App { ..self, job: none }
+  job = @job else return app
+  match job {
+    :scene => app.update_scene()
+    :cut => {
+      app.update_scene()
+      app.notice = cut_notice(@scene, app.scene)
+    }
+    :findings => app.open_page("Findings and ports", report.findings(@diagram()))
+    :plan => app.open_plan()
+  }
+
+  app
+}
+
+fn App.update_scene(edit self) { @scene = Frozen.of(@scene.changed(@diagram(), @lit)) }
 
 pub fn App.node(self) -> Size? { @diagram().node_at(@cursor) }
 
@@ -98,7 +131,7 @@ pub fn App.select_cable(edit self, step: Int) {
 }
 
 pub fn App.lit_position(self) -> Size? {
-  @diagram().networks.find_where(network => @scene.lit == network.id)
+  @diagram().networks.find_where(network => @lit == network.id)
 }
 
 // Lights the network at this position in the list, or none of them.
@@ -107,8 +140,7 @@ pub fn App.light(edit self, position: Size?) {
     fail Refusal { message: "The list has no network at {at + 1}." }
   }
 
-  lit = position.map(at => @diagram().networks[at].id)
-  @scene = Frozen.of(@scene.changed(@diagram(), lit))
+  (@lit, @job) = (position.map(at => @diagram().networks[at].id), :scene)
 }
 
 pub fn App.light_next(edit self, step: Int) {
@@ -127,10 +159,11 @@ fn scrolled(start: Int, room: Size, box_start: Int, box_size: Int) -> Int {
   min(max(start, box_start + box_size + margin - room), box_start - margin)
 }
 
-fn App.version(self) -> Version { Version { diagram: Frozen.of(@diagram()), cursor: @cursor } }
+fn App.version(self) -> Version { Version { diagram: @drawn, cursor: @cursor } }
 
-fn App.show(edit self, diagram: Diagram) {
-  @scene = Frozen.of(@scene.changed(diagram, @scene.lit))
+fn App.show(edit self, take diagram: Frozen<Diagram>) {
+  (@drawn, @job) = (diagram, :scene)
+  if @lit_position() is none { @lit = none }
   @revision += 1
 }
 
@@ -141,7 +174,7 @@ fn App.change(edit self, apply: fn(edit Diagram) fails Refusal) {
   if next == @diagram() { return }
   @past.push(@version())
   @future.clear()
-  @show(next)
+  @show(Frozen.of(next))
 }
 
 pub fn App.undo(edit self) {
@@ -158,16 +191,15 @@ pub fn App.redo(edit self) {
 
 fn App.restore(edit self, version: Version) {
   (@cursor, @cable) = (version.cursor, none)
-  @show(version.diagram.value)
+  @show(version.diagram)
 }
 
 // Cuts the selected cable, or mends it if it's cut.
 pub fn App.toggle_cut(edit self) {
   cable = @required_cable()
-  before = @scene
   is_cut = not @diagram().cables[cable].is_cut
   @change((edit diagram) => diagram.set_cut(cable, is_cut))
-  if is_cut { @notice = cut_notice(before, @scene) }
+  if is_cut { @job = :cut }
 }
 
 // Says who has just lost what, for every network, since the lit one may not be the one that's hurt.
@@ -236,7 +268,7 @@ pub fn App.begin_cable(edit self) { (@mode, @cable) = (:wiring(@required_node())
 pub fn App.finish_cable(edit self, from: Size) {
   to = @required_node()
   @diagram().check_pair(from, to)
-  @mode = :filling(forms.new_cable(@diagram(), from, to, @scene.lit))
+  @mode = :filling(forms.new_cable(@diagram(), from, to, @lit))
 }
 
 // A form that's refused stays open, and says why.
@@ -247,7 +279,7 @@ pub fn App.submit(edit self, form: Form) {
   }
 
   @mode = :browsing
-  if form.network_id() is some(id) { @scene = Frozen.of(@scene.changed(@diagram(), id)) }
+  if form.network_id() is some(id) { (@lit, @job) = (id, :scene) }
 }
 
 pub fn App.begin_move(edit self) { (@mode, @cable) = (:moving(@required_node()), none) }
@@ -282,14 +314,18 @@ pub fn App.remove_network(edit self) {
 
 pub fn App.open_page(edit self, title: Str, text: Str) { @mode = :reading(Page.new(title, text)) }
 
-// Plans for the lit network, or for every network if none is lit.
-pub fn App.open_plan(edit self) {
-  networks = @diagram().networks.filter(network => @scene.lit is none or @scene.lit == network.id)
-  if networks.is_empty() {
+pub fn App.begin_plan(edit self) {
+  if @diagram().networks.is_empty() {
     fail Refusal { message: "There are no networks to plan for. Press n to add one." }
   }
 
-  scope: Text = if @scene.lit is none {
+  @job = :plan
+}
+
+// Plans for the lit network, or for every network if none is lit.
+fn App.open_plan(edit self) {
+  networks = @diagram().networks.filter(network => @lit is none or @lit == network.id)
+  scope: Text = if @lit is none {
     "every network"
   } else {
     "network {words.network_name(networks[0])}"

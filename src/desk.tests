@@ -13,7 +13,10 @@ pub fn Desk.new(diagram: Diagram, size: (Int, Int) = (80, 24)) -> Desk {
 // Types the keys, and returns the text on the screen.
 pub fn Desk.press(edit self, keys: Str) -> ignorable Text {
   @session.send_keys(keys, uses_alt: false)
-  @session
-    .render((edit provider) => with ui.View = edit provider { view.show(edit @app, "site.json") })
-    .text()
+  frame = @session.render((edit provider) => with ui.View = edit provider {
+    view.show(edit @app, "site.json")
+    if @app.job is not none { @app = @app.after_job() }
+  })
+
+  frame.text()
 }

@@ -2,11 +2,13 @@
 //
 // Draws switches and cables on the terminal, and shows where each virtual network reaches.
 import cli
+import cores
 import file_changes { Snapshot }
 import file_details
 import io
 import screen_io { ScreenIo }
 import system
+import tasks
 import terminal
 import extra/term_ui as ui
 import ./app { App, Notice }
@@ -66,10 +68,35 @@ fn State.save(edit self, path: Path) {
   @saved_revision = @app.revision
 }
 
+fn State.save_or_warn(edit self, path: Path) {
+  @app.save_problem = none
+  @save(path) catch e { @app.save_problem = "{e.unquoted()}" }
+}
+
 fn State.autosave(edit self, path: Path) {
-  if not @is_saved() and ui.every("save", save_interval) {
-    @app.save_problem = none
-    @save(path) catch e { @app.save_problem = "{e.unquoted()}" }
+  if not @is_saved() and ui.every("save", save_interval) { @save_or_warn(path) }
+}
+
+// Does long work on another thread, and goes on saving meanwhile. Returns none if a signal comes
+// or the terminal is closed, so that the program can leave as it always does.
+fn State.wait_for<R: Copy + Owned>(edit self, path: Path, work: pure fn() -> R) -> R? {
+  (_, outcome) = tasks.race(
+    () => while tasks.sleep(save_interval) is :woke and Terminal.is_terminal(:output) {
+      if not @is_saved() { as_cleanup(() => @save_or_warn(path)) }
+    },
+    () => cores.compute(work),
+  )
+  outcome
+}
+
+fn State.do_job_if_asked(edit self, path: Path) {
+  job = @app.job else return
+  app = copy @app
+  if @wait_for(path, () => app.after_job()) is some(done) {
+    @app = App { ..done, save_problem: @app.save_problem }
+  } else if job is :findings | :plan {
+    // Keys that were typed ahead still make their edits, but not those that were meant for a page.
+    ui.quit()
   }
 }
 
@@ -94,23 +121,25 @@ fn State.save_or_rescue(edit self, path: Path) {
   }
 }
 
-fn export_if_asked(edit app: App, diagram_path: Path) {
-  :exporting(name, may_replace) = copy app.mode else return
-  app.mode = :browsing
-  is_written = storage.write_export(name, app.export_text(), may_replace, diagram_path) catch e {
+fn State.export_if_asked(edit self, diagram_path: Path) {
+  :exporting(name, may_replace) = copy @app.mode else return
+  @app.mode = :browsing
+  app = copy @app
+  text = @wait_for(diagram_path, () => app.export_text()) else return ui.quit()
+  is_written = storage.write_export(name, text, may_replace, diagram_path) catch e {
     reason: Text = match e {
       io.Error(problem) => "{problem.unquoted()}"
       Refusal(refusal) => refusal.message
     }
 
-    app.notice = Notice { text: "Not exported: {reason}", is_problem: true }
+    @app.notice = Notice { text: "Not exported: {reason}", is_problem: true }
     return
   }
 
   if is_written {
-    app.notice = Notice { text: "Exported to {name}." }
+    @app.notice = Notice { text: "Exported to {name}." }
   } else {
-    app.mode = :confirming_export(name)
+    @app.mode = :confirming_export(name)
   }
 }
 
@@ -122,7 +151,8 @@ fn run(file: cli.File) -> ui.Ending {
   (ending, received) = terminal.full_screen(time_to_stop, screen => with ScreenIo = screen.io() {
     ui.run(edit state, options, (edit draft, edit provider) => with ui.View = edit provider {
       view.show(edit draft.app, file.text())
-      export_if_asked(edit draft.app, file.path())
+      draft.do_job_if_asked(file.path())
+      draft.export_if_asked(file.path())
       draft.autosave(file.path())
     })
   }) catch e {

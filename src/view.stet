@@ -5,7 +5,6 @@ import ./app { App, Notice, Page, Proposal }
 import ./drawing
 import ./forms { Form }
 import ./panels
-import ./report
 import ./routes { Direction }
 import ./scene { Scene }
 import ./tree
@@ -34,7 +33,7 @@ pub fn show(edit app: App, file_name: Str) {
   if app.mode is :reading(page) { return page_view(edit app, copy page) }
   if edit app.proposal is some(proposal) {
     plan_view(edit proposal.page, app.notice)
-  } else {
+  } else if app.job is none {  // A job is only left undone while the program is stopping.
     drawing_view(edit app, file_name)
   }
 
@@ -262,11 +261,8 @@ fn browse(edit app: App, file_name: Str) {
   }
 
   if is_typed('/') { app.mode = :finding("") }
-  if is_typed('p', help_if(not is_on_node, "ports")) {
-    app.open_page("Findings and ports", report.findings(app.diagram()))
-  }
-
-  if is_typed('f', help_if(not is_on_node, "repair")) { app.open_plan() }
+  if is_typed('p', help_if(not is_on_node, "ports")) { app.job = :findings }
+  if is_typed('f', help_if(not is_on_node, "repair")) { app.begin_plan() }
   if is_typed('w', help_if(not is_on_node, "export")) {
     app.mode = :naming_export("{stem(file_name)}.txt")
   }

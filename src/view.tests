@@ -573,7 +573,8 @@ test "any keys leave a true picture of a diagram that can be saved, and undone" 
     is_covered = desk.app.mode is not :browsing or desk.app.proposal is not none
     if rng.below(2) == 0 and is_covered { desk.press(escape) }
 
-    (shown, fresh) = (desk.app.scene, scene.Scene.new(desk.app.diagram(), desk.app.scene.lit))
+    (shown, fresh) = (desk.app.scene, scene.Scene.new(desk.app.diagram(), desk.app.lit))
+    expect shown.diagram == desk.app.diagram() and shown.lit == desk.app.lit
     expect shown.survey == fresh.survey and shown.routes == fresh.routes
     expect shown.diagram == before or desk.app.revision > revision  // Or main wouldn't save it.
     expect file_format.decode(file_format.encode(shown.diagram)) == shown.diagram

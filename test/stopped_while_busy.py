@@ -98,14 +98,26 @@ for number, (keys, locks) in enumerate(WAITS):
     for is_changed in (False, True):
         site.save(networks)
         with Program() as program:
+            theirs = change_from_outside() if is_changed else None
             program.press(keys)
             time.sleep(1)
-            theirs = change_from_outside() if is_changed else None
             (hang_up, terminate)[(number + is_changed) % 2](program)
             expect_networks("unsaved-1.json" if is_changed else "site.json", keys)
             expect_rescue(program, theirs, locks) if is_changed else expect_saved(locks)
 
-# Saving goes on during a wait, so even a kill, which allows no time, finds the work in the file.
+# A closed terminal ends the wait even if it sends no signal, as under setsid.
+site.save(networks)
+with Program(gets_hangup=False) as program:
+    theirs = change_from_outside()
+    program.press(b"\tL", b"Not saved")
+    program.press(b"f")
+    time.sleep(1)
+    os.close(program.keyboard)
+    program.process.wait(timeout=10)
+    expect_rescue(program, theirs, [0])
+
+# Saving goes on during a wait, so even a kill would find the work in the file. If the file is then
+# changed, the work is rescued.
 site.save(networks)
 with Program() as program:
     program.press(b"\tLf")
@@ -113,3 +125,6 @@ with Program() as program:
     while locks_in("site.json") != [0]:
         assert time.monotonic() < deadline, "the work wasn't saved during the wait"
         time.sleep(0.1)
+    theirs = change_from_outside()
+    terminate(program)
+    expect_rescue(program, theirs, [0])

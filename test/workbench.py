@@ -43,12 +43,15 @@ def ring(count, allows):
 class Program:
     """$PROGRAM, with site.json open on a terminal of its own. Use it in a `with`."""
 
+    def __init__(self, gets_hangup=True):
+        self.gets_hangup = gets_hangup
+
     def __enter__(self):
         self.keyboard, terminal = pty.openpty()
         fcntl.ioctl(terminal, termios.TIOCSWINSZ, struct.pack("4H", 40, 120, 0, 0))
         self.process = subprocess.Popen(
             [os.environ["PROGRAM"], "site.json"], stdin=terminal, stdout=terminal, stderr=subprocess.PIPE,
-            start_new_session=True, preexec_fn=lambda: fcntl.ioctl(0, termios.TIOCSCTTY, 0))
+            start_new_session=True, preexec_fn=lambda: self.gets_hangup and fcntl.ioctl(0, termios.TIOCSCTTY, 0))
         os.close(terminal)
         self.press(b"", b"links")
         return self
