@@ -1,5 +1,5 @@
 import ./model
-import ./samples { generated, name_list, ports_of, positions, triangle }
+import ./samples { generated, name_list, ports_of, positions, relabel, scanner_site, triangle }
 
 test "the findings cover each network, switch and port" {
   expect findings(triangle()) == """
@@ -49,6 +49,39 @@ test "an export shows the cuts and the lit network, with a legend" {
 
 test "an empty diagram can be exported" {
   expect export(Scene.new(Diagram.new(), none)).contains("PORTS")
+}
+
+// Returns the first network's lines about its spares that protect nothing.
+fn spare_lines(diagram: Diagram) -> List<Text> {
+  lines = findings(diagram).lines().map(line => Text(line))
+  lines.filter(line => line.starts_with("Partial backup:") or line.starts_with("No protection:"))
+}
+
+test "a spare that keeps some, though the same cut loses others, is a partial backup" {
+  expect spare_lines(scanner_site()) == [
+    "Partial backup: core:2 ↔ b:3 would keep a, b, scanner.",
+    "No protection: core:3 ↔ c:2 is idle and lacks it.",
+  ]
+  expect export(Scene.new(scanner_site(), none)).contains("Partial backup: core:2 ↔ b:3 would keep")
+}
+
+test "a spare that lacks the network is no partial backup" {
+  var diagram = scanner_site()
+  relabel(edit diagram, "b", 3, "10")
+  expect spare_lines(diagram) == [
+    "No protection: core:2 ↔ b:3 is idle and lacks it.",
+    "No protection: core:3 ↔ c:2 is idle and lacks it.",
+  ]
+}
+
+test "nor is one that protects a cable" {
+  var diagram = scanner_site()
+  relabel(edit diagram, "core", 3, "all")
+  relabel(edit diagram, "c", 2, "all")
+  expect spare_lines(diagram).is_empty()
+  for cable in 0..3 {
+    expect findings(diagram).contains("Protected: {ports_of(diagram, cable)}.")
+  }
 }
 
 // Expects a line that names just these spares between its start and its end, in any order.

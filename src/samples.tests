@@ -261,6 +261,23 @@ pub fn grown_laboratory(seed: u32) -> Diagram {
   diagram
 }
 
+// If either of the first two cables is cut, core:2 ↔ b:3 keeps the scanner on network 20. But c
+// then takes core:3 ↔ c:2, which lacks it.
+pub fn scanner_site() -> Diagram {
+  var diagram = Diagram.new()
+  add_switch(edit diagram, "core", 0)
+  for name in ["a", "b", "c"] { add_switch(edit diagram, name) }
+  add_device(edit diagram, "scanner")
+  join(edit diagram, "core", "a", speed: :gigabit_10)
+  join(edit diagram, "a", "b", speed: :gigabit_10)
+  join(edit diagram, "b", "c", speed: :gigabit_10)
+  join(edit diagram, "core", "b")
+  join(edit diagram, "core", "c", "10", "10")
+  join(edit diagram, "b", "scanner", "20", "20")
+  add_network(edit diagram, 20, "core")
+  diagram
+}
+
 // Locks about one cable in four, whatever it joins and whether or not it's cut.
 pub fn with_some_locks(diagram: Diagram, seed: u32) -> Diagram {
   var rng = random.new(~seed), locked = copy diagram

@@ -6,7 +6,7 @@ import ./model
 import ./report
 import ./samples {
   cable_in, closets, generated, hospital, index_of, join, lock, name_list, ports_of, positions,
-  relabel, triangle, with_some_locks,
+  relabel, scanner_site, triangle, with_some_locks,
 }
 import ./scene
 
@@ -51,6 +51,14 @@ test "a spare that lacks the lit network isn't shown as protection" {
   expect not screen_after("2").contains("would save it")
   expect screen_after("2\t").contains("If cut, strands east, pump.")
   expect screen_after("2\t\t").contains("It isn't counted as protection for network 20.")
+}
+
+test "a partial backup says so when it's selected, and isn't counted as protection" {
+  var desk = Desk.new(scanner_site())
+  screen = desk.press("1\t\t")
+  expect screen.contains("core:2 ↔ b:3") and screen.contains("partial backup")
+  expect screen.contains("Unprotected (3)") and screen.contains("Would save it (0)")
+  expect not desk.press(each("\t", "0")).contains("partial backup")
 }
 
 // The pump gets a spare to west, which is cut off from network 20. It comes from `source`.
