@@ -137,6 +137,29 @@ pub fn after_cutting(diagram: Diagram, network: Network, failed: Size) -> Failov
   Failover { lost, backups, misfits }
 }
 
+// Really cuts each cable in turn. Returns, for each cable that's a spare, those who have the
+// network now, and after some cut would still have it, but not if that spare were pulled out.
+pub fn dependents(diagram: Diagram, network: Network) -> List<List<Size>> {
+  (was_active, had) = (active_cables(diagram), reached_nodes(diagram, network))
+  var found = List.filled(diagram.cables.size, List<Size>())
+  for failed in 0..diagram.cables.size {
+    var after = copy diagram
+    after.set_cut(failed, true)
+    open = open_cables(after, network)
+    has = flood(after, network.source, open)
+    for spare, is_open in open {
+      if was_active[spare] or not is_open { continue }
+      without =
+        flood(after, network.source, List.filled_by(open.size, at => open[at] and at != spare))
+      for node in missing(has, without) {
+        if had[node] { found[spare].push_unique(node) }
+      }
+    }
+  }
+
+  found.map(nodes => nodes.sorted())
+}
+
 // Puts a prediction's spares in the order of drawing, since no rule says which comes first.
 pub fn in_order(failover: Failover) -> Failover {
   Failover { ..failover, backups: failover.backups.sorted(), misfits: failover.misfits.sorted() }

@@ -278,6 +278,34 @@ pub fn scanner_site() -> Diagram {
   diagram
 }
 
+// A generated diagram whose spares often keep only some. A line of fast cables runs through its
+// switches, and slow ones cross it, some of which lack a network. Its devices may have spares too.
+pub fn patched_site(seed: u32) -> Diagram {
+  var rng = random.new(seed), diagram = Diagram.new()
+  switches = site_names[..4 + rng.below(5)]
+  for at, name in switches {
+    add_switch(edit diagram, name, if at == 0 { 0 } else { 32_768 })
+    allows = if rng.below(8) == 0 { "10" } else { "all" }
+    if at > 0 {
+      join(edit diagram, switches[at - 1], name, allows, speed: :gigabit_10)
+    }
+  }
+
+  for _ in 0..2 + rng.below(4) {
+    (a, b) = (switches[rng.below(2)], switches[2 + rng.below(switches.size - 2)])
+    join(edit diagram, a, b, site_lists[rng.below(4)], site_lists[rng.below(7)])
+  }
+
+  for name in ["scanner", "Bed"] {
+    add_device(edit diagram, name)
+    for _ in 0..=rng.below(2) { join(edit diagram, switches[rng.below(switches.size)], name) }
+  }
+
+  add_network(edit diagram, 10, switches[0])
+  diagram.put_network(none, Network { id: 20, name: "", source: rng.below(diagram.nodes.size) })
+  diagram
+}
+
 // Locks about one cable in four, whatever it joins and whether or not it's cut.
 pub fn with_some_locks(diagram: Diagram, seed: u32) -> Diagram {
   var rng = random.new(~seed), locked = copy diagram
@@ -286,7 +314,9 @@ pub fn with_some_locks(diagram: Diagram, seed: u32) -> Diagram {
 }
 
 // Returns one generated diagram of each kind.
-pub fn generated(seed: u32) -> List<Diagram> { [busy_sketch(seed).diagram(), site(seed)] }
+pub fn generated(seed: u32) -> List<Diagram> {
+  [busy_sketch(seed).diagram(), site(seed), patched_site(seed)]
+}
 
 // Returns those, and the two kinds that are made for repair plans, each without locks and with.
 pub fn to_repair(seed: u32) -> List<Diagram> {

@@ -1,12 +1,12 @@
 import random
 import ./desk { Desk }
-import ./diagram { Cable, Diagram, Network, Spot }
+import ./diagram { Cable, Diagram, Network, Node, Spot }
 import ./file_format
 import ./model
 import ./report
 import ./samples {
-  cable_in, closets, generated, hospital, index_of, join, lock, name_list, ports_of, positions,
-  relabel, scanner_site, triangle, with_some_locks,
+  cable_in, closets, generated, hospital, index_of, join, lock, name_list, patched_site, ports_of,
+  positions, relabel, scanner_site, triangle, with_some_locks,
 }
 import ./scene
 
@@ -199,6 +199,24 @@ test "a selected cable says whom its cut would strand" (seed: u32, pick: Size) {
     == not real.lost.is_empty()
   expect screen.contains("If cut, saved by") == not real.backups.is_empty()
   expect screen.contains("If cut, nobody") == (real.lost.is_empty() and real.backups.is_empty())
+}
+
+test "just the partial backups say so when selected, even with long names" (seed: u32) {
+  var diagram = patched_site(seed)
+  for at in 0..diagram.nodes.size {
+    node = copy diagram.nodes[at]
+    diagram.put_node(at, Node { ..node, name: "{node.name}{"-".repeat(Int(seed) % 3 * 40)}" })
+  }
+
+  network = diagram.networks[1]
+  (found, dependents) = (model.lit_survey(diagram, network), model.dependents(diagram, network))
+  var desk = Desk.new(diagram)
+  desk.press("2")
+  for at, cable in diagram.cables {
+    (desk.app.cursor, desk.app.cable) = (diagram.nodes[cable.a.node].spot, at)
+    expect desk.press("").contains("partial backup")
+      == (found.statuses[at] is not :backup and not dependents[at].is_empty())
+  }
 }
 
 test "a cut can be mended, alone or with the rest" {
