@@ -24,6 +24,7 @@
 11. A plan never changes a locked cable.
 12. Locking a cable never changes the active links, whom a network reaches, or what's unprotected.
 13. Stopping the program while it's busy never loses an edit that I made before.
+14. A spare that would keep anyone on a network after one cut is never listed as no protection for it.
 
 ## Other rules
 - There's one spanning tree for all networks (802.1D, or RSTP).
@@ -44,6 +45,9 @@
   is against one more cut, and not against a switch failing.
 - A spare "would take over without it" only if, after the cut, it's on the way from the source to
   someone who'd be stranded.
+- A spare is a partial backup if it protects no cable, but someone who has the network now would, after
+  some one cut, still have it over that spare. The findings name everyone it would keep, over all cuts,
+  in the order of `Reaches`. Only they and the selected cable say so, and it isn't protection.
 - A device's only cable isn't listed as unprotected, unless that device is the source. Selecting it
   still says what its cut would do.
 - Only networks that were added with `n` are lit or reported, whatever the ports allow. A network's

@@ -14,7 +14,11 @@ pub data Failover {
   backups: List<Size>,
   // The spares that would have to carry the network to some of those nodes, but lack it.
   misfits: List<Size>,
+  // If anyone would lose it, the spares over which others would still have it.
+  lifelines: List<Lifeline> = [],
 }
+
+pub data Lifeline { spare: Size, kept: List<Size> }
 
 // With the failed cable gone, no working cable that allows the network leaves this group of nodes.
 // This is about the wires alone, whichever of them are active.
@@ -157,6 +161,7 @@ pub fn predict(
   still_reached = reached_nodes(diagram, next, network)
   proof ignores_unused(diagram, network, failed, none, next, still_reached)
   var lost = List<Size>(), backups = List<Size>(), misfits = List<Size>()
+  var lifelines = List<Lifeline>()
   for node, was_reached in reached {
     if was_reached and not still_reached[node] { lost.push(node) }
   }
@@ -182,7 +187,10 @@ pub fn predict(
     if tree.is_active(diagram, up.cable) { continue }
     if not diagram.cables[up.cable].allows(network.id) {
       if lost.any(each => next.is_between(node, network.source, each)) { misfits.push(up.cable) }
-    } else if lost.is_empty() and is_needed(next, reached, node) {
+    } else if not lost.is_empty() {
+      kept = members_beyond(next, node, network.source, reached, still_reached)
+      if not kept.is_empty() { lifelines.push(Lifeline { spare: up.cable, kept }) }
+    } else if is_needed(next, reached, node) {
       backups.push(up.cable)
     }
   }
@@ -195,7 +203,21 @@ pub fn predict(
     ignores_unused(diagram, network, failed, Size(spare), next, still_reached)
   }
 
-  Failover { lost, backups, misfits }
+  Failover { lost, backups, misfits, lifelines }
+}
+
+// Returns those who had the network and still do, and whose way to the source is by the uplink of
+// `branch`.
+fn members_beyond(tree: Tree, branch: Size, source: Size, had: [Bool], has: [Bool]) -> List<Size> {
+  is_source_under = tree.is_under(source, branch)
+  var found = List<Size>()
+  for node in 0..had.size {
+    if had[node] and has[node] and tree.is_under(node, branch) != is_source_under {
+      found.push(node)
+    }
+  }
+
+  found
 }
 
 spec fn is_split(tree: Tree, is_member: [Bool], node: Int) -> Bool {

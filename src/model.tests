@@ -1,6 +1,6 @@
 // Slow, plain versions of the rules, which share no logic with the real ones.
 import ./diagram { Cable, Diagram, End, Network, Speed }
-import ./failover { Failover }
+import ./failover { Failover, Lifeline }
 import ./survey { Status, Survey, Trial }
 
 // What a switch tells its neighbors: the priority and name of the best root that it has heard of,
@@ -112,6 +112,7 @@ fn missing(had: [Bool], has: [Bool]) -> List<Size> {
 // Really cuts the cable, and looks at what has changed. The spares are in the order of drawing.
 pub fn after_cutting(diagram: Diagram, network: Network, failed: Size) -> Failover {
   var after = copy diagram, backups = List<Size>(), misfits = List<Size>()
+  var lifelines = List<Lifeline>()
   after.set_cut(failed, true)
   (was_active, had) = (active_cables(diagram), reached_nodes(diagram, network))
   open = open_cables(after, network)
@@ -132,9 +133,12 @@ pub fn after_cutting(diagram: Diagram, network: Network, failed: Size) -> Failov
     without =
       flood(after, network.source, List.filled_by(open.size, at => open[at] and at != spare))
     if lost.is_empty() and not missing(had, without).is_empty() { backups.push(spare) }
+
+    kept = missing(had, without).filter(node => not lost.has(node))
+    if not lost.is_empty() and not kept.is_empty() { lifelines.push(Lifeline { spare, kept }) }
   }
 
-  Failover { lost, backups, misfits }
+  Failover { lost, backups, misfits, lifelines }
 }
 
 // Really cuts each cable in turn. Returns, for each cable that's a spare, those who have the
@@ -162,7 +166,12 @@ pub fn dependents(diagram: Diagram, network: Network) -> List<List<Size>> {
 
 // Puts a prediction's spares in the order of drawing, since no rule says which comes first.
 pub fn in_order(failover: Failover) -> Failover {
-  Failover { ..failover, backups: failover.backups.sorted(), misfits: failover.misfits.sorted() }
+  Failover {
+    ..failover,
+    backups: failover.backups.sorted(),
+    misfits: failover.misfits.sorted(),
+    lifelines: failover.lifelines.sorted_by(lifeline => lifeline.spare),
+  }
 }
 
 // Tries a cut of every cable, even an idle one, but for a device's only cable.
@@ -198,7 +207,13 @@ pub fn lit_survey(diagram: Diagram, network: Network) -> Survey {
     )
   }
 
-  Survey { statuses, reached, stranded: stranded_nodes(diagram, network), risks, rescues }
+  var partial_backups = Map<Size, Set<Size>>()
+  for at, nodes in dependents(diagram, network) {
+    if statuses[at] is not :backup and not nodes.is_empty() { partial_backups[at] = Set.of(nodes) }
+  }
+
+  stranded = stranded_nodes(diagram, network)
+  Survey { statuses, reached, stranded, risks, rescues, partial_backups }
 }
 
 pub fn unlit_survey(diagram: Diagram) -> Survey {

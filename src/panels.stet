@@ -219,10 +219,18 @@ fn describe_cable(scene: Scene, at: Size) {
     covered = scene.survey.rescues.filter(trial => trial.failover.backups.has(at))
     ui.text("Protects {covered.map(trial => cable_name(diagram, trial.cable)).join(", ")}.")
   } else if status is :passed_over {
-    ui.text(why_idle(diagram, cable))
+    ui.text(partial_backup_note(scene, at) + why_idle(diagram, cable))
   } else if status is not :cut {
-    ui.text("It isn't counted as protection for network {network.id}.")
+    ui.text(
+      "{partial_backup_note(scene, at)}It isn't counted as protection for network {network.id}."
+    )
   }
+}
+
+fn partial_backup_note(scene: Scene, cable: Size) -> Text {
+  kept = scene.survey.kept_by(cable)
+  if kept.is_empty() { return "" }
+  "It's a partial backup, and would keep {words.short_node_list(scene.diagram, kept)}. "
 }
 
 fn why_idle(diagram: Diagram, cable: Cable) -> Text {

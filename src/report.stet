@@ -50,7 +50,11 @@ fn network_section(diagram: Diagram, network: Network, found: Survey) -> Text {
   }
 
   for cable, status in found.statuses {
-    if status is :misfit | :passed_over | :idle {
+    kept = found.kept_by(cable)
+    if not kept.is_empty() {
+      name = cable_name(diagram, cable)
+      lines.push("Partial backup: {name} would keep {node_list(diagram, kept)}.")
+    } else if status is :misfit | :passed_over | :idle {
       lines.push("No protection: {cable_name(diagram, cable)} is {spare_fault(status)}.")
     }
   }

@@ -120,10 +120,9 @@ fn expect_section(section: Str, diagram: Diagram, network: Network) {
     expect_spares(lines.remove(0), start, diagram, rescue.failover.backups, ".")
   }
 
-  dependents = model.dependents(diagram, network)
   for at, status in found.statuses {
-    if status is not :backup and not dependents[at].is_empty() {
-      names = name_list(diagram, dependents[at])
+    if found.partial_backups.get(at) is some(kept) {
+      names = name_list(diagram, kept.keys())
       expect lines.remove(0) == "Partial backup: {ports_of(diagram, at)} would keep {names}."
       continue
     }

@@ -31,6 +31,14 @@ pub data Survey {
   // The cuts that would strand someone, and those that a spare would make up for.
   risks: List<Trial> = [],
   rescues: List<Trial> = [],
+  // The spares that protect no cable but would keep someone on the network, and whom each would.
+  partial_backups: Map<Size, Set<Size>> = Map(),
+}
+
+// Returns everyone whom a partial backup would keep, in order, and nobody for any other cable.
+pub fn Survey.kept_by(self, cable: Size) -> List<Size> {
+  kept = @partial_backups.get(cable) else return []
+  kept.keys().sorted()
 }
 
 // With no network lit, a node is stranded if it's stranded from any of them.
@@ -329,10 +337,24 @@ fn Study.survey(self, diagram: Diagram, tree: Tree) -> Survey {
   Survey {
     statuses,
     stranded: stranded_nodes(diagram, network.id, reached),
+    partial_backups: partial_backups_of(risks, backups),
     reached,
     risks,
     rescues,
   }
+}
+
+fn partial_backups_of(risks: [Trial], backups: Set<Size>) -> Map<Size, Set<Size>> {
+  var found = Map<Size, Set<Size>>()
+  for risk in risks {
+    for lifeline in risk.failover.lifelines {
+      if not backups.has(lifeline.spare) {
+        found.get_or_insert(lifeline.spare, Set()).extend(lifeline.kept)
+      }
+    }
+  }
+
+  found
 }
 
 // The network stops at one end of the cable, and the node there could send it on.

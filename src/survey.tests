@@ -1,5 +1,5 @@
 import ./model
-import ./samples { add_device, add_network, generated, join, names, site, triangle }
+import ./samples { add_device, add_network, generated, join, names, patched_site, site, triangle }
 
 fn lit(diagram: Diagram, position: Size) -> Survey {
   of_network(diagram, elect(diagram), diagram.networks[position])
@@ -93,4 +93,9 @@ test "the generated sites have every status, and cuts that take more than one sp
 
   expect surveys.any(survey => survey.rescues.any(trial => trial.failover.backups.size > 1))
   expect surveys.any(survey => survey.risks.any(trial => trial.failover.misfits.size > 1))
+}
+
+test "the patched sites often have partial backups" {
+  surveys = List.filled_by(500, seed => lit(patched_site(u32(seed)), 1))
+  expect surveys.count(survey => not survey.partial_backups.is_empty()) >= 50
 }

@@ -5,8 +5,8 @@ import ./file_format
 import ./model
 import ./report
 import ./samples {
-  cable_in, closets, generated, hospital, index_of, join, lock, name_list, patched_site, ports_of,
-  positions, relabel, scanner_site, triangle, with_some_locks,
+  add_switch, cable_in, closets, generated, hospital, index_of, join, lock, name_list, patched_site,
+  ports_of, positions, relabel, scanner_site, triangle, with_some_locks,
 }
 import ./scene
 
@@ -59,6 +59,22 @@ test "a partial backup says so when it's selected, and isn't counted as protecti
   expect screen.contains("core:2 ↔ b:3") and screen.contains("partial backup")
   expect screen.contains("Unprotected (3)") and screen.contains("Would save it (0)")
   expect not desk.press(each("\t", "0")).contains("partial backup")
+}
+
+test "a spare that would reach more can be a partial backup too" {
+  var diagram = scanner_site()
+  add_switch(edit diagram, "d")
+  join(edit diagram, "a", "d", "10", "10", :gigabit_10)
+  join(edit diagram, "d", "b", speed: :gigabit_10)
+  join(edit diagram, "core", "d")
+  for spare in [3, 4] { diagram.set_cut(spare, true) }
+
+  var desk = Desk.new(diagram)
+  screen = desk.press("1" + back_tab).words().list().join(" ")
+  expect screen.contains("core:4 ↔ d:3 1G idle, would reach more")
+  expect screen.contains("It's a partial backup, and would keep b, c, scanner.")
+  expect screen.contains("A priority or a speed could change that.")
+  expect desk.press("p").contains("Partial backup: core:4 ↔ d:3 would keep b, c, scanner.")
 }
 
 // The pump gets a spare to west, which is cut off from network 20. It comes from `source`.
@@ -208,14 +224,12 @@ test "just the partial backups say so when selected, even with long names" (seed
     diagram.put_node(at, Node { ..node, name: "{node.name}{"-".repeat(Int(seed) % 3 * 40)}" })
   }
 
-  network = diagram.networks[1]
-  (found, dependents) = (model.lit_survey(diagram, network), model.dependents(diagram, network))
+  found = model.lit_survey(diagram, diagram.networks[1])
   var desk = Desk.new(diagram)
   desk.press("2")
   for at, cable in diagram.cables {
     (desk.app.cursor, desk.app.cable) = (diagram.nodes[cable.a.node].spot, at)
-    expect desk.press("").contains("partial backup")
-      == (found.statuses[at] is not :backup and not dependents[at].is_empty())
+    expect desk.press("").contains("partial backup") == found.partial_backups.has(at)
   }
 }
 
