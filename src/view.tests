@@ -248,6 +248,32 @@ test "Delete removes the selected cable, or the node and its cables" {
   expect desk.press("lD").contains("core is the source of network 10.")
 }
 
+test "removing a switch says who is cut off, even if they have no cables left" {
+  var desk = Desk.new(hospital())
+  screen = desk.press("{each("1", "0")}/radiology\r{each("D", "\x1b[3~")}")
+  expect desk.app.notice == Notice {
+    text: "Removed. Press u to undo. Cut off from 20 Imaging: ct-scanner. From 30 Phones: phone-1.",
+    is_problem: true,
+  }
+
+  expect screen.contains("Cut off from 20 Imaging") and screen.contains("Nobody is stranded.")
+}
+
+test "removing a cable says so too, in short" {
+  var desk = Desk.new(hospital())
+  desk.press("\tD")
+  expect desk.app.notice == Notice {
+    text: "Removed. Press u to undo. Cut off from 10 Monitors: core-a, core-b, icu and 3 more.",
+    is_problem: true,
+  }
+}
+
+test "a removal that takes nothing from anyone who remains says no more" {
+  var desk = Desk.new(hospital())
+  desk.press(each("/wards\r\tD", "/monitor-1\rD"))
+  expect desk.app.notice == Notice { text: "Removed. Press u to undo." }
+}
+
 test "undo goes back to where the change was, and a new change ends redo" {
   var desk = Desk.new(triangle())
   removed = desk.press("D ")
