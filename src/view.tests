@@ -274,6 +274,50 @@ test "a removal that takes nothing from anyone who remains says no more" {
   expect desk.app.notice == Notice { text: "Removed. Press u to undo." }
 }
 
+// Returns the names of those whom a network reaches. Names last through a removal, unlike
+// positions.
+fn members(diagram: Diagram, network: Network) -> List<Text> {
+  positions(model.reached_nodes(diagram, network)).map(node => Text(diagram.nodes[node].name))
+}
+
+test "the notice after any removal names all who remain and lost a network" (
+  seed: u32,
+  pick: Size,
+) {
+  before = each(generated(seed))
+  var desk = Desk.new(before)
+  if each(true, false) {
+    node = pick % before.nodes.size
+    if before.networks.any(network => network.source == node) { return }
+    desk.app.cursor = before.nodes[node].spot
+  } else {
+    if before.cables.is_empty() { return }
+    desk = desk_at_cable(before, pick % before.cables.size)
+  }
+
+  desk.press("{seed % 3}D")
+  after = desk.app.diagram()
+  var losses = List<Text>()
+  for at, network in before.networks {
+    kept = members(after, after.networks[at])
+    lost = members(before, network)
+      .filter(name => after.node_named(name) is not none and not kept.has(name))
+    if lost.size > 4 {
+      losses.push("{network.id}: {lost[..3].join(", ")} and {lost.size - 3} more.")
+    } else if lost.size > 0 {
+      losses.push("{network.id}: {lost.join(", ")}.")
+    }
+  }
+
+  removed = "Removed. Press u to undo."
+  expect desk.app.notice
+    == if losses.is_empty() {
+      Notice { text: removed }
+    } else {
+      Notice { text: "{removed} Cut off from {losses.join(" From ")}", is_problem: true }
+    }
+}
+
 test "undo goes back to where the change was, and a new change ends redo" {
   var desk = Desk.new(triangle())
   removed = desk.press("D ")
