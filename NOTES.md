@@ -25,6 +25,7 @@
 12. Locking a cable never changes the active links, whom a network reaches, or what's unprotected.
 13. Stopping the program while it's busy never loses an edit that I made before.
 14. A spare that would keep anyone on a network after one cut is never listed as no protection for it.
+15. A removal never takes a network from anyone without my being told.
 
 ## Other rules
 - There's one spanning tree for all networks (802.1D, or RSTP).
@@ -50,6 +51,9 @@
   in the order of `Reaches`. Only they and the selected cable say so, and it isn't protection.
 - A device's only cable isn't listed as unprotected, unless that device is the source. Selecting it
   still says what its cut would do.
+- After a node or a cable is removed, the notice names those who remain and have lost a network, even if
+  they have no cables left and so aren't stranded. Like a cut's, it covers every added network, lit or
+  not, and shortens more than four names to three and a count.
 - Only networks that were added with `n` are lit or reported, whatever the ports allow. A network's
   source can't be removed.
 - A new cable's ports allow all networks, or just the lit one if it goes to a device. A blank field

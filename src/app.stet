@@ -41,8 +41,9 @@ pub data Proposal { page: Page, repaired: Frozen<Diagram>, port_count: Size }
 // Work that may take long. A key only asks for it, and main has it done before the next key, in a
 // way that lets it go on saving and see a signal.
 pub type Job =
-  | scene  // for the diagram and the lit network as they now are
-  | cut    // the same, and a notice of whom the cut has stranded
+  | scene                 // for the diagram and the lit network as they now are
+  | cut                   // the same, and a notice of whom the cut has stranded
+  | removal(node: Size?)  // the same, for a removal of this node or else of a cable
   | findings
   | plan
 
@@ -89,6 +90,10 @@ pub fn App.after_job(self) -> App {
     :cut => {
       app.update_scene()
       app.notice = cut_notice(@scene, app.scene)
+    }
+    :removal(node) => {
+      app.update_scene()
+      app.notice = removal_notice(@scene, app.scene, node)
     }
     :findings => app.open_page("Findings and ports", report.findings(@diagram()))
     :plan => app.open_plan()
@@ -203,21 +208,27 @@ pub fn App.toggle_cut(edit self) {
 }
 
 // Says who has just lost what, for every network, since the lit one may not be the one that's hurt.
-fn cut_notice(before: Scene, after: Scene) -> Notice {
+// `lost_from` takes a network's position. Returns none if nobody has lost any.
+fn loss_list(diagram: Diagram, lost_from: fn(Size) -> List<Size>) -> Text? {
   var losses = List<Text>()
-  for network in after.diagram.networks {
-    lost = after.newly_stranded(before, network)
+  for at, network in diagram.networks {
+    lost = lost_from(at)
     if not lost.is_empty() {
-      losses.push("{words.network_name(network)}: {words.short_node_list(after.diagram, lost)}.")
+      losses.push("{words.network_name(network)}: {words.short_node_list(diagram, lost)}.")
     }
   }
 
+  if losses.is_empty() { none } else { losses.join(" From ") }
+}
+
+fn cut_notice(before: Scene, after: Scene) -> Notice {
   if after.diagram.networks.is_empty() {
     return Notice { text: "Cut. Add a network to see who is stranded." }
   }
 
-  if losses.is_empty() { return Notice { text: "Cut. It strands nobody." } }
-  Notice { text: "Cut. Stranded from {losses.join(" From ")}", is_problem: true }
+  losses = loss_list(after.diagram, at => after.newly_stranded(before, after.diagram.networks[at]))
+    else return Notice { text: "Cut. It strands nobody." }
+  Notice { text: "Cut. Stranded from {losses}", is_problem: true }
 }
 
 pub fn App.mend_all(edit self) {
@@ -238,13 +249,21 @@ pub fn App.toggle_lock(edit self) {
 pub fn App.remove(edit self) {
   if @cable is some(cable) {
     @change((edit diagram) => diagram.remove_cable(cable))
+    @job = :removal(none)
   } else {
     node = @required_node()
     @change((edit diagram) => diagram.remove_node(node))
+    @job = :removal(node)
   }
 
   @cable = none
-  @notice = Notice { text: "Removed. Press u to undo." }
+}
+
+fn removal_notice(before: Scene, after: Scene, node: Size?) -> Notice {
+  removed = "Removed. Press u to undo."
+  losses = loss_list(after.diagram, at => after.cut_off(before, at, node))
+    else return Notice { text: removed }
+  Notice { text: "{removed} Cut off from {losses}", is_problem: true }
 }
 
 pub fn App.begin_node(edit self, is_switch: Bool) {

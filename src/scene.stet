@@ -2,7 +2,7 @@
 import ./allowed { NetworkId }
 import ./diagram { Diagram, Network }
 import ./failover { Failover }
-import ./reach { is_stranded }
+import ./reach { is_stranded, reached_nodes }
 import ./routes { Route, route_cables }
 import ./signs { Signs }
 import ./survey { Survey }
@@ -124,4 +124,14 @@ pub fn Scene.newly_stranded(self, before: Scene, network: Network) -> List<Size>
 
   was_marked = survey.stranded_from(before.diagram, before.tree, network)
   words.marked(survey.stranded_from(@diagram, @tree, network)).filter(node => not was_marked[node])
+}
+
+// Returns the nodes that had a network in an earlier scene and lack it here, whether or not they
+// still have a port for it. `at` is the network's position in both, and `removed` is the position
+// of a node that has been removed since.
+pub fn Scene.cut_off(self, before: Scene, at: Size, removed: Size?) -> List<Size> {
+  var had = reached_nodes(before.diagram, before.tree, before.diagram.networks[at])
+  if removed is some(node) { _ = had.remove(node) }
+  has = reached_nodes(@diagram, @tree, @diagram.networks[at])
+  words.marked(had).filter(node => not has[node])
 }
