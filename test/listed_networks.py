@@ -1,0 +1,43 @@
+#!/usr/bin/env python3
+"""Checks that $PROGRAM is about as quick with networks that are numbered in tens as with a range."""
+import os
+import signal
+import sys
+
+sys.dont_write_bytecode = True
+from workbench import Program, ring
+
+signal.alarm(300)
+
+
+def seconds_to_run(site, ids, keys, shown):
+    """Counts the processor's time, so that a busy machine doesn't matter."""
+    site.save(ids)
+    before = os.times().children_user
+    with Program() as program:
+        program.press(keys, shown)
+        program.press(b"qq")  # The first leaves the page, if there is one.
+        assert program.wait_for_end() == 0
+    return os.times().children_user - before
+
+
+def compare(make_site, listed, keys, shown):
+    """`make_site` takes a list of all the networks, as a port would have it."""
+    in_range = range(2, len(listed) + 2)
+    quick = seconds_to_run(make_site(f"2-{in_range[-1]}"), in_range, keys, shown)
+    slow = seconds_to_run(make_site(",".join(map(str, listed))), listed, keys, shown)
+    assert slow <= 3 * quick, f"{keys} took {slow:.1f} s, and {quick:.1f} s with a range"
+
+
+def closed_ring(_):
+    """The ring's ports allow only network 1, and each switch has a device."""
+    site = ring(200, "1")
+    for i in range(200):
+        site.join(i, site.place(f"dev-{i}", "device", i % 100, 2 + i // 100), "all")
+    return site
+
+
+tens = range(10, 2001, 10)
+compare(lambda allows: ring(200, allows), tens, b"p", b"Findings")
+compare(lambda allows: ring(200, allows), tens, b"f", b"No ports to change.")
+compare(closed_ring, tens, b"f", b"400 ports to change.")
