@@ -1,4 +1,5 @@
 // The networks that a port allows, written as on a switch: "10,20,30-39", "all" or "none".
+import cost
 
 // These are the numbers that 802.1Q has for virtual networks.
 pub const last_network = 4094
@@ -23,6 +24,9 @@ pub spec fn lists(allowed: Allowed, id: NetworkId) -> Bool { includes(allowed.sp
 
 pub fn Allowed.has(self, network: NetworkId) -> Bool {
   claim result == any span in @spans { span.first <= network <= span.last }
+
+  // This is asked for each step of each way after each cut, so a long list mustn't slow it.
+  claim cost.steps() <= 20
 
   @spans.any(span => span.first <= network <= span.last)
 }

@@ -1,11 +1,11 @@
 #!/usr/bin/env python3
-"""Checks that $PROGRAM is about as quick with networks that are numbered in tens as with a range."""
+"""Checks that $PROGRAM is about as quick with networks that are listed one by one as with a range."""
 import os
 import signal
 import sys
 
 sys.dont_write_bytecode = True
-from workbench import Program, ring
+from workbench import Program, Site, ring
 
 signal.alarm(300)
 
@@ -13,6 +13,8 @@ signal.alarm(300)
 def seconds_to_run(site, ids, keys, shown):
     """Counts the processor's time, so that a busy machine doesn't matter."""
     site.save(ids)
+    if os.path.exists("site.txt"):
+        os.remove("site.txt")
     before = os.times().children_user
     with Program() as program:
         program.press(keys, shown)
@@ -41,3 +43,27 @@ tens = range(10, 2001, 10)
 compare(lambda allows: ring(200, allows), tens, b"p", b"Findings")
 compare(lambda allows: ring(200, allows), tens, b"f", b"No ports to change.")
 compare(closed_ring, tens, b"f", b"400 ports to change.")
+
+
+def closets(trunks, devices):
+    """Two cores, and 40 closets that each have a cable to both and a device."""
+    site = Site()
+    cores = [site.place(f"core-{i}", {"switch": 4096 * i}, i, 0) for i in range(2)]
+    site.join(*cores, trunks)
+    for i in range(40):
+        closet = site.place(f"idf-{i}", {"switch": 32768}, i, 1)
+        for core in cores:
+            site.join(core, closet, trunks)
+        site.join(closet, site.place(f"dev-{i}", "device", i, 2), devices)
+    return site
+
+
+# No list is longer than this. Each site has it on other ports, today or after its plan.
+every_other = range(2, 4095, 2)
+for make_site in (
+    lambda allows: closets(allows, allows),
+    lambda allows: closets("1", allows),
+    lambda allows: closets(allows, "1"),
+):
+    for keys, shown in ((b"p", b"Findings"), (b"w\r", b"Exported"), (b"f", b"to change.")):
+        compare(make_site, every_other, keys, shown)
