@@ -1,43 +1,53 @@
 // The networks that a port allows, written as on a switch: "10,20,30-39", "all" or "none".
+import bitset { BitSet }
 import cost
 
 // These are the numbers that 802.1Q has for virtual networks.
 pub const last_network = 4094
 pub type NetworkId = Int where 1 <= it <= last_network
 
-pub data Span { first: NetworkId, last: NetworkId }
+// `listed` is none for all networks, which is common, and so needs no bits to be looked up. It's
+// frozen so that the copies of a diagram, as for undo, share it.
+pub type Allowed { listed: Frozen<BitSet>? }
+pub Allowed is Equal
 
-// The spans are in order, and no two of them touch, so each set of networks has one spelling.
-pub type Allowed { pub readonly spans: List<Span> }
+data Span { first: NetworkId, last: NetworkId }
 
-pub fn Allowed.all() -> Allowed { Allowed { spans: [Span { first: 1, last: last_network }] } }
+fn Allowed.new(take networks: BitSet) -> Allowed {
+  claim every id: NetworkId { lists(result, id) == networks.has(id) }
 
-pub fn Allowed.only(network: NetworkId) -> Allowed {
-  Allowed { spans: [Span { first: network, last: network }] }
+  for id in reverse 1..=last_network {
+    if not networks.has(id) { return Allowed { listed: Frozen.of(networks) } }
+  }
+
+  Allowed.all()
 }
 
-spec fn includes(spans: [Span], id: NetworkId) -> Bool {
-  any span in spans { span.first <= id <= span.last }
-}
+pub fn Allowed.all() -> Allowed { Allowed { listed: none } }
 
-pub spec fn lists(allowed: Allowed, id: NetworkId) -> Bool { includes(allowed.spans, id) }
+pub fn Allowed.only(network: NetworkId) -> Allowed { Allowed.new(BitSet.of([network])) }
+
+pub spec fn lists(allowed: Allowed, id: NetworkId) -> Bool {
+  if allowed.listed is some(networks) { networks.has(id) }
+}
 
 pub fn Allowed.has(self, network: NetworkId) -> Bool {
-  claim result == any span in @spans { span.first <= network <= span.last }
+  claim result == lists(self, network)
 
   // This is asked for each step of each way after each cut, so a long list mustn't slow it.
   claim cost.steps() <= 20
 
-  @spans.any(span => span.first <= network <= span.last)
+  networks = @listed else return true
+  networks.has(network)
 }
 
 pub fn Allowed.add(edit self, network: NetworkId) {
   claim every id: NetworkId { lists(self, id) == (id == network or lists(old self, id)) }
   claim if lists(old self, network) { self == old self }
 
-  if not @has(network) {
-    @spans = merged(@spans + [Span { first: network, last: network }])
-  }
+  listed = @listed else return
+  var networks = copy listed.value
+  if networks.add(network) { self = Allowed.new(networks) }
 }
 
 pub fn parse_network(text: Str) -> NetworkId? { NetworkId.of(try text.trim().parse_digits(10)) }
@@ -49,34 +59,23 @@ fn parse_span(text: Str) -> Span? {
   if first <= last { Span { first, last } } else { none }
 }
 
-fn merged(spans: [Span]) -> List<Span> {
-  claim every id: NetworkId { includes(result, id) == includes(spans, id) }
-
-  var joined = List<Span>()
-  spec sorted = spans.sorted_by(span => span.first)
-  spec var done = 0
-  for span in spans.sorted_by(span => span.first) {
-    invariant every id: NetworkId { includes(joined, id) == includes(sorted[..done], id) }
-    invariant if joined.last() is some(previous) {
-      done > 0 and previous.first <= sorted[done - 1].first
-    }
-
-    spec done += 1
-    if joined.last() is some(previous) and span.first <= previous.last + 1 {
-      joined[joined.size - 1].last = max(previous.last, span.last)
-    } else {
-      joined.push(span)
-    }
+// The spans are in order, and no two of them touch, so each set of networks has one spelling.
+fn spans_of(networks: BitSet) -> List<Span> {
+  gaps = networks.complement(last_network + 2)
+  var spans = List<Span>(), end = 0
+  while networks.first_from(end) is some(first) {
+    end = gaps.first_from(first) else panic("there's a gap after the last network")
+    spans.push(Span { first: NetworkId(first), last: NetworkId(end - 1) })
   }
 
-  joined
+  spans
 }
 
 pub Allowed is Shown {
   fn text(self) -> Text {
-    if @spans.is_empty() { return "none" }
-    if self == Allowed.all() { return "all" }
-    @spans.map(span => span.text()).join(",")
+    networks = @listed else return "all"
+    if networks.is_empty() { return "none" }
+    spans_of(networks.value).map(span => span.text()).join(",")
   }
 }
 
@@ -90,10 +89,14 @@ pub Allowed is FromText {
   fn read(text: Str) -> Allowed? {
     word = text.trim().lower_ascii()
     if word == "all" { return Allowed.all() }
-    if word == "none" { return Allowed { spans: [] } }
+    if word == "none" { return Allowed.new(BitSet.new()) }
 
-    var spans = List<Span>()
-    for part in word.split(',') { spans.push(try parse_span(part)) }
-    Allowed { spans: merged(spans) }
+    var networks = BitSet.new()
+    for part in word.split(',') {
+      span = try parse_span(part)
+      _ = networks.add_range(span.first, span.last + 1)
+    }
+
+    Allowed.new(networks)
   }
 }

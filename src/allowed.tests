@@ -37,3 +37,12 @@ test "a network that's added joins the spans beside it" {
   allowed.add(NetworkId(network))
   expect "{allowed}" == after
 }
+
+test "a list is the same however it was put together" (ids: List<NetworkId>) {
+  if ids.is_empty() { return }
+  var added = Allowed.only(ids[0])
+  for id in ids { added.add(id) }
+  for order in [copy ids, ids.sorted(), ids.sorted().reversed()] {
+    expect Allowed.read(order.map(id => "{id}").join(",")) == added
+  }
+}
