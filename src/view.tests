@@ -408,6 +408,31 @@ test "the field that's being typed in shows its whole title, wherever two names 
   }
 }
 
+// Returns what the screen shows after a title, in a dialog.
+fn field_text(screen: Str, title: Str) -> Text {
+  rest = screen.cut_text(title).1 else panic("the screen has no {title}")
+  rest.cut_text("│").0.trim()
+}
+
+test "a cable's form marks where it hides some of a long list" {
+  list = "10,20,30,40,50,60,70,80,90,100,110,120,130,140,150,160"
+  var desk = Desk.new(hospital())
+  desk.press("l\t\t\te{clear}{list}\t{clear}\r")
+  (start, end) =
+    ("10,20,30,40,50,60,70,80,90,100,110,120,13…", "…,60,70,80,90,100,110,120,130,140,150,160")
+
+  screen = desk.press("e")
+  expect field_text(screen, "Networks at core-a") == end
+  expect field_text(screen, "Networks at wards") == start
+
+  after_tab = desk.press("\t")
+  expect field_text(after_tab, "Networks at core-a") == start
+  expect field_text(after_tab, "Networks at wards") == end
+
+  desk.press("\r")
+  expect desk.cable(2) == "3 [{list}] riser A/1 [{list}] uplink 1G"
+}
+
 test "a cable with a mistake isn't drawn" {
   (keys, message) = each(
     ("cc", "A cable joins two different things."),
