@@ -31,6 +31,9 @@ claim never uses files except [
 
 claim never uses io.save except [storage.write_export]
 
+// This input hides text with no mark.
+claim never uses ui.text_input
+
 // Draws switches and cables, and shows where each virtual network reaches. The diagram is kept in
 // FILE, which needn't exist yet.
 data Options { file: cli.File }

@@ -433,6 +433,54 @@ test "a cable's form marks where it hides some of a long list" {
   expect desk.cable(2) == "3 [{list}] riser A/1 [{list}] uplink 1G"
 }
 
+// What's shown is all of the text, or a part with a mark at just the ends where some is hidden.
+fn expect_marked(shown: Str, text: Str) {
+  part = shown.trim_prefix("…").trim_suffix("…").trim()
+  expect text.contains(part) and not part.is_empty()
+  expect shown.starts_with("…") != text.starts_with(part)
+  expect shown.ends_with("…") != text.ends_with(part)
+}
+
+// Returns a text in which no part is repeated, and that may have wide characters and accents.
+fn long_text(edit rng: random.Rng) -> Text {
+  separator = [",", "集", "e\u{301}"][rng.below(3)]
+  List.filled_by(1 + rng.below(30), at => "{100 + at}").join(separator)
+}
+
+test "every field shows all its text or marks what's hidden, wherever the cursor is" (seed: u32) {
+  var rng = random.new(seed), desk = Desk.new(triangle(), (45 + rng.below(40), 24))
+  desk.press(each("e", "je", "jls", "jld", "clc", "\te", "n", "1N"))
+  :filling(form) = copy desk.app.mode else panic("the form is open")
+  texts = form.fields.map(_ => long_text(edit rng))
+  for text in texts { desk.press("{clear}{text}\t") }
+  for _ in form.fields {
+    screen = desk.press("\x1b[D".repeat(rng.below(60)))
+    rows = screen.cut_text(" {form.title} ").1 else panic("the form has a title")
+    for at, field in form.fields {
+      expect_marked(field_text(rows, "  {field.title}  "), texts[at])
+    }
+
+    desk.press("\t")
+  }
+}
+
+test "so does the dim text in a blank field" {
+  list = List.filled_by(30, at => "{101 + at * 2}").join(",")
+  var diagram = triangle()
+  relabel(edit diagram, "core", 1, list)
+  var desk = Desk.new(diagram)
+  expect_marked(field_text(desk.press("\te{clear}{each("", "\t")}"), "Networks at core"), list)
+}
+
+test "so does the answer to a question" (seed: u32) {
+  var rng = random.new(seed), desk = Desk.new(triangle())
+  (key, title) = each(("/", "Find"), ("w", "Export"))
+  text = long_text(edit rng)
+  screen = desk.press("{key}{clear}{text}" + "\x1b[D".repeat(rng.below(60)))
+  below_title = screen.cut_text("╭ {title} ").1 else panic("the question has a title")
+  expect_marked(field_text(below_title.lines()[1], "│  "), text)
+}
+
 test "a cable with a mistake isn't drawn" {
   (keys, message) = each(
     ("cc", "A cable joins two different things."),
