@@ -58,6 +58,8 @@
   source can't be removed.
 - A new cable's ports allow all networks, or just the lit one if it goes to a device. A blank field
   stands for the dim text in it.
+- In any form or question, a field shows all its text, or has `…` at each end where some is hidden. So
+  does its dim text. The field that's being typed in shows the cursor, and the others their start.
 - No two nodes share a name or a spot, and the sheet has 100 by 100 spots. Networks are 1 to 4094,
   ports 1 to 4095, and priorities 0 to 65535.
 - Where cables are crowded, their lines may run together. Tab shows each by itself.

@@ -1,5 +1,6 @@
 // The state of the interface, and what the user can do to it. There are no ports here.
 import unicode
+import extra/tui { Editor }
 import ./allowed { NetworkId }
 import ./diagram { Coordinate, Diagram, Node, Refusal, Spot }
 import ./plan { Plan }
@@ -21,9 +22,9 @@ pub type Mode =
   | moving(node: Size)
   | wiring(from: Size)
   | filling(Form)
-  | finding(typed: Text)
+  | finding(typed: Editor)
   | reading(Page)
-  | naming_export(typed: Text)
+  | naming_export(typed: Editor)
   | confirming_export(name: Text)
   // Main writes the file as soon as it sees this, and then moves on to another mode.
   | exporting(name: Text, may_replace: Bool)

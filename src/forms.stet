@@ -1,5 +1,6 @@
 // The forms in which things are named and labeled: what each asks, and what its answers change.
 import unicode
+import extra/tui { Editor }
 import ./allowed { Allowed, NetworkId, last_network }
 import ./diagram {
   Cable, Diagram, End, Label, Name, Network, Node, PortNumber, Priority, Refusal, Speed, Spot,
@@ -7,7 +8,10 @@ import ./diagram {
 }
 
 // A field that's left blank stands for its default.
-pub data Field { title: Text, value: Text = "", default: Text = "" }
+pub data Field { title: Text, value: Editor = Editor.new([]), default: Text = "" }
+
+// Returns a value that starts as this text, with the cursor at its end.
+pub fn filled(text: Str) -> Editor { Editor.with_text(text, []) }
 
 // `at` is what's being edited, or none for something new.
 pub type Subject =
@@ -17,8 +21,9 @@ pub type Subject =
 
 pub data Form { subject: Subject, title: Text, fields: List<Field>, hint: Text, problem: Text = "" }
 
-fn Field.answer(self) -> Str {
-  typed = unicode.trim(@value)
+fn Field.answer(self) -> Text {
+  text = @value.text()
+  typed = unicode.trim(text)
   if typed.is_empty() { @default } else { typed }
 }
 
@@ -32,7 +37,7 @@ fn Field.number(self, low: Int, high: Int) -> Int {
 }
 
 fn Field.label(self) -> Label {
-  Label.of(Text(@answer())) else fail @refusal("can't have control characters")
+  Label.of(@answer()) else fail @refusal("can't have control characters")
 }
 
 fn Field.allowed(self) -> Allowed {
@@ -68,14 +73,13 @@ pub fn edit_node(diagram: Diagram, at: Size) -> Form {
   var form = new_node(diagram, node.is_switch(), node.spot)
   form.subject = :node(at, node.is_switch(), node.spot)
   form.title = "Edit {node.name}"
-  form.fields[0] = Field { title: "Name", value: node.name, default: node.name }
-  if node.role is :switch(priority) { form.fields[1].value = "{priority}" }
+  form.fields[0] = Field { title: "Name", value: filled(node.name), default: node.name }
+  if node.role is :switch(priority) { form.fields[1].value = filled("{priority}") }
   form
 }
 
 fn read_node(fields: [Field], is_switch: Bool, spot: Spot) -> Node {
-  name =
-    Name.of(Text(fields[0].answer())) else fail fields[0].refusal("can't have control characters")
+  name = Name.of(fields[0].answer()) else fail fields[0].refusal("can't have control characters")
   if not is_switch { return Node { name, role: :device, spot } }
 
   priority = Priority(fields[1].number(0, max_priority))
@@ -129,7 +133,7 @@ pub fn edit_cable(diagram: Diagram, at: Size) -> Form {
     "{b.number}",
     b.label,
   ]
-  for index, value in values { form.fields[index].value = value }
+  for index, value in values { form.fields[index].value = filled(value) }
 
   // Clearing a port's list mustn't open it to every network.
   form.fields[0].default = "{a.allows}"
@@ -175,7 +179,7 @@ pub fn edit_network(diagram: Diagram, at: Size) -> Form {
   network = diagram.networks[at]
   var form = new_network(diagram.nodes[network.source])
   (form.subject, form.title) = (:network(at), "Edit network {network.id}")
-  (form.fields[0].value, form.fields[1].value) = ("{network.id}", network.name)
+  (form.fields[0].value, form.fields[1].value) = (filled("{network.id}"), filled(network.name))
   form
 }
 

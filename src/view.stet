@@ -1,9 +1,10 @@
 // How the screen is put together, and what each key does.
 import extra/term_ui as ui
-import extra/tui { Key, Style }
+import extra/tui { Editor, Key, Style }
 import ./app { App, Notice, Page, Proposal }
 import ./drawing
-import ./forms { Form }
+import ./forms { Form, filled }
+import ./input
 import ./panels
 import ./routes { Direction }
 import ./scene { Scene }
@@ -76,7 +77,7 @@ fn handle_keys(edit app: App, file_name: Str) {
     :wiring(from) => if choose_spot(edit app, 'c', "plug it in") { app.finish_cable(from) }
     :filling(form) => form_dialog(edit app, form)
     :finding(typed) => match ask("Find", "Part of a name. Esc cancels.", typed) {
-      :typing(text) => app.mode = :finding(text)
+      :typing(edited) => app.mode = :finding(edited)
       :entered(text) => app.find(text)
       :canceled => app.mode = :browsing
     }
@@ -85,7 +86,7 @@ fn handle_keys(edit app: App, file_name: Str) {
       "A file in the working folder. Esc cancels.",
       typed,
     ) {
-      :typing(text) => :naming_export(text)
+      :typing(edited) => :naming_export(edited)
       :entered(text) => :exporting(text, false)
       :canceled => :browsing
     }
@@ -95,7 +96,10 @@ fn handle_keys(edit app: App, file_name: Str) {
       () => ui.column(padding: (1, 0), () => {
         ui.text("There's already a file {name}. Replace it?")
         if is_typed('y', "replace") { app.mode = :exporting(name, true) }
-        if is_typed('n', "keep") or ui.is_pressed(:escape) { app.mode = :naming_export(name) }
+        if is_typed('n', "keep") or ui.is_pressed(:escape) {
+          app.mode = :naming_export(filled(name))
+        }
+
         ui.key_help()
       }),
     )
@@ -103,18 +107,18 @@ fn handle_keys(edit app: App, file_name: Str) {
   }
 }
 
-type Reply = typing(Text) | entered(Text) | canceled
+type Reply = typing(Editor) | entered(Text) | canceled
 
 // Shows a dialog that asks for one line.
-fn ask(title: Str, hint: Str, take typed: Text) -> Reply {
+fn ask(title: Str, hint: Str, take typed: Editor) -> Reply {
   var is_entered = false, is_canceled = false
   ui.dialog(title, title, () => ui.column(padding: (1, 0), () => {
-    is_entered = ui.text_input("answer", edit typed)
+    is_entered = input.field("answer", edit typed)
     is_canceled = ui.is_pressed(:escape)
     ui.text(hint, style: Style { dim: true })
   }))
 
-  if is_canceled { :canceled } else if is_entered { :entered(typed) } else { :typing(typed) }
+  if is_canceled { :canceled } else if is_entered { :entered(typed.text()) } else { :typing(typed) }
 }
 
 fn scrolling_page(edit page: Page) {
@@ -147,7 +151,10 @@ fn plan_view(edit page: Page, notice: Notice?) {
 // These are the keys while a plan is open.
 fn consider(edit app: App, proposal: Proposal, file_name: Str) {
   if is_typed('y') { app.apply_plan(proposal) }
-  if is_typed('w') { app.mode = :naming_export("{stem(file_name)}-repairs.txt") }
+  if is_typed('w') {
+    app.mode = :naming_export(filled("{stem(file_name)}-repairs.txt"))
+  }
+
   if is_leaving_page() { app.proposal = none }
 }
 
@@ -200,7 +207,7 @@ fn form_dialog(edit app: App, take form: Form) {
           style: Style { bold: has_focus, color: if has_focus { :cyan } else { :usual } },
           width: :fixed(min(title_width, max_title_width)),
         )
-        if ui.text_input("field {at}", edit field.value, placeholder: field.default) {
+        if input.field("field {at}", edit field.value, placeholder: field.default) {
           is_submitted = true
         }
       })
@@ -260,11 +267,11 @@ fn browse(edit app: App, file_name: Str) {
     if is_typed(digit) { app.light(position) }
   }
 
-  if is_typed('/') { app.mode = :finding("") }
+  if is_typed('/') { app.mode = :finding(filled("")) }
   if is_typed('p', help_if(not is_on_node, "ports")) { app.job = :findings }
   if is_typed('f', help_if(not is_on_node, "repair")) { app.begin_plan() }
   if is_typed('w', help_if(not is_on_node, "export")) {
-    app.mode = :naming_export("{stem(file_name)}.txt")
+    app.mode = :naming_export(filled("{stem(file_name)}.txt"))
   }
 
   if is_typed('?', "help") { app.open_page("Help", help_text) }
