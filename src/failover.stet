@@ -109,7 +109,31 @@ pub spec fn would_save(
   }
 }
 
+// The cable is idle now. After the cut this node, which has the network, would still have it, but
+// only over that spare.
+pub spec fn would_keep(
+  diagram: Diagram,
+  tree: Tree,
+  network: Network,
+  reached: [Bool],
+  failed: Size,
+  spare: Size,
+  node: Size,
+) -> Bool {
+  spare < diagram.cables.size
+    and node < reached.size
+    and not tree.has_link(diagram, spare)
+    and reached[node]
+    and would_reach(diagram, network, failed, none, node)
+    and not would_reach(diagram, network, failed, spare, node)
+}
+
+pub spec fn has_lifeline(lifelines: [Lifeline], spare: Size, node: Size) -> Bool {
+  any lifeline in lifelines { lifeline.spare == spare and lifeline.kept.has(node) }
+}
+
 // The backups are exactly the spares that would save someone, provided that nobody is lost.
+// Otherwise the lifelines say exactly whom each spare would keep.
 pub spec fn Failover.is_exact(
   self,
   diagram: Diagram,
@@ -120,10 +144,29 @@ pub spec fn Failover.is_exact(
 ) -> Bool {
   are_lost(@lost, diagram, network, reached, failed)
     and (every backup in @backups { is_fit_spare(diagram, tree, network, backup) })
-    and every spare in 0..diagram.cables.size {
+    and (every spare in 0..diagram.cables.size {
       @backups.has(Size(spare))
         == (@lost.is_empty() and would_save(diagram, tree, network, reached, failed, Size(spare)))
+    })
+    and @has_true_lifelines(diagram, tree, network, reached, failed)
+}
+
+pub spec fn Failover.has_true_lifelines(
+  self,
+  diagram: Diagram,
+  tree: Tree,
+  network: Network,
+  reached: [Bool],
+  failed: Size,
+) -> Bool {
+  opaque
+  every spare: Size {
+    every node: Size {
+      has_lifeline(@lifelines, spare, node)
+        == (not @lost.is_empty()
+          and would_keep(diagram, tree, network, reached, failed, spare, node))
     }
+  }
 }
 
 // `tree` and `reached` are how things stand before the cut. `next` is the tree after it, which is
@@ -182,7 +225,24 @@ pub fn predict(
       }
     }
 
+    invariant every lifeline in lifelines {
+      not lost.is_empty() and every each in lifeline.kept {
+        would_keep(diagram, tree, network, reached, failed, lifeline.spare, each)
+      }
+    }
+
+    invariant every earlier in 0..node {
+      every each: Size {
+        if not lost.is_empty()
+            and next.uplinks[earlier] is some(up)
+            and would_keep(diagram, tree, network, reached, failed, up.cable, each) {
+          has_lifeline(lifelines, up.cable, each)
+        }
+      }
+    }
+
     up = uplink else continue
+    proof keeps_those_beyond(diagram, tree, network, reached, failed, next, still_reached, node)
     proof saves_if_needed(diagram, tree, network, reached, failed, next, still_reached, node)
     if tree.is_active(diagram, up.cable) { continue }
     if not diagram.cables[up.cable].allows(network.id) {
@@ -196,8 +256,13 @@ pub fn predict(
   }
 
   prove every spare in 0..diagram.cables.size {
-    if lost.is_empty() and not next.has_link(diagram, spare) {
-      not would_save(diagram, tree, network, reached, failed, Size(spare))
+    if not next.has_link(diagram, spare) {
+      (if lost.is_empty() {
+        not would_save(diagram, tree, network, reached, failed, Size(spare))
+      })
+        and every node: Size {
+          not would_keep(diagram, tree, network, reached, failed, Size(spare), node)
+        }
     }
   } by {
     ignores_unused(diagram, network, failed, Size(spare), next, still_reached)
@@ -209,6 +274,13 @@ pub fn predict(
 // Returns those who had the network and still do, and whose way to the source is by the uplink of
 // `branch`.
 fn members_beyond(tree: Tree, branch: Size, source: Size, had: [Bool], has: [Bool]) -> List<Size> {
+  proved require had.size == tree.levels.size and has.size == had.size
+  proved require branch < had.size and source < had.size
+  claim every node: Size {
+    result.has(node)
+      == (node < had.size and had[node] and has[node] and tree.divides(branch, node, source))
+  }
+
   is_source_under = tree.is_under(source, branch)
   var found = List<Size>()
   for node in 0..had.size {

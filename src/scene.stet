@@ -1,7 +1,7 @@
 // A diagram and all that's worked out from it, so that drawing a frame needn't work it out again.
 import ./allowed { NetworkId }
 import ./diagram { Diagram, Network }
-import ./failover { Failover }
+import ./failover { Failover, reaches_without }
 import ./reach { is_stranded, reached_nodes }
 import ./routes { Route, route_cables }
 import ./signs { Signs }
@@ -126,10 +126,27 @@ pub fn Scene.newly_stranded(self, before: Scene, network: Network) -> List<Size>
   words.marked(survey.stranded_from(@diagram, @tree, network)).filter(node => not was_marked[node])
 }
 
+spec fn Scene.reaches(self, at: Size, node: Int) -> Bool {
+  reaches_without(@diagram, @tree, @diagram.networks[at], none, node)
+}
+
 // Returns the nodes that had a network in an earlier scene and lack it here, whether or not they
 // still have a port for it. `at` is the network's position in both, and `removed` is the position
 // of a node that has been removed since.
 pub fn Scene.cut_off(self, before: Scene, at: Size, removed: Size?) -> List<Size> {
+  require at < @diagram.networks.size and at < before.diagram.networks.size
+  require if removed is some(gone) {
+    gone < before.diagram.nodes.size and before.diagram.nodes.size == @diagram.nodes.size + 1
+  } else {
+    before.diagram.nodes.size == @diagram.nodes.size
+  }
+
+  claim every node in result { node < @diagram.nodes.size }
+  claim every node in 0..@diagram.nodes.size {
+    was = if removed is some(gone) and gone <= node { node + 1 } else { node }
+    result.has(Size(node)) == (before.reaches(at, was) and not @reaches(at, node))
+  }
+
   var had = reached_nodes(before.diagram, before.tree, before.diagram.networks[at])
   if removed is some(node) { _ = had.remove(node) }
   has = reached_nodes(@diagram, @tree, @diagram.networks[at])

@@ -43,6 +43,50 @@ proof fn saves_if_needed(
   }
 }
 
+// The same spare keeps just those who still have the network, and are across it from the source.
+proof fn keeps_those_beyond(
+  diagram: Diagram,
+  tree: Tree,
+  network: Network,
+  reached: [Bool],
+  failed: Size,
+  next: Tree,
+  still_reached: [Bool],
+  branch: Int,
+) {
+  require tree.fits(diagram, none) and next.is_settled(diagram, failed)
+  require network.source < diagram.nodes.size and 0 <= branch < diagram.nodes.size
+  require reached.size == diagram.nodes.size and is_reach(still_reached, diagram, next, network)
+  claim if next.uplinks[branch] is some(up) {
+    every node: Size {
+      would_keep(diagram, tree, network, reached, failed, up.cable, node)
+        == (not tree.has_link(diagram, up.cable)
+          and both_ports_allow(diagram.cables[up.cable], network.id)
+          and node < reached.size
+          and reached[node]
+          and still_reached[node]
+          and next.divides(branch, node, network.source))
+    }
+  }
+
+  up = next.uplinks[branch] else return
+  ignores_unused(diagram, network, failed, none, next, still_reached)
+  if not both_ports_allow(diagram.cables[up.cable], network.id) {
+    ignores_unused(diagram, network, failed, up.cable, next, still_reached)
+    return
+  }
+
+  one_tree_decides(diagram, network, failed, up.cable, next)
+  prove every node, is_reached in still_reached {
+    if is_reached {
+      reaches_without(diagram, next, network, up.cable, node)
+        == (next.descends(node, branch) == next.descends(network.source, branch))
+    }
+  } by {
+    needs_same_side(diagram, network, next, still_reached, branch, up.cable, node)
+  }
+}
+
 // Without a link, the network reaches just those of its members that are on the source's side.
 proof fn needs_same_side(
   diagram: Diagram,
