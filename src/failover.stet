@@ -120,6 +120,9 @@ pub spec fn would_keep(
   spare: Size,
   node: Size,
 ) -> Bool {
+  require tree.fits(diagram, none) and network.source < diagram.nodes.size
+  require reached.size == diagram.nodes.size
+
   spare < diagram.cables.size
     and node < reached.size
     and not tree.has_link(diagram, spare)

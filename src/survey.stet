@@ -1,14 +1,17 @@
 // All that the screen and the export say about a diagram, with one network lit or none.
-part proofs/locks, proofs/untried
+part proofs/locks, proofs/partial, proofs/untried
 
 import ./diagram { Cable, Diagram, Network }
 import ./failover {
-  Failover, ignores_unused, is_fit_spare, predict, reaches_without, would_reach, would_save,
+  Failover, has_lifeline, ignores_unused, is_fit_spare, one_tree_decides, predict, reaches_without,
+  would_keep, would_reach, would_save,
 }
 import ./reach {
   are_stranded, both_ports_allow, is_reach, is_sealed, is_stranded, reached_nodes, stranded_nodes,
 }
-import ./tree { Tree, elect, has_one_outcome, ignores_idle_cut, is_only_cable }
+import ./tree {
+  Tree, elect, has_one_outcome, ignores_idle_cut, is_only_cable, only_cable_has_no_spare,
+}
 
 // With no network lit, a cable is just cut, active or idle.
 pub table Status | meaning: Str {
@@ -37,6 +40,9 @@ pub data Survey {
 
 // Returns everyone whom a partial backup would keep, in order, and nobody for any other cable.
 pub fn Survey.kept_by(self, cable: Size) -> List<Size> {
+  claim every node: Size { result.has(node) == keeps(@partial_backups, cable, node) }
+  claim result.is_sorted()
+
   kept = @partial_backups.get(cable) else return []
   kept.keys().sorted()
 }
@@ -57,6 +63,7 @@ pub spec fn Survey.is_overview(self, diagram: Diagram, tree: Tree) -> Bool {
     and not @reached.has(true)
     and @risks.is_empty()
     and @rescues.is_empty()
+    and @partial_backups.is_empty()
 }
 
 pub fn overview(diagram: Diagram, tree: Tree) -> Survey {
@@ -206,12 +213,35 @@ spec fn Survey.has_true_status(
   }
 }
 
+spec fn keeps(partial_backups: Map<Size, Set<Size>>, spare: Size, node: Size) -> Bool {
+  partial_backups.get(spare) is some(kept) and kept.has(node)
+}
+
+// Each spare that protects no cable is listed with just those whom it would keep after some cut.
+spec fn Survey.has_true_partial_backups(
+  self,
+  diagram: Diagram,
+  tree: Tree,
+  network: Network,
+) -> Bool {
+  opaque
+  every spare: Size {
+    every node: Size {
+      keeps(@partial_backups, spare, node)
+        == (@statuses.get(spare) is not some(:backup) and any cut in 0..diagram.cables.size {
+          would_keep(diagram, tree, network, @reached, Size(cut), spare, node)
+        })
+    }
+  }
+}
+
 pub spec fn Survey.is_of_network(self, diagram: Diagram, tree: Tree, network: Network) -> Bool {
   is_reach(@reached, diagram, tree, network)
     and are_stranded(@stranded, diagram, network.id, @reached)
     and are_all_trials(@risks, @rescues, diagram, tree, network, @reached)
     and @statuses.size == diagram.cables.size
-    and every at in 0..diagram.cables.size { @has_true_status(diagram, tree, network, at) }
+    and (every at in 0..diagram.cables.size { @has_true_status(diagram, tree, network, at) })
+    and @has_true_partial_backups(diagram, tree, network)
 }
 
 pub fn of_network(diagram: Diagram, tree: Tree, network: Network) -> Survey {
@@ -334,7 +364,7 @@ fn Study.survey(self, diagram: Diagram, tree: Tree) -> Survey {
     )
   })
 
-  Survey {
+  found = Survey {
     statuses,
     stranded: stranded_nodes(diagram, network.id, reached),
     partial_backups: partial_backups_of(risks, backups),
@@ -342,12 +372,41 @@ fn Study.survey(self, diagram: Diagram, tree: Tree) -> Survey {
     risks,
     rescues,
   }
+
+  proof risks_tell_all(diagram, tree, network, found)
+  found
+}
+
+spec fn is_kept_in(risks: [Trial], spare: Size, node: Size) -> Bool {
+  any risk in risks { has_lifeline(risk.failover.lifelines, spare, node) }
 }
 
 fn partial_backups_of(risks: [Trial], backups: Set<Size>) -> Map<Size, Set<Size>> {
+  claim every spare: Size {
+    every node: Size {
+      keeps(result, spare, node) == (not backups.has(spare) and is_kept_in(risks, spare, node))
+    }
+  }
+
   var found = Map<Size, Set<Size>>()
-  for risk in risks {
-    for lifeline in risk.failover.lifelines {
+  for done, risk in risks {
+    invariant every spare: Size {
+      every node: Size {
+        keeps(found, spare, node)
+          == (not backups.has(spare) and is_kept_in(risks[..done], spare, node))
+      }
+    }
+
+    spec before = found
+    for count, lifeline in risk.failover.lifelines {
+      invariant every spare: Size {
+        every node: Size {
+          is_new = has_lifeline(risk.failover.lifelines[..count], spare, node)
+          keeps(found, spare, node)
+            == (keeps(before, spare, node) or (is_new and not backups.has(spare)))
+        }
+      }
+
       if not backups.has(lifeline.spare) {
         found.get_or_insert(lifeline.spare, Set()).extend(lifeline.kept)
       }

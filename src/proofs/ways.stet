@@ -159,6 +159,26 @@ pub proof fn ignores_only_cable(
   }
 }
 
+// Nor does it make any other cable active.
+pub proof fn only_cable_has_no_spare(diagram: Diagram, cut: Size, device: Size, tree: Tree) {
+  require tree.is_settled(diagram, none)
+  require cut < diagram.cables.size and is_only_cable(diagram, cut, device)
+  claim any next: Tree {
+    next.is_settled(diagram, cut) and every at in 0..diagram.cables.size {
+      if next.has_link(diagram, at) { tree.has_link(diagram, at) }
+    }
+  }
+
+  rest = Tree {
+    ..tree,
+    uplinks: tree.uplinks.with_item_at(device, none),
+    levels: tree.levels.with_item_at(device, 0),
+  }
+
+  prove rest.fits(diagram, cut)
+  prove rest.is_settled(diagram, cut)
+}
+
 proof fn only_switches_branch(diagram: Diagram, failed: Size?, tree: Tree, node: Int, branch: Int) {
   require tree.fits(diagram, failed)
   require 0 <= node < diagram.nodes.size and 0 <= branch < diagram.nodes.size
