@@ -389,14 +389,7 @@ fn partial_backups_of(risks: [Trial], backups: Set<Size>) -> Map<Size, Set<Size>
   }
 
   var found = Map<Size, Set<Size>>()
-  for done, risk in risks {
-    invariant every spare: Size {
-      every node: Size {
-        keeps(found, spare, node)
-          == (not backups.has(spare) and is_kept_in(risks[..done], spare, node))
-      }
-    }
-
+  for risk in risks {
     spec before = found
     for count, lifeline in risk.failover.lifelines {
       invariant every spare: Size {

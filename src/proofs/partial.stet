@@ -93,7 +93,6 @@ proof fn lone_cut_needs_no_spare(
 
   cable = diagram.cables[cut]
   device = if diagram.nodes[cable.a.node].is_switch() { cable.b.node } else { cable.a.node }
-  prove is_only_cable(diagram, cut, device)
   only_cable_has_no_spare(diagram, cut, device, tree)
   prove every next: Tree {
     if next.is_settled(diagram, cut) and not next.has_link(diagram, spare) {

@@ -175,6 +175,7 @@ pub proof fn only_cable_has_no_spare(diagram: Diagram, cut: Size, device: Size, 
     levels: tree.levels.with_item_at(device, 0),
   }
 
+  // That's the tree without the device, which has only links that were active before.
   prove rest.fits(diagram, cut)
   prove rest.is_settled(diagram, cut)
 }
