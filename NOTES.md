@@ -1,10 +1,6 @@
 # Notes
 ## Open questions about the spec
-- Should a plan protect a device if that would strand a switch? A device's way after a cut may have
-  no locked cable on it, and yet pass a switch that a lock keeps from the network today. If that
-  switch has no port for the network, giving it one would strand it. The ticket on locks says that
-  such a way gets its ports, and rule 10 that nobody new is stranded. Rule 10 is kept: that way gets
-  no ports, and the plan lists the cut as a risk.
+None.
 
 ## Rules that must always hold
 1. A network crosses a cable only when both ports allow it, and the cable is neither cut nor idle.
@@ -102,7 +98,7 @@
   or a locked one blocks. Those block a way unless both their ports allow the network.
 - It also has the ports on today's way to each switch that it changes. If a lock blocks that way, the
   switch is changed only if it's stranded already, and it stays so. Otherwise no way through it gets
-  any ports.
+  any ports, even one with no lock on it, and the plan lists that cut as a risk.
 - Each network that a port gains has one reason: a device that needs it today, or else one that needs
   it after a cut, or else a switch that would be stranded. Among several, the first cut by name is
   given, and the first device or switch by name.

@@ -18,7 +18,9 @@ export the diagram with a port list.
     cp examples/hospital.json tmp/site.json
     tmp/main tmp/site.json
 
-Name a file that doesn't exist to start a new diagram. Each change is saved as you go.
+Name a file that doesn't exist to start a new diagram. Each change is saved as you go, even while the
+program is busy, so you can close the terminal on a long wait. If the file can't take your work, that
+goes to unsaved-1.json, or the next free number.
 
 In the sample, press `2` to light the imaging network. Press Right twice to go to core-b, Tab twice
 to select its cable to radiology, and `x` to cut it. A spare takes over, and the phones keep working,
@@ -26,6 +28,13 @@ but it lacks the imaging network, so the CT scanner is stranded. Press `u` to un
 
 The side panel counts the stranded, the unprotected cables and the spares that would save the lit
 network, and lists as many as fit. A `…` marks a list that's cut short, and `p` has them all.
+
+A spare is a *partial backup* if it protects no cable, but would keep someone on the network after a
+cut that loses others. The findings name whom it would keep, and selecting it says so. It isn't counted
+as protection, but don't pull it out.
+
+After `D`, the notice names who has been cut off from each network. Go by that and not by the side
+panel, since a device with no cables left doesn't count as stranded.
 
 | Keys | What they do |
 |-|-|
@@ -49,6 +58,9 @@ NOTES.md has the finer rules.
 
 **Switches that run a tree for each network (PVST+, MSTP) may idle other links** than those shown.
 
+**Only the networks that you've added with `n` are reported,** whatever the ports allow. A cut or a
+removal that hurts only some other network looks harmless, and no plan covers that network.
+
 A device uses one cable at a time, on its lowest working port, since a drawing can't tell a standby
 cable from a second one in use. So a gateway with a cable for each network serves only the first, and
 the others show as stranded. Draw it as one device for each cable, such as gw-10 and gw-20, and make
@@ -68,6 +80,9 @@ for site.json. Esc leaves with nothing changed.
 
 **A plan changes only the drawing.** Take its list to the real switches yourself.
 
+**A plan takes any cut that you've left in as real,** and its page doesn't list the cuts. They're saved
+with the diagram, so press `X` to mend those that were only trials before you plan.
+
 A plan only adds networks, and only on cables between two switches that aren't cut or locked. It serves
 devices, and not switches for their own sake. If a switch needs a network itself, as for its
 management, draw it with a device on it.
@@ -80,14 +95,14 @@ A plan adds nothing to a locked cable, and uses it only for the networks that bo
 For any other it blocks the way, so a device may stay stranded or at risk, and the plan says so. The
 page and its file end with all the locked cables.
 
-A plan also leaves out a spare way that would strand a switch. That happens if the switch has no port
-for the network yet, and a lock keeps the network from it today.
+A plan never strands a switch to protect a device, so it leaves out a spare way that would. That happens
+if the switch has no port for the network yet, and a lock keeps the network from it today.
 
 Older files open with nothing locked. Once one is saved, versions from before locks refuse it.
 
 ## What's proved
 These hold for every diagram. They're about the answers that the program works out. Putting those on
-the screen or in a file is only tested, and nothing proves that it never crashes or how long it takes.
+the screen or in a file is only tested, and nothing proves that it never crashes or how long a key takes.
 
 **The links**
 - The active links never form a loop, and none of them is cut.
@@ -111,6 +126,8 @@ the screen or in a file is only tested, and nothing proves that it never crashes
 - A cable is "carrying it" just when it's active, allows the network and is within its reach. It
   "would save it" just when it's the backup of some cut. It "would reach more" only if it allows the
   network, and leads from a switch that has it, or from the source, to a node that doesn't.
+- The partial backups are exactly the spares that protect no cable, but over which someone would still
+  have the network after some one cut. Each comes with exactly those whom it would keep.
 
 **A repair plan**
 - It's enough. If opening unlocked cables between switches could give a device the network today, the
@@ -129,9 +146,13 @@ the screen or in a file is only tested, and nothing proves that it never crashes
 
 **What the screen is drawn from**
 - The links, the lit network's results, the stranded when none is lit, and each network's count of
-  stranded are never out of date. They belong to the diagram and the network that are being shown.
+  stranded always belong to the diagram and the network that are drawn with them. That the drawing
+  catches up with each edit is only tested.
 - For any one network, those found to be newly stranded by a cut are exactly the nodes that weren't
   stranded before and now are. That the cut's notice reports them, for every network, is only tested.
+- For any one network, those found to be cut off by a removal are exactly the remaining nodes that it
+  reached before and doesn't now. That they're matched with the right nodes from before, and that the
+  notice reports them for every network, is only tested.
 - Each `X`, `▲`, `+` and `?` is given a cell of its own on its cable. One is left out only if all of
   those cells have another.
 
@@ -157,10 +178,11 @@ the screen or in a file is only tested, and nothing proves that it never crashes
   that's shown.
 - That `L` acts on the selected cable, that a lock is shown and saved and lasts through the cable's
   form, and that the drawing, the side panel and the diagram's export look the same with locks.
-- The cables' routes, reading a port's list of networks, the forms, and undo.
+- The cables' routes, reading and writing a port's list of networks, the forms, and undo.
+- That a field marks the text that it hides, and takes keys as the library's own input does.
 - That your work is saved, or that you're told where it went. This is simulated with a failing disk,
   a power cut afterward, panics in the interface, three copies saving at once, and another program
-  replacing or removing the file.
+  replacing or removing the file. A script stops the built program in each kind of long wait.
 
 ## Checked as it runs
 A file is checked as it's opened, and one that's damaged is refused and left alone. Each plan checks
@@ -168,10 +190,15 @@ that the switches that it changes have a way from the source today, unless a loc
 expected always to hold, but isn't proved. If it didn't, you'd get an error and no plan.
 
 ## Speed
-With 450 nodes, the slowest edits take about 0.2 s, and with 3,300 about a second. A script tests a
-full sheet of 10,000. The findings and the export cover every network, so they take longer: about 2 s
-for 200 switches and 200 networks, and 10 s for 300 of each.
+With 450 nodes, the slowest edits take about 0.2 s, with 3,300 about a second, and on a full sheet of
+10,000 about 2 s. Long or doubled cables can make that four times as long. The findings and the export
+cover every network, so they take longer: about 2 s for a ring of 200 switches with 200 networks, and
+8 s for 300 of each.
 
 A repair plan for 60 closets of 24 devices opens in well under a second, and a script holds that to
-2 s. On a full sheet it takes about 2 s, or 8 s if all 400 switches are in one ring. For 200 switches
-and 200 networks it takes 2 to 7 s.
+2 s. On a full sheet it takes about a second, or 8 s if all 400 switches are in one ring. For a ring of
+200 switches with 200 networks it takes 2 to 8 s.
+
+It hardly matters how the networks are numbered. If each port of that ring lists 10, 20, … 2000, the
+findings, the export and a plan each take about 2 s, and a plan that changes all 400 ports takes 8 s.
+A script holds such lists to three times what a range takes.

@@ -125,3 +125,7 @@ These go on from the four above. None breaks a rule in NOTES.md, but each could 
    sample, with the cursor on wards, that removed wards and its four cables, and saved the file. `u` brings
    it back, but the notice goes at the next key, and undo ends with the program. I made that delay by
    hand, and 0.02 s did no harm.
+
+## Since those reviews
+Bugs 1 to 3 are fixed. Question 2 led to the notice after a removal, and question 5 to partial backups.
+The owner settled the rest as built, and README.md warns of 3 and 6.
