@@ -102,7 +102,7 @@ Older files open with nothing locked. Once one is saved, versions from before lo
 
 ## What's proved
 These hold for every diagram. They're about the answers that the program works out. Putting those on
-the screen or in a file is only tested, and nothing proves that it never crashes or how long a key takes.
+the screen or in a file is only tested, and nothing proves that it never crashes or how long it takes.
 
 **The links**
 - The active links never form a loop, and none of them is cut.
