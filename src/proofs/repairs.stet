@@ -96,18 +96,21 @@ pub proof fn is_no_more(
       }
   }
 
-  prove repair.is_true_reason(diagram, cable, repair.reasons[cable])
+  // The list may have the repair with its reasons in another order. This keeps the search short.
+  listed = repairs.first_where(each => each == repair) else return
+  prove listed.reasons.has(cable) and listed.reasons[cable] == repair.reasons[cable]
+  prove listed.is_true_reason(diagram, cable, listed.reasons[cable])
 
-  match repair.reasons[cable] {
-    :today(device) => meets_need(diagram, repairs, repaired, repair, none, today, device, cable)
+  match listed.reasons[cable] {
+    :today(device) => meets_need(diagram, repairs, repaired, listed, none, today, device, cable)
     :after_cut(device, cut) => {
-      gets_what_is_provided(diagram, repairs, repaired, repair, none, today, device)
-      meets_need(diagram, repairs, repaired, repair, cut, next, device, cable)
+      gets_what_is_provided(diagram, repairs, repaired, listed, none, today, device)
+      meets_need(diagram, repairs, repaired, listed, cut, next, device, cable)
     }
     :stranded(switch) => {
-      prove repair.changes(diagram, switch)
-      provides_for_changed_switch(diagram, repair, today, switch, cable)
-      meets_need(diagram, repairs, repaired, repair, none, today, switch, cable)
+      prove listed.changes(diagram, switch)
+      provides_for_changed_switch(diagram, listed, today, switch, cable)
+      meets_need(diagram, repairs, repaired, listed, none, today, switch, cable)
     }
   }
 }
