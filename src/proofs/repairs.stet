@@ -108,7 +108,6 @@ pub proof fn is_no_more(
       meets_need(diagram, repairs, repaired, listed, cut, next, device, cable)
     }
     :stranded(switch) => {
-      prove listed.changes(diagram, switch)
       provides_for_changed_switch(diagram, listed, today, switch, cable)
       meets_need(diagram, repairs, repaired, listed, none, today, switch, cable)
     }

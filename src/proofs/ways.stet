@@ -177,7 +177,6 @@ pub proof fn only_cable_has_no_spare(diagram: Diagram, cut: Size, device: Size, 
 
   // That's the tree without the device, which has only links that were active before.
   prove rest.fits(diagram, cut)
-  prove rest.is_settled(diagram, cut)
 }
 
 proof fn only_switches_branch(diagram: Diagram, failed: Size?, tree: Tree, node: Int, branch: Int) {
