@@ -80,11 +80,15 @@ fn State.autosave(edit self, path: Path) {
   if not @is_saved() and ui.every("save", save_interval) { @save_or_warn(path) }
 }
 
-// Does long work on another thread, and goes on saving meanwhile. Returns none if a signal comes
-// or the terminal is closed, so that the program can leave as it always does.
+// A signal cancels the task. A terminal that's closed doesn't always send one.
+fn is_stopping() -> Bool { tasks.is_canceled() or not Terminal.is_terminal(:output) }
+
+// Does long work on another thread, and goes on saving meanwhile. Once the program is stopping, it
+// returns none, so that the program can leave as it always does.
 fn State.wait_for<R: Copy + Owned>(edit self, path: Path, work: pure fn() -> R) -> R? {
+  if is_stopping() { return none }
   (_, outcome) = tasks.race(
-    () => while tasks.sleep(save_interval) is :woke and Terminal.is_terminal(:output) {
+    () => while tasks.sleep(save_interval) is :woke and not is_stopping() {
       if not @is_saved() { as_cleanup(() => @save_or_warn(path)) }
     },
     () => cores.compute(work),

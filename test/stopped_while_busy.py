@@ -110,11 +110,11 @@ site.save(networks)
 with Program(gets_hangup=False) as program:
     theirs = change_from_outside()
     program.press(b"\tL", b"Not saved")
-    program.press(b"f")
+    program.press(b"1\t" + b"L" * 101 + b"f")
     time.sleep(1)
     os.close(program.keyboard)
     program.process.wait(timeout=10)
-    expect_rescue(program, theirs, [0])
+    expect_rescue(program, theirs, [0, 2999])
 
 # Saving goes on during a wait, so even a kill would find the work in the file. If the file is then
 # changed, the work is rescued.
