@@ -2,7 +2,12 @@
 import extra/term_ui as ui
 import ./app { App }
 import ./diagram { Diagram }
+import ./samples { triangle }
 import ./view
+
+pub const back_tab = "\x1b[Z"
+pub const escape = "\x1b"
+pub const clear = "\x15"
 
 pub data Desk { app: App, session: ui.Session }
 
@@ -19,4 +24,29 @@ pub fn Desk.press(edit self, keys: Str) -> ignorable Text {
   })
 
   frame.text()
+}
+
+pub fn screen_after(keys: Str) -> Text {
+  var desk = Desk.new(triangle())
+  desk.press(keys)
+}
+
+// Opens a diagram on a screen that has room for every finding, with one of its cables selected.
+pub fn desk_at_cable(diagram: Diagram, cable: Size) -> Desk {
+  var desk = Desk.new(diagram, (120, 80))
+  (desk.app.cursor, desk.app.cable) = (diagram.nodes[diagram.cables[cable].a.node].spot, cable)
+  desk
+}
+
+pub fn desk_with_switches(one: Str, other: Str) -> Desk {
+  var desk = Desk.new(Diagram.new())
+  desk.press("s{one}\rls{other}\r")
+  desk
+}
+
+// Returns both ends of a cable, and its speed.
+pub fn Desk.cable(self, at: Size) -> Text {
+  cable = @app.diagram().cables[at]
+  [cable.a, cable.b].map(end => "{end.number} [{end.allows}] {end.label}").join("/")
+    + " {cable.speed.label}"
 }

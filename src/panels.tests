@@ -4,6 +4,7 @@ import ./app { Notice }
 import ./desk { Desk }
 import ./diagram { Diagram, Network }
 import ./file_format
+import ./model
 import ./report
 import ./samples {
   add_device, add_network, add_switch, closets, generated, index_of, join, name_list, ports_of,
@@ -137,6 +138,49 @@ test "in a smaller window, the list of networks gives way to the counts" {
   expect panel_rows(desk.press("2")) == ["Networks (2) …", "2 20", ""] + counts
   desk.session.resize((80, 10))
   expect panel_rows(desk.press("")) == counts
+}
+
+// Returns the lines of the side panel that come before the legend, with single spaces.
+fn side_panel_text(screen: Str) -> Text {
+  rows = screen.lines()[1..50].map(line => line.cut_last_text("│").1 else "")
+  rows.flat_map(row => row.words().list()).join(" ")
+}
+
+test "the side panel counts and lists what the model finds" (seed: u32) {
+  diagram = each(generated(seed))
+  lit = Int(seed) % (diagram.networks.size + 1)
+  found = if lit == 0 {
+    model.unlit_survey(diagram)
+  } else {
+    model.lit_survey(diagram, diagram.networks[lit - 1])
+  }
+
+  var expected: List<Text> = ["Networks"]
+  for at, network in diagram.networks {
+    count = positions(model.stranded_nodes(diagram, network)).size
+    expected.push("{at + 1} {network.id}")
+    if count > 0 { expected.push("{count} !") }
+  }
+
+  stranded = positions(found.stranded)
+  expected.push(
+    if stranded.is_empty() {
+      "Nobody is stranded."
+    } else {
+      "Stranded ({stranded.size}) {name_list(diagram, stranded)}"
+    }
+  )
+
+  for (title, cables) in [
+    ("Unprotected", found.risks.map(trial => trial.cable)),
+    ("Would save it", positions(found.statuses.map(status => status is :backup))),
+  ] {
+    if lit > 0 { expected.push("{title} ({cables.size})") }
+    for cable in cables { expected.push(ports_of(diagram, cable)) }
+  }
+
+  var desk = Desk.new(diagram, (120, 80))
+  expect side_panel_text(desk.press("{lit}")) == expected.join(" ")
 }
 
 // What the panel has to say of one list. The counts of risks are read from the findings.
