@@ -50,3 +50,6 @@ pub fn Desk.cable(self, at: Size) -> Text {
   [cable.a, cable.b].map(end => "{end.number} [{end.allows}] {end.label}").join("/")
     + " {cable.speed.label}"
 }
+
+// Puts the rows on one line, so that it doesn't matter where they wrap.
+pub fn single_spaced(screen: Str) -> Text { screen.words().list().join(" ") }

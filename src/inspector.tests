@@ -1,5 +1,5 @@
 // What the rows under the drawing say about the node or the cable that's selected.
-import ./desk { Desk, back_tab, desk_at_cable, screen_after }
+import ./desk { Desk, back_tab, desk_at_cable, screen_after, single_spaced }
 import ./diagram { Diagram, Network, Node }
 import ./model
 import ./samples {
@@ -44,7 +44,7 @@ test "a spare that would reach more can be a partial backup too" {
   for spare in [3, 4] { diagram.set_cut(spare, true) }
 
   var desk = Desk.new(diagram)
-  screen = desk.press("1" + back_tab).words().list().join(" ")
+  screen = single_spaced(desk.press("1" + back_tab))
   expect screen.contains("core:4 ↔ d:3 1G idle, would reach more")
   expect screen.contains("It's a partial backup, and would keep b, c, scanner.")
   expect screen.contains("A priority or a speed could change that.")
@@ -86,7 +86,7 @@ test "a selected cable says whom its cut would strand" (seed: u32, pick: Size) {
   cable = active[pick % active.size]
 
   var desk = desk_at_cable(diagram, cable)
-  screen = desk.press("1").words().list().join(" ")
+  screen = single_spaced(desk.press("1"))
   real = model.after_cutting(diagram, diagram.networks[0], cable)
   expect screen.contains("If cut, strands {name_list(diagram, real.lost)}.")
     == not real.lost.is_empty()

@@ -2,7 +2,9 @@
 import ./desk { Desk, clear, desk_at_cable, desk_with_switches, escape }
 import ./diagram { Cable }
 import ./report
-import ./samples { closets, generated, hospital, lock, relabel, triangle, with_some_locks }
+import ./samples {
+  closets, generated, hospital, lock, relabel, repaired_hospital, triangle, with_some_locks,
+}
 
 test "L locks or unlocks any cable, as one edit, and says which" {
   var drawn = triangle()
@@ -81,12 +83,9 @@ test "undoing a lock gives the plan its ports back" {
 }
 
 test "cables are still locked after a plan is applied" {
-  var desk = Desk.new(hospital()), repaired = hospital()
+  var desk = Desk.new(hospital()), repaired = repaired_hospital()
   lock(edit repaired, "core-a", 1)
   lock(edit repaired, "radiology", 4)
-  relabel(edit repaired, "core-a", 3, "10,20,30")
-  relabel(edit repaired, "wards", 1, "10,20,30")
-  relabel(edit repaired, "wards", 3, "20,30")
 
   desk.lock("core-a", 1)
   desk.lock("radiology", 4)

@@ -9,7 +9,7 @@ import ./plan { Plan }
 import ./plan_text
 import ./report
 import ./scene
-import ./samples { cable_in, closets, hospital, relabel, triangle }
+import ./samples { cable_in, closets, hospital, relabel, repaired_hospital, triangle }
 
 with Env = FakeEnv { vars: Map(), arguments: ["site.json"] },
   Fs, Disk, FileInfo, FileControl = FakeDisk.new(),
@@ -60,20 +60,25 @@ fn triangle_with_cut(cable: Size) -> diagram.Diagram {
   cut
 }
 
+// Runs the program, and looks at the disk or changes it after `delay`. Returns its exit code.
+fn run_beside(delay: Duration, action: concurrent fn() fails io.Error | Refusal) -> u8 {
+  codes = tasks.map([true, false], is_main => {
+    if is_main { return main() }
+    _ = tasks.sleep(delay)
+    action()
+    0
+  })
+
+  codes[0]
+}
+
 test "a change is saved while the program runs" {
   run_as_written()
   io.save("site.json", file_format.encode(triangle()))
   Stdin.after(1s, "\tx")
   Stdin.after(3s, "q")
-  _ = tasks.map([true, false], is_main => {
-    if is_main {
-      expect main() == 0
-      return
-    }
-
-    _ = tasks.sleep(2s)
-    expect saved("site.json") == triangle_with_cut(0)
-  })
+  code = run_beside(2s, () => { expect saved("site.json") == triangle_with_cut(0) })
+  expect code == 0
 }
 
 test "a change is saved however soon the program ends" {
@@ -108,33 +113,16 @@ test "a file that another program has changed is kept, and so is this diagram" {
   io.save("unsaved-1.json", "an earlier rescue")
   Stdin.after(2s, "\tx")
   Stdin.after(3s, "q")
-  _ = tasks.map([true, false], is_main => {
-    if is_main {
-      expect main() == 1
-      return
-    }
-
-    _ = tasks.sleep(1s)
+  code = run_beside(1s, () => {
     var (_, other) = storage.load("site.json")
     other.save("site.json", triangle_with_cut(1))
   })
 
+  expect code == 1
   expect Stdout.out.contains("Not saved") and Log.lines.any(line => line.contains("unsaved-2.json"))
   expect saved("site.json") == triangle_with_cut(1)
     and saved("unsaved-2.json") == triangle_with_cut(0)
   expect Fs.files["unsaved-1.json"] == "an earlier rescue"
-}
-
-// Runs the program, while something else happens to the disk after `delay`. Returns its exit code.
-fn run_beside(delay: Duration, meddle: concurrent fn() fails io.Error | Refusal) -> u8 {
-  codes = tasks.map([true, false], is_main => {
-    if is_main { return main() }
-    _ = tasks.sleep(delay)
-    meddle()
-    0
-  })
-
-  codes[0]
 }
 
 test "work that another program overwrites after its last save is rescued" {
@@ -323,12 +311,7 @@ test "nor the name that a link to that diagram leads to" {
 test "a plan that's applied is saved, and so is its undo" {
   is_undone = each(false, true)
   run_with_keys(["2fy", if is_undone { "u" } else { "j" }, "q"], hospital())
-
-  var repaired = hospital()
-  relabel(edit repaired, "core-a", 3, "10,20,30")
-  relabel(edit repaired, "wards", 1, "10,20,30")
-  relabel(edit repaired, "wards", 3, "20,30")
-  expect saved("site.json") == if is_undone { hospital() } else { repaired }
+  expect saved("site.json") == if is_undone { hospital() } else { repaired_hospital() }
 }
 
 fn whole_plan(drawn: diagram.Diagram) -> Text {

@@ -3,7 +3,7 @@ import ./app { Notice }
 import ./desk { Desk, desk_at_cable, screen_after }
 import ./diagram { Diagram, Network }
 import ./model
-import ./samples { generated, hospital, name_list, positions }
+import ./samples { generated, hospital, positions }
 
 test "a cut says who is stranded, even from a network that isn't lit" {
   expect screen_after("1\tx").contains("Cut. Stranded from 20: east, pump.")
@@ -12,6 +12,12 @@ test "a cut says who is stranded, even from a network that isn't lit" {
   expect screen_after("\tx2").contains("Stranded (2)")
   expect screen_after("\t\tx").contains("Cut. It strands nobody.")
   expect screen_after("x").contains("Choose a cable with Tab first.")
+}
+
+// Returns what a notice says of one network. More than four names become three and a count.
+fn loss_text(network: Network, names: [Text]) -> Text {
+  if names.size <= 4 { return "{network.id}: {names.join(", ")}." }
+  "{network.id}: {names[..3].join(", ")} and {names.size - 3} more."
 }
 
 test "the notice after any cut names those who lost each network" (seed: u32, pick: Size) {
@@ -23,11 +29,8 @@ test "the notice after any cut names those who lost each network" (seed: u32, pi
   var losses = List<Text>()
   for network in diagram.networks {
     lost = model.after_cutting(diagram, network, cable).lost
-    if lost.size > 4 {
-      losses.push("{network.id}: {name_list(diagram, lost[..3])} and {lost.size - 3} more.")
-    } else if lost.size > 0 {
-      losses.push("{network.id}: {name_list(diagram, lost)}.")
-    }
+    names = lost.map(node => Text(diagram.nodes[node].name))
+    if not names.is_empty() { losses.push(loss_text(network, names)) }
   }
 
   var desk = desk_at_cable(diagram, cable)
@@ -94,11 +97,7 @@ test "the notice after any removal names all who remain and lost a network" (
     kept = members(after, after.networks[at])
     lost = members(before, network)
       .filter(name => after.node_named(name) is not none and not kept.has(name))
-    if lost.size > 4 {
-      losses.push("{network.id}: {lost[..3].join(", ")} and {lost.size - 3} more.")
-    } else if lost.size > 0 {
-      losses.push("{network.id}: {lost.join(", ")}.")
-    }
+    if not lost.is_empty() { losses.push(loss_text(network, lost)) }
   }
 
   removed = "Removed. Press u to undo."

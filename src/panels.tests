@@ -1,17 +1,14 @@
 import random
 import ./allowed { NetworkId }
 import ./app { Notice }
-import ./desk { Desk }
+import ./desk { Desk, single_spaced }
 import ./diagram { Diagram, Network }
-import ./file_format
 import ./model
 import ./report
 import ./samples {
-  add_device, add_network, add_switch, closets, generated, index_of, join, name_list, ports_of,
-  positions,
+  add_device, add_network, add_switch, closets, generated, hospital, index_of, join, name_list,
+  ports_of, positions,
 }
-
-const hospital: [u8] = embed "../examples/hospital.json"
 
 // Returns the rows of the side panel.
 fn panel_rows(screen: Str) -> List<Text> {
@@ -80,7 +77,7 @@ test "a large window has every list whole, and then the legend" {
 }
 
 test "the sample's risks come before its spares" {
-  var desk = Desk.new(file_format.decode(hospital))
+  var desk = Desk.new(hospital())
   expect below_networks(desk.press("1")).starts_with("""
     Nobody is stranded.
     Unprotected (2)
@@ -92,7 +89,7 @@ test "the sample's risks come before its spares" {
 }
 
 test "a count of 0 shows, but only with a network lit" {
-  var desk = Desk.new(file_format.decode(hospital))
+  var desk = Desk.new(hospital())
   expect below_networks(desk.press("3")).contains("Unprotected (0)\nWould save it (2)\n")
   expect desk.press("2").contains("Unprotected (3)")
     and desk.press("").contains("Would save it (0)")
@@ -140,12 +137,6 @@ test "in a smaller window, the list of networks gives way to the counts" {
   expect panel_rows(desk.press("")) == counts
 }
 
-// Returns the lines of the side panel that come before the legend, with single spaces.
-fn side_panel_text(screen: Str) -> Text {
-  rows = screen.lines()[1..50].map(line => line.cut_last_text("│").1 else "")
-  rows.flat_map(row => row.words().list()).join(" ")
-}
-
 test "the side panel counts and lists what the model finds" (seed: u32) {
   diagram = each(generated(seed))
   lit = Int(seed) % (diagram.networks.size + 1)
@@ -180,7 +171,8 @@ test "the side panel counts and lists what the model finds" (seed: u32) {
   }
 
   var desk = Desk.new(diagram, (120, 80))
-  expect side_panel_text(desk.press("{lit}")) == expected.join(" ")
+  above_legend = panel_rows(desk.press("{lit}"))[..49].join(" ")
+  expect single_spaced(above_legend) == expected.join(" ")
 }
 
 // What the panel has to say of one list. The counts of risks are read from the findings.
@@ -328,13 +320,9 @@ fn with_gateways(first: Str, second: Str) -> Diagram {
 test "a gateway with a cable for each network is told to be drawn as a device for each" {
   var desk = Desk.new(with_gateways("gw", "gw"))
   expect below_networks(desk.press("1")).starts_with("Stranded (2)\ncore, scanner\n")
-  expect desk.press("\t\t")
-    .words()
-    .list()
-    .join(" ")
-    .contains(
-      "gw uses its lowest working port. If it uses several at once, draw a device for each cable."
-    )
+  expect single_spaced(desk.press("\t\t")).contains(
+    "gw uses its lowest working port. If it uses several at once, draw a device for each cable."
+  )
 
   desk = Desk.new(with_gateways("gw-10", "gw-20"))
   expect desk.press("1").contains("Nobody is stranded.")

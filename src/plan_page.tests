@@ -1,7 +1,7 @@
 // Opening a repair plan, reading it, and applying or leaving it.
 import ./app { Notice }
 import ./desk { Desk, desk_at_cable, escape, screen_after }
-import ./samples { cable_in, closets, hospital, relabel }
+import ./samples { cable_in, closets, hospital, relabel, repaired_hospital }
 
 test "f plans for the lit network, or for all of them" {
   var desk = Desk.new(hospital())
@@ -18,11 +18,8 @@ test "f says so if there are no networks" {
 }
 
 test "y applies a plan as one edit" {
-  var desk = Desk.new(hospital()), repaired = hospital()
-  relabel(edit repaired, "core-a", 3, "10,20,30")
-  relabel(edit repaired, "wards", 1, "10,20,30")
-  relabel(edit repaired, "wards", 3, "20,30")
-
+  var desk = Desk.new(hospital())
+  repaired = repaired_hospital()
   screen = desk.press("2fy")
   expect screen.contains("3 ports changed.") and desk.app.diagram() == repaired
   expect screen.contains("Nobody is stranded.") and screen.contains("Unprotected (2)")

@@ -65,6 +65,15 @@ const hospital_file: [u8] = embed "../examples/hospital.json"
 
 pub fn hospital() -> Diagram { file_format.decode(hospital_file) }
 
+// The sample, with the three ports that its plan changes.
+pub fn repaired_hospital() -> Diagram {
+  var diagram = hospital()
+  relabel(edit diagram, "core-a", 3, "10,20,30")
+  relabel(edit diagram, "wards", 1, "10,20,30")
+  relabel(edit diagram, "wards", 3, "20,30")
+  diagram
+}
+
 // Returns the cable that's in a node's port.
 pub fn cable_in(diagram: Diagram, name: Str, number: PortNumber) -> Size {
   node = index_of(diagram, name)
