@@ -3,7 +3,8 @@ import ./allowed { Allowed }
 import ./diagram { Cable, End }
 import ./model
 import ./samples {
-  add_switch, join, laboratory, lock, ports_of, positions, relabel, to_repair, triangle,
+  add_switch, join, laboratory, lock, locked_to_repair, ports_of, positions, relabel, to_repair,
+  triangle,
 }
 
 fn with_trunks_open(diagram: Diagram, is_spared: fn(Cable) -> Bool) -> Diagram {
@@ -202,7 +203,7 @@ test "a device that a lock blocks today gets no ports for its way after a cut" {
 
 test "the generated sites have switches behind locks that are spared, and others that are changed" {
   var spared = 0, changed = 0
-  for diagram in List.filled_by(200, seed => u32(seed)).flat_map(seed => to_repair(seed)[4..]) {
+  for diagram in List.filled_by(200, seed => u32(seed)).flat_map(seed => locked_to_repair(seed)) {
     opened = with_trunks_open(diagram, cable => cable.is_locked)
     for repair in of_networks(diagram, diagram.networks) {
       (network, repaired) = (repair.network, applied(diagram, [copy repair]))

@@ -152,6 +152,9 @@ pub fn busy_sketch(seed: u32) -> Sketch {
 const site_names = ["a", "B", "aa", "a b", "é", "z", "sw-10", "sw-9", "Z", "b", "0", "ab"]
 const site_priorities: [Priority; 5] = [32_768, 4096, 65_535, 0, 32_767]
 const site_lists = ["all", "all", "10", "5-20", "10,4094", "20,4094", "none"]
+const narrow_lists = site_lists.filter(list => list != "all")
+
+fn any_list(edit rng: random.Rng) -> Text { site_lists[rng.below(site_lists.size)] }
 
 // A generated diagram with all that a sketch lacks. It has up to 12 switches, in long chains or in
 // several parts, and every speed. Its devices are drawn among its switches, and its ports aren't
@@ -206,13 +209,13 @@ pub fn neglected_site(seed: u32) -> Diagram {
   var rng = random.new(seed), diagram = Diagram.new()
   switches = site_names[..5 + rng.below(5)]
   for name in switches {
-    add_switch(edit diagram, name, site_priorities[rng.below(5)])
+    add_switch(edit diagram, name, site_priorities[rng.below(site_priorities.size)])
   }
 
   for _ in 0..switches.size * 2 {
     (a, b) = (switches[rng.below(switches.size)], switches[rng.below(switches.size)])
     if a == b { continue }
-    (a_allows, b_allows) = (site_lists[rng.below(7)], site_lists[2 + rng.below(5)])
+    (a_allows, b_allows) = (any_list(edit rng), narrow_lists[rng.below(narrow_lists.size)])
     join(edit diagram, a, b, a_allows, b_allows, Speed.all[rng.below(Speed.all.size)])
     diagram.set_cut(diagram.cables.size - 1, rng.below(15) == 0)
   }
@@ -254,7 +257,7 @@ pub fn grown_laboratory(seed: u32) -> Diagram {
   var switches: List<Text> = ["core", "hub", "lab", "annex"]
   for name in site_names[..rng.below(3)] {
     add_switch(edit diagram, name)
-    join(edit diagram, switches[rng.below(switches.size)], name, site_lists[rng.below(7)])
+    join(edit diagram, switches[rng.below(switches.size)], name, any_list(edit rng))
     switches.push(name)
   }
 
@@ -262,7 +265,7 @@ pub fn grown_laboratory(seed: u32) -> Diagram {
     a = switches[rng.below(switches.size)]
     b = copy diagram.nodes[rng.below(diagram.nodes.size)].name
     if a == b { continue }
-    (a_allows, b_allows) = (site_lists[rng.below(7)], site_lists[rng.below(7)])
+    (a_allows, b_allows) = (any_list(edit rng), any_list(edit rng))
     join(edit diagram, a, b, a_allows, b_allows, sketch_speeds[rng.below(4)])
   }
 
@@ -302,7 +305,7 @@ pub fn patched_site(seed: u32) -> Diagram {
 
   for _ in 0..2 + rng.below(4) {
     (a, b) = (switches[rng.below(2)], switches[2 + rng.below(switches.size - 2)])
-    join(edit diagram, a, b, site_lists[rng.below(4)], site_lists[rng.below(7)])
+    join(edit diagram, a, b, site_lists[rng.below(4)], any_list(edit rng))
   }
 
   for name in ["scanner", "Bed"] {
@@ -322,16 +325,21 @@ pub fn with_some_locks(diagram: Diagram, seed: u32) -> Diagram {
   locked
 }
 
-// Returns one generated diagram of each kind.
+// Returns a busy sketch, a site and a patched site. These three suit a test of any result.
 pub fn generated(seed: u32) -> List<Diagram> {
   [busy_sketch(seed).diagram(), site(seed), patched_site(seed)]
 }
 
-// Returns those, and the two kinds that are made for repair plans, each without locks and with.
-pub fn to_repair(seed: u32) -> List<Diagram> {
-  unlocked = generated(seed) + [neglected_site(seed), grown_laboratory(seed)]
-  unlocked + unlocked.map(diagram => with_some_locks(diagram, seed))
+// Returns those three, and the two kinds that are made for repair plans.
+fn unlocked_to_repair(seed: u32) -> List<Diagram> {
+  generated(seed) + [neglected_site(seed), grown_laboratory(seed)]
 }
+
+pub fn locked_to_repair(seed: u32) -> List<Diagram> {
+  unlocked_to_repair(seed).map(diagram => with_some_locks(diagram, seed))
+}
+
+pub fn to_repair(seed: u32) -> List<Diagram> { unlocked_to_repair(seed) + locked_to_repair(seed) }
 
 // Returns the names of the nodes that are marked.
 pub fn names(diagram: Diagram, is_marked: [Bool]) -> Text {
