@@ -6,25 +6,15 @@ import signal
 import sys
 
 sys.dont_write_bytecode = True
-from workbench import Site, run
+from workbench import closets, run
 
 signal.alarm(300)
 
 
-def closets(count):
-    """Two cores, and closets of 24 devices. The spares of the first ten lack networks 20 and 30."""
-    site = Site()
-    core_a = site.place("core-a", {"switch": 4096}, 0, 99)
-    core_b = site.place("core-b", {"switch": 8192}, 1, 99)
-    site.join(core_a, core_b, "all")
-    for i in range(count):
-        column, row = i % 100, i // 100 * 25
-        closet = site.place(f"idf-{i + 1}", {"switch": 32768}, column, row)
-        site.join(core_a, closet, "all")
-        site.join(core_b, closet, "10" if i < 10 else "all")
-        for k in range(24 if row < 75 else 23):
-            site.join(closet, site.place(f"dev-{i + 1}-{k}", "device", column, row + 1 + k), "20")
-    return site
+def neglected_closets(count):
+    """Closets that are full of devices on network 20. The spares of the first ten lack 20 and 30."""
+    return closets(count, devices=lambda i: ["20"] * (24 if i < 300 else 23),
+                   spares=lambda i: "10" if i < 10 else "all", cores_below=True)
 
 
 def with_locks(site, first_unlocked):
@@ -36,11 +26,9 @@ def with_locks(site, first_unlocked):
 
 
 def check_plan(site, repaired=range(1, 11)):
-    """Returns the processor's time for the whole run, so that a busy machine doesn't matter."""
+    """Returns how many seconds the whole run took."""
     site.save([10, 20, 30])
-    before = os.times().children_user
-    run(b"fw\ry", b"changed.")
-    seconds = os.times().children_user - before
+    seconds = run(b"fw\ry", b"changed.")
 
     with open("site-repairs.txt", encoding="utf-8") as file:
         lines = file.read().splitlines()
@@ -64,7 +52,7 @@ def check_plan(site, repaired=range(1, 11)):
     return seconds
 
 
-seconds = check_plan(closets(60))
+seconds = check_plan(neglected_closets(60))
 assert seconds < 2, f"{seconds:.1f} s for 60 closets"
-check_plan(closets(400))
-check_plan(with_locks(closets(400), first_unlocked=4), repaired=range(4, 11))
+check_plan(neglected_closets(400))
+check_plan(with_locks(neglected_closets(400), first_unlocked=4), repaired=range(4, 11))

@@ -1,4 +1,4 @@
-"""What the scripts share: a way to write a large diagram, and to type into the built program."""
+"""What the scripts share: large diagrams, and a way to type into the built program and time it."""
 import fcntl
 import json
 import os
@@ -37,6 +37,28 @@ def ring(count, allows):
     for i in range(count):
         site.join(i, (i + 1) % count, allows)
         site.cables[i]["a"]["number"], site.cables[i]["b"]["number"] = 1, 2
+    return site
+
+
+def closets(count, devices, trunks="all", spares=None, cores_below=False):
+    """Two cores, and closets from idf-1 up, which each have a cable to both.
+
+    Each closet stands in a column with its devices, of which there's room for 24, or 23 after the
+    300th closet. `devices` takes a closet's position, and lists what each device's cable allows.
+    `spares` takes the same, and says what its cable to core-b allows, if that isn't `trunks`.
+    """
+    site = Site()
+    core_row, first_row = (99, 0) if cores_below else (0, 1)
+    core_a = site.place("core-a", {"switch": 4096}, 0, core_row)
+    core_b = site.place("core-b", {"switch": 8192}, 1, core_row)
+    site.join(core_a, core_b, trunks)
+    for i in range(count):
+        column, row = i % 100, first_row + i // 100 * 25
+        closet = site.place(f"idf-{i + 1}", {"switch": 32768}, column, row)
+        site.join(core_a, closet, trunks)
+        site.join(core_b, closet, spares(i) if spares else trunks)
+        for k, allows in enumerate(devices(i)):
+            site.join(closet, site.place(f"dev-{i + 1}-{k}", "device", column, row + 1 + k), allows)
     return site
 
 
@@ -79,9 +101,14 @@ class Program:
         return self.close_terminal()
 
 
-def run(keys, shown):
-    """Opens site.json in $PROGRAM, types `keys`, and quits once the screen has `shown`."""
+def run(keys, shown, quit_keys=b"q"):
+    """Opens site.json in $PROGRAM, types `keys`, and quits once the screen has `shown`.
+
+    Returns how many seconds of the processor's time that took, so that a busy machine doesn't matter.
+    """
+    before = os.times().children_user
     with Program() as program:
         program.press(keys, shown)
-        program.press(b"q")
+        program.press(quit_keys)
         assert program.wait_for_end() == 0, program.process.stderr.read()
+    return os.times().children_user - before
