@@ -1,8 +1,8 @@
 // Edits that need no form, and undoing any edit.
 import random
-import ./desk { Desk, escape, screen_after }
+import ./desk { Desk, escape, screen_after, single_spaced }
 import ./file_format
-import ./samples { triangle }
+import ./samples { hospital, triangle }
 
 test "a cut can be mended, alone or with the rest" {
   var desk = Desk.new(triangle())
@@ -26,6 +26,15 @@ test "undo goes back to where the change was, and a new change ends redo" {
   expect desk.press("u").contains("There's nothing to undo.")
   expect desk.press("llU") == removed
   expect desk.press("u\txU").contains("There's nothing to redo.")
+}
+
+test "undoing a new network puts out its light, and a redo doesn't light it again" {
+  var desk = Desk.new(hospital())
+  expect desk.press("n40\r").contains("Network 40, from nurse-desk")
+  undone = desk.press("u")
+  expect undone.contains("All links") and not undone.contains("40")
+  redone = single_spaced(desk.press("U"))
+  expect redone.contains("All links") and redone.contains("4 40 2 !")
 }
 
 // Runs of keys that often do something, in any mode.

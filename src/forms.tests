@@ -1,6 +1,6 @@
 import ./desk { Desk, clear, desk_with_switches, escape, screen_after }
 import ./routes
-import ./samples { triangle }
+import ./samples { hospital, triangle }
 
 test "switches and devices are placed at the cursor, with names of their own" {
   var desk = Desk.new(Diagram.new())
@@ -92,6 +92,19 @@ test "editing a cable changes only what's typed" {
   before = copy desk.app.diagram()
   desk.press("e\re{clear}\r")
   expect desk.app.diagram() == before and desk.app.past.size == 1
+}
+
+test "each cleared field of a cable takes its dim text, and the cable stays locked and cut" {
+  var desk = Desk.new(hospital())
+  screen = desk.press("/pacs\r\tLxe" + "{clear}\t".repeat(7) + "\r")
+  expect screen.contains("locked  core-b:4 ↔ pacs:2  1G  cut")
+  expect screen.contains("core-b:4 allows 20.   pacs:2 allows 20.")
+}
+
+test "a switch whose fields are cleared keeps its name, and takes the usual priority" {
+  var desk = Desk.new(hospital())
+  expect desk.press("le{clear}\t{clear}\r").contains("core-a  switch, priority 32768")
+  expect desk.press("l").contains("core-b  root switch")
 }
 
 test "a new network comes from the node at the cursor, and is lit" {

@@ -3,7 +3,8 @@ import ./desk { Desk, back_tab, desk_at_cable, screen_after, single_spaced }
 import ./diagram { Diagram, Network, Node }
 import ./model
 import ./samples {
-  add_switch, generated, index_of, join, name_list, patched_site, positions, scanner_site, triangle,
+  add_device, add_switch, generated, index_of, join, name_list, patched_site, positions,
+  scanner_site, triangle,
 }
 
 test "the inspector describes what's at the cursor" {
@@ -33,6 +34,20 @@ test "a partial backup says so when it's selected, and isn't counted as protecti
   expect screen.contains("core:2 ↔ b:3") and screen.contains("partial backup")
   expect screen.contains("Unprotected (3)") and screen.contains("Would save it (0)")
   expect not desk.press(each("\t", "0")).contains("partial backup")
+}
+
+test "a selected partial backup shortens a long list of names, and the findings have them all" {
+  var diagram = scanner_site()
+  for name in ["pump", "bed"] {
+    add_device(edit diagram, name)
+    join(edit diagram, "b", name, "20", "20")
+  }
+
+  var desk = Desk.new(diagram)
+  screen = desk.press("1\t\t")
+  expect screen.contains("It's a partial backup, and would keep a, b, scanner and 2 more.")
+  findings = desk.press("p")
+  expect findings.contains("Partial backup: core:2 ↔ b:3 would keep a, b, scanner, pump, bed.")
 }
 
 test "a spare that would reach more can be a partial backup too" {

@@ -359,3 +359,20 @@ test "once a plan is left, w exports the diagram again" {
   run_with_keys(["f", "\x1b", "w\r", "q"])
   expect Fs.files["site.txt"] == report.export(scene.Scene.new(triangle(), none))
 }
+
+test "exports are named after a diagram in another folder, and go in the working one" {
+  run_as_written()
+  io.make_folders("plans")
+  io.save("plans/east.json", file_format.encode(hospital()))
+  Env.arguments = ["plans/east.json"]
+
+  // The y applies the plan, which shows that it's still open after the refusal.
+  for at, keys in ["w\r", "fw\r", "w\x15\r", "y", "q"] { Stdin.after(1s * (at + 1), keys) }
+  expect main() == 0 and Fs.files.size == 3
+  expect Fs.files["east.txt"] == report.export(scene.Scene.new(hospital(), none))
+  expect Fs.files["east-repairs.txt"] == whole_plan(hospital())
+  expect Stdout.out.contains(
+    "Not exported: Give just a file's name. It goes in the working folder."
+  )
+  expect saved("plans/east.json") == repaired_hospital()
+}

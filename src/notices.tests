@@ -69,6 +69,24 @@ test "a removal that takes nothing from anyone who remains says no more" {
   expect desk.app.notice == Notice { text: "Removed. Press u to undo." }
 }
 
+test "undoing or redoing a removal gives no notice" {
+  var desk = Desk.new(hospital())
+  screen = desk.press("/icu\rD")
+  expect screen.contains("Removed. Press u to undo. Cut off from 10 Monitors: monitor-1.")
+  desk.press("u")
+  expect desk.app.diagram() == hospital() and desk.app.notice is none
+  desk.press("U")
+  expect desk.app.diagram().node_named("icu") is none and desk.app.notice is none
+}
+
+test "with no networks, a cut asks for one and a removal names nobody" {
+  var desk = Desk.new(hospital())
+  desk.press("1R1R1R\tx")
+  expect desk.app.notice == Notice { text: "Cut. Add a network to see who is stranded." }
+  desk.press("D")
+  expect desk.app.notice == Notice { text: "Removed. Press u to undo." }
+}
+
 // Returns the names of those whom a network reaches. Names last through a removal, unlike
 // positions.
 fn members(diagram: Diagram, network: Network) -> List<Text> {

@@ -1,7 +1,7 @@
 // Getting around: the cursor, the selection, the lit network and the pages.
-import ./desk { Desk, back_tab, escape, screen_after }
+import ./desk { Desk, back_tab, clear, escape, screen_after }
 import ./diagram { Spot }
-import ./samples { triangle }
+import ./samples { hospital, triangle }
 
 test "Tab goes through a node's cables, and back to the node" {
   expect screen_after("\t").contains("core:1 ↔ east:1  1G  active")
@@ -42,6 +42,14 @@ test "a node is found by part of its name" {
   expect screen_after("/ST\r").contains("west  switch")
   expect screen_after("/st\r/st\r") == screen_after("")
   expect screen_after("/icu\r").contains("No name has icu in it.")
+}
+
+test "a whole name always finds its own node, and anything else goes on to the next match" {
+  var desk = Desk.new(hospital())
+  desk.press("e{clear}icu-desk\r")
+  for _ in 0..2 { expect desk.press("/icu\r").contains("icu  switch") }
+  expect desk.press("/ICU\r").contains("icu-desk  device")
+  expect desk.press("/ICU\r").contains("icu  switch")
 }
 
 test "the keys' hints and the help fit in 80 columns" {

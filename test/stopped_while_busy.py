@@ -131,6 +131,17 @@ def saving_goes_on_during_a_wait():
         expect_rescue(program, theirs, [0])
 
 
+def an_interrupted_export_leaves_no_file():
+    ring(400, "all").save(range(2, 402))
+    with Program() as program:
+        program.press(b"\tLw\r")
+        time.sleep(2)
+        program.process.send_signal(signal.SIGINT)
+        assert program.wait_for_end() == -signal.SIGINT
+        expect_saved([0])
+        assert os.listdir() == ["site.json"]
+
+
 STOPS = (hang_up, terminate)
 
 # Each run of keys has a wait of another kind, and is given with the locks and networks that it leaves.
@@ -143,6 +154,7 @@ WAITS = [
     (b"\tLpL", [0], [2]),  # These last keys are meant for a page, and aren't edits.
     (b"\tLfL", [0], [2]),
     (b"\tLw\r", [0], [2]),
+    (b"\tLw\rL", [0], [2]),  # This last key may be meant for the export's question.
 ]
 
 for stop in STOPS:
@@ -156,3 +168,4 @@ for number, wait in enumerate(WAITS):
 
 a_closed_terminal_ends_the_wait_without_a_signal()
 saving_goes_on_during_a_wait()
+an_interrupted_export_leaves_no_file()
