@@ -26,8 +26,6 @@ pub type Mode =
   | reading(Page)
   | naming_export(typed: Editor)
   | confirming_export(name: Text)
-  // Main writes the file as soon as it sees this, and then moves on to another mode.
-  | exporting(name: Text, may_replace: Bool)
 
 // Text that takes the whole screen. It scrolls sideways, for a wide table.
 pub data Page { title: Text, lines: Frozen<List<Text>>, first_column: Size = 0 }
@@ -47,6 +45,10 @@ pub type Job =
   | removal(node: Size?)  // the same, for a removal of this node or else of a cable
   | findings
   | plan
+  | export(name: Text, may_replace: Bool)
+
+// A file that's ready for main to write.
+pub data Export { name: Text, text: Text, may_replace: Bool }
 
 pub data App {
   // These are frozen because the whole state is copied for each key. An edit is in `drawn` at once,
@@ -82,10 +84,10 @@ pub fn App.new(diagram: Diagram) -> App {
 
 pub fn App.diagram(self) -> read Diagram { @drawn.value }
 
-// Returns the app with its job done.
-pub fn App.after_job(self) -> App {
+// Returns the app with its job done, and the file to write if that was an export.
+pub fn App.after_job(self) -> (App, Export?) {
   var app = App { ..self, job: none }
-  job = @job else return app
+  job = @job else return (app, none)
   match job {
     :scene => app.update_scene()
     :cut => {
@@ -98,9 +100,10 @@ pub fn App.after_job(self) -> App {
     }
     :findings => app.open_page("Findings and ports", report.findings(@diagram()))
     :plan => app.open_plan()
+    :export(name, may_replace) => return (app, Export { name, text: @export_text(), may_replace })
   }
 
-  app
+  (app, none)
 }
 
 fn App.update_scene(edit self) { @scene = Frozen.of(@scene.changed(@diagram(), @lit)) }
@@ -368,8 +371,12 @@ pub fn App.apply_plan(edit self, proposal: Proposal) {
   }
 }
 
+pub fn App.begin_export(edit self, name: Str, may_replace: Bool) {
+  (@mode, @job) = (:browsing, :export(name, may_replace))
+}
+
 // An export is of the plan while one is open, and otherwise of the diagram.
-pub fn App.export_text(self) -> Text {
+fn App.export_text(self) -> Text {
   proposal = @proposal else return report.export(@scene)
   proposal.page.lines.join("\n") + "\n"
 }

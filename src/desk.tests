@@ -20,7 +20,7 @@ pub fn Desk.press(edit self, keys: Str) -> ignorable Text {
   @session.send_keys(keys, uses_alt: false)
   frame = @session.render((edit provider) => with ui.View = edit provider {
     view.show(edit @app, "site.json")
-    if @app.job is not none { @app = @app.after_job() }
+    if @app.job is not none { @app = @app.after_job().0 }
   })
 
   frame.text()

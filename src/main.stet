@@ -11,7 +11,7 @@ import system
 import tasks
 import terminal
 import extra/term_ui as ui
-import ./app { App, Notice }
+import ./app { App, Export, Notice }
 import ./diagram { Refusal }
 import ./file_format
 import ./storage { Storage }
@@ -99,11 +99,32 @@ fn State.wait_for<R: Copy + Owned>(edit self, path: Path, work: pure fn() -> R) 
 fn State.do_job_if_asked(edit self, path: Path) {
   job = @app.job else return
   app = copy @app
-  if @wait_for(path, () => app.after_job()) is some(done) {
-    @app = App { ..done, save_problem: @app.save_problem }
-  } else if job is :findings | :plan {
+  (done, export) = @wait_for(path, () => app.after_job()) else {
     // Keys that were typed ahead still make their edits, but not those that were meant for a page.
-    ui.quit()
+    if job is :findings | :plan | :export(_, _) { ui.quit() }
+    return
+  }
+
+  @app = App { ..done, save_problem: @app.save_problem }
+  if export is some(file) { @write_export(file, path) }
+}
+
+fn State.write_export(edit self, file: Export, diagram_path: Path) {
+  Export { name, text, may_replace } = file
+  is_written = storage.write_export(name, text, may_replace, diagram_path) catch e {
+    reason: Text = match e {
+      io.Error(problem) => "{problem.unquoted()}"
+      Refusal(refusal) => refusal.message
+    }
+
+    @app.notice = Notice { text: "Not exported: {reason}", is_problem: true }
+    return
+  }
+
+  if is_written {
+    @app.notice = Notice { text: "Exported to {name}." }
+  } else {
+    @app.mode = :confirming_export(name)
   }
 }
 
@@ -128,28 +149,6 @@ fn State.save_or_rescue(edit self, path: Path) {
   }
 }
 
-fn State.export_if_asked(edit self, diagram_path: Path) {
-  :exporting(name, may_replace) = copy @app.mode else return
-  @app.mode = :browsing
-  app = copy @app
-  text = @wait_for(diagram_path, () => app.export_text()) else return ui.quit()
-  is_written = storage.write_export(name, text, may_replace, diagram_path) catch e {
-    reason: Text = match e {
-      io.Error(problem) => "{problem.unquoted()}"
-      Refusal(refusal) => refusal.message
-    }
-
-    @app.notice = Notice { text: "Not exported: {reason}", is_problem: true }
-    return
-  }
-
-  if is_written {
-    @app.notice = Notice { text: "Exported to {name}." }
-  } else {
-    @app.mode = :confirming_export(name)
-  }
-}
-
 fn run(file: cli.File) -> ui.Ending {
   claim if succeeds { State.save_or_rescue returned _ }
 
@@ -159,7 +158,6 @@ fn run(file: cli.File) -> ui.Ending {
     ui.run(edit state, options, (edit draft, edit provider) => with ui.View = edit provider {
       view.show(edit draft.app, file.text())
       draft.do_job_if_asked(file.path())
-      draft.export_if_asked(file.path())
       draft.autosave(file.path())
     })
   }) catch e {

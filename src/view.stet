@@ -66,6 +66,8 @@ fn drawing_view(edit app: App, file_name: Str) {
   status_line(app)
 }
 
+const export_hint = "A file in the working folder. Esc cancels."
+
 fn handle_keys(edit app: App, file_name: Str) {
   match copy app.mode {
     :browsing => if copy app.proposal is some(proposal) {
@@ -81,21 +83,17 @@ fn handle_keys(edit app: App, file_name: Str) {
       :entered(text) => app.find(text)
       :canceled => app.mode = :browsing
     }
-    :naming_export(typed) => app.mode = match ask(
-      "Export",
-      "A file in the working folder. Esc cancels.",
-      typed,
-    ) {
-      :typing(edited) => :naming_export(edited)
-      :entered(text) => :exporting(text, false)
-      :canceled => :browsing
+    :naming_export(typed) => match ask("Export", export_hint, typed) {
+      :typing(edited) => app.mode = :naming_export(edited)
+      :entered(name) => app.begin_export(name, may_replace: false)
+      :canceled => app.mode = :browsing
     }
     :confirming_export(name) => ui.dialog(
       "replace",
       "Export",
       () => ui.column(padding: (1, 0), () => {
         ui.text("There's already a file {name}. Replace it?")
-        if is_typed('y', "replace") { app.mode = :exporting(name, true) }
+        if is_typed('y', "replace") { app.begin_export(name, may_replace: true) }
         if is_typed('n', "keep") or ui.is_pressed(:escape) {
           app.mode = :naming_export(filled(name))
         }
@@ -103,7 +101,7 @@ fn handle_keys(edit app: App, file_name: Str) {
         ui.key_help()
       }),
     )
-    :reading(_) | :exporting(_, _) => {}
+    :reading(_) => {}
   }
 }
 
