@@ -17,25 +17,25 @@ pub data Notice { text: Text, is_problem: Bool = false }
 // A diagram to go back to, and where it differs.
 pub data Version { diagram: Frozen<Diagram>, cursor: Spot }
 
-pub type Mode =
-  | browsing
-  | moving(node: Size)
-  | wiring(from: Size)
+pub type Mode = browsing | moving(node: Size) | wiring(from: Size) | reading(Page)
+
+// A dialog is drawn over the drawing or a page, and takes all the keys until it's closed.
+pub type Dialog =
   | filling(Form)
   | finding(typed: Editor)
-  | reading(Page)
   | naming_export(typed: Editor)
   | confirming_export(name: Text)
 
-// Text that takes the whole screen. It scrolls sideways, for a wide table.
-pub data Page { title: Text, lines: Frozen<List<Text>>, first_column: Size = 0 }
-
-fn Page.new(title: Str, text: Str) -> Page {
-  Page { title, lines: Frozen.of(text.lines().map(line => Text(line))) }
+// Text that takes the drawing's place and its keys, so the diagram can't change under it.
+pub data Page {
+  title: Text,
+  lines: Frozen<List<Text>>,
+  proposal: Proposal?,     // if it's a repair plan
+  first_column: Size = 0,  // It scrolls sideways, for a wide table.
 }
 
-// A repair plan that's on the screen, and what applying it would do.
-pub data Proposal { page: Page, repaired: Frozen<Diagram>, port_count: Size }
+// What applying a repair plan would do.
+pub data Proposal { repaired: Frozen<Diagram>, port_count: Size }
 
 // Work that may take long. A key only asks for it, and main has it done before the next key, in a
 // way that lets it go on saving and see a signal.
@@ -58,8 +58,7 @@ pub data App {
   lit: NetworkId? = none,
   job: Job? = none,
   mode: Mode = :browsing,
-  // This takes the drawing's place, and its keys, so the diagram can't change under it.
-  proposal: Proposal? = none,
+  dialog: Dialog? = none,
   cursor: Spot,
   // The selected cable, which is one of those at the cursor.
   cable: Size? = none,
@@ -275,14 +274,14 @@ pub fn App.begin_node(edit self, is_switch: Bool) {
     fail Refusal { message: "Move the cursor to an empty spot first." }
   }
 
-  @mode = :filling(forms.new_node(@diagram(), is_switch, @cursor))
+  @dialog = :filling(forms.new_node(@diagram(), is_switch, @cursor))
 }
 
 pub fn App.begin_edit(edit self) {
   if @cable is some(cable) {
-    @mode = :filling(forms.edit_cable(@diagram(), cable))
+    @dialog = :filling(forms.edit_cable(@diagram(), cable))
   } else {
-    @mode = :filling(forms.edit_node(@diagram(), @required_node()))
+    @dialog = :filling(forms.edit_node(@diagram(), @required_node()))
   }
 }
 
@@ -291,17 +290,17 @@ pub fn App.begin_cable(edit self) { (@mode, @cable) = (:wiring(@required_node())
 pub fn App.finish_cable(edit self, from: Size) {
   to = @required_node()
   @diagram().check_pair(from, to)
-  @mode = :filling(forms.new_cable(@diagram(), from, to, @lit))
+  (@mode, @dialog) = (:browsing, :filling(forms.new_cable(@diagram(), from, to, @lit)))
 }
 
 // A form that's refused stays open, and says why.
 pub fn App.submit(edit self, form: Form) {
   @change((edit diagram) => form.apply(edit diagram)) catch refusal {
-    @mode = :filling(Form { ..form, problem: refusal.message })
+    @dialog = :filling(Form { ..form, problem: refusal.message })
     return
   }
 
-  @mode = :browsing
+  @dialog = none
   if form.network_id() is some(id) { (@lit, @job) = (id, :scene) }
 }
 
@@ -318,7 +317,7 @@ pub fn App.begin_network(edit self) {
     message: "Put the cursor on the network's source first, such as its gateway.",
   }
 
-  @mode = :filling(forms.new_network(@diagram().nodes[source]))
+  @dialog = :filling(forms.new_network(@diagram().nodes[source]))
 }
 
 fn App.required_network(self) -> Size {
@@ -326,7 +325,7 @@ fn App.required_network(self) -> Size {
 }
 
 pub fn App.begin_network_edit(edit self) {
-  @mode = :filling(forms.edit_network(@diagram(), @required_network()))
+  @dialog = :filling(forms.edit_network(@diagram(), @required_network()))
 }
 
 pub fn App.remove_network(edit self) {
@@ -335,7 +334,10 @@ pub fn App.remove_network(edit self) {
   @notice = Notice { text: "Removed from the list. The ports still allow it. Press u to undo." }
 }
 
-pub fn App.open_page(edit self, title: Str, text: Str) { @mode = :reading(Page.new(title, text)) }
+pub fn App.open_page(edit self, title: Str, text: Str, take proposal: Proposal? = none) {
+  lines = Frozen.of(text.lines().map(line => Text(line)))
+  @mode = :reading(Page { title, lines, proposal })
+}
 
 pub fn App.begin_plan(edit self) {
   if @diagram().networks.is_empty() {
@@ -355,35 +357,33 @@ fn App.open_plan(edit self) {
   }
 
   plan = Plan.new(@diagram(), networks)
-  @proposal = Proposal {
-    page: Page.new("Repair plan for {scope}", plan_text.page(plan, scope)),
-    port_count: plan.changes.size,
-    repaired: Frozen.of(plan.repaired),
-  }
+  text = plan_text.page(plan, scope)
+  proposal = Proposal { port_count: plan.changes.size, repaired: Frozen.of(plan.repaired) }
+  @open_page("Repair plan for {scope}", text, proposal)
 }
 
 pub fn App.apply_plan(edit self, proposal: Proposal) {
   if proposal.port_count == 0 { return }
   @change((edit diagram) => { diagram = proposal.repaired.value })
-  @proposal = none
+  @mode = :browsing
   @notice = Notice {
     text: "{proposal.port_count.with_noun("port", "ports")} changed. Press u to undo.",
   }
 }
 
 pub fn App.begin_export(edit self, name: Str, may_replace: Bool) {
-  (@mode, @job) = (:browsing, :export(name, may_replace))
+  (@dialog, @job) = (none, :export(name, may_replace))
 }
 
-// An export is of the plan while one is open, and otherwise of the diagram.
+// An export is of the page while one is open, and otherwise of the diagram.
 fn App.export_text(self) -> Text {
-  proposal = @proposal else return report.export(@scene)
-  proposal.page.lines.join("\n") + "\n"
+  :reading(page) = @mode else return report.export(@scene)
+  page.lines.join("\n") + "\n"
 }
 
 // Goes to the node with this name, or else to the next one that has it in its name.
 pub fn App.find(edit self, typed: Str) {
-  @mode = :browsing
+  @dialog = none
   (nodes, part) = (@diagram().nodes, unicode.lower(typed))
   matches = words.marked(nodes.map(node => unicode.lower(node.name).contains(part)))
   later = matches.filter(at => @node() is some(current) and at > current)

@@ -49,7 +49,7 @@ test "any keys leave a true picture of a diagram that can be saved, and undone" 
   for _ in 0..25 {
     (before, revision) = (copy desk.app.diagram(), desk.app.revision)
     desk.press(phrases[rng.below(phrases.size)])
-    is_covered = desk.app.mode is not :browsing or desk.app.proposal is not none
+    is_covered = desk.app.mode is not :browsing or desk.app.dialog is not none
     if rng.below(2) == 0 and is_covered { desk.press(escape) }
 
     (shown, fresh) = (desk.app.scene, scene.Scene.new(desk.app.diagram(), desk.app.lit))

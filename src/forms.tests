@@ -20,7 +20,7 @@ test "a form that's refused keeps what was typed, and Esc leaves the diagram alo
   expect desk.press("-2\t65536\r").contains("Priority must be a number from 0 to 65535.")
   expect desk.press("").contains("west-2")
   desk.press(escape)
-  expect desk.app.diagram() == triangle() and desk.app.mode is :browsing
+  expect desk.app.diagram() == triangle() and desk.app.mode is :browsing and desk.app.dialog is none
 }
 
 test "a new priority chooses other links at once" {
@@ -61,7 +61,7 @@ test "the field that's being typed in shows its whole title, wherever two names 
   (start, end) = ("x".repeat(each(0, 17, 18, 24)), "集".repeat(each(0, 3, 11)))
   var desk = desk_with_switches("{start}a{end}", "{start}b{end}")
   desk.press("chc")
-  :filling(form) = copy desk.app.mode else panic("the form is open")
+  some(:filling(form)) = copy desk.app.dialog else panic("the form is open")
   for field in form.fields {
     expect desk.press("").contains(field.title)
     desk.press("\t")

@@ -122,7 +122,7 @@ fn long_text(edit rng: random.Rng) -> Text {
 test "every field shows all its text or marks what's hidden, wherever the cursor is" (seed: u32) {
   var rng = random.new(seed), desk = Desk.new(triangle(), (45 + rng.below(40), 24))
   desk.press(each("e", "je", "jls", "jld", "clc", "\te", "n", "1N"))
-  :filling(form) = copy desk.app.mode else panic("the form is open")
+  some(:filling(form)) = copy desk.app.dialog else panic("the form is open")
   texts = form.fields.map(_ => long_text(edit rng))
   for text in texts { desk.press("{clear}{text}\t") }
   for _ in form.fields {

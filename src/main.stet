@@ -124,7 +124,7 @@ fn State.write_export(edit self, file: Export, diagram_path: Path) {
   if is_written {
     @app.notice = Notice { text: "Exported to {name}." }
   } else {
-    @app.mode = :confirming_export(name)
+    @app.dialog = :confirming_export(name)
   }
 }
 

@@ -83,7 +83,7 @@ test "a plan's widest rows show in full at 80 by 24, beside the scroll bar" {
   relabel(edit diagram, "core-b", 2, List.filled_by(40, at => "{101 + at * 2}").join(","))
   var desk = Desk.new(diagram)
   screen = desk.press("2f")
-  proposal = desk.app.proposal else panic("the plan is open")
-  expect proposal.page.lines[..20].all(row => screen.contains(row))
-  expect proposal.page.lines[..20].any(row => row.size == 74)
+  :reading(page) = desk.app.mode else panic("the plan is open")
+  expect page.lines[..20].all(row => screen.contains(row))
+  expect page.lines[..20].any(row => row.size == 74)
 }

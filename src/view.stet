@@ -1,7 +1,7 @@
 // How the screen is put together, and what each key does.
 import extra/term_ui as ui
 import extra/tui { Editor, Key, Style }
-import ./app { App, Notice, Page, Proposal }
+import ./app { App, Dialog, Notice, Page }
 import ./drawing
 import ./forms { Form, filled }
 import ./input
@@ -31,9 +31,8 @@ pub fn show(edit app: App, file_name: Str) {
     false
   })
 
-  if app.mode is :reading(page) { return page_view(edit app, copy page) }
-  if edit app.proposal is some(proposal) {
-    plan_view(edit proposal.page, app.notice)
+  if edit app.mode is :reading(page) {
+    page_view(edit page, app.notice)
   } else if app.job is none {  // A job is only left undone while the program is stopping.
     drawing_view(edit app, file_name)
   }
@@ -66,43 +65,42 @@ fn drawing_view(edit app: App, file_name: Str) {
   status_line(app)
 }
 
-const export_hint = "A file in the working folder. Esc cancels."
-
 fn handle_keys(edit app: App, file_name: Str) {
+  if copy app.dialog is some(dialog) { return dialog_view(edit app, dialog) }
   match copy app.mode {
-    :browsing => if copy app.proposal is some(proposal) {
-      consider(edit app, proposal, file_name)
-    } else {
-      browse(edit app, file_name)
-    }
+    :browsing => browse(edit app, file_name)
     :moving(node) => if choose_spot(edit app, 'm', "put it here") { app.finish_move(node) }
     :wiring(from) => if choose_spot(edit app, 'c', "plug it in") { app.finish_cable(from) }
+    :reading(page) => read_page(edit app, page, file_name)
+  }
+}
+
+const export_hint = "A file in the working folder. Esc cancels."
+
+fn dialog_view(edit app: App, take dialog: Dialog) {
+  match take dialog {
     :filling(form) => form_dialog(edit app, form)
     :finding(typed) => match ask("Find", "Part of a name. Esc cancels.", typed) {
-      :typing(edited) => app.mode = :finding(edited)
+      :typing(edited) => app.dialog = :finding(edited)
       :entered(text) => app.find(text)
-      :canceled => app.mode = :browsing
+      :canceled => app.dialog = none
     }
     :naming_export(typed) => match ask("Export", export_hint, typed) {
-      :typing(edited) => app.mode = :naming_export(edited)
+      :typing(edited) => app.dialog = :naming_export(edited)
       :entered(name) => app.begin_export(name, may_replace: false)
-      :canceled => app.mode = :browsing
+      :canceled => app.dialog = none
     }
-    :confirming_export(name) => ui.dialog(
-      "replace",
-      "Export",
-      () => ui.column(padding: (1, 0), () => {
-        ui.text("There's already a file {name}. Replace it?")
-        if is_typed('y', "replace") { app.begin_export(name, may_replace: true) }
-        if is_typed('n', "keep") or ui.is_pressed(:escape) {
-          app.mode = :naming_export(filled(name))
-        }
-
-        ui.key_help()
-      }),
-    )
-    :reading(_) => {}
+    :confirming_export(name) => confirm_export(edit app, name)
   }
+}
+
+fn confirm_export(edit app: App, name: Str) {
+  ui.dialog("replace", "Export", () => ui.column(padding: (1, 0), () => {
+    ui.text("There's already a file {name}. Replace it?")
+    if is_typed('y', "replace") { app.begin_export(name, may_replace: true) }
+    if is_typed('n', "keep") or ui.is_pressed(:escape) { app.dialog = :naming_export(filled(name)) }
+    ui.key_help()
+  }))
 }
 
 type Reply = typing(Editor) | entered(Text) | canceled
@@ -119,7 +117,7 @@ fn ask(title: Str, hint: Str, take typed: Editor) -> Reply {
   if is_canceled { :canceled } else if is_entered { :entered(typed.text()) } else { :typing(typed) }
 }
 
-fn scrolling_page(edit page: Page) {
+fn page_view(edit page: Page, notice: Notice?) {
   ui.panel(page.title, height: :fill, padding: (1, 0), () => {
     ui.scroll_list(
       "page",
@@ -130,30 +128,21 @@ fn scrolling_page(edit page: Page) {
 
   if ui.is_pressed(:right) { page.first_column += 8 }
   if ui.is_pressed(:left) { page.first_column = max(page.first_column - 8, 0) }
-}
 
-fn is_leaving_page() -> Bool { ui.is_pressed(:escape) or is_typed('q') }
-
-fn page_view(edit app: App, take page: Page) {
-  scrolling_page(edit page)
-  ui.label("arrows scroll  esc back", style: Style { dim: true })
-  app.mode = if is_leaving_page() { :browsing } else { :reading(page) }
-}
-
-fn plan_view(edit page: Page, notice: Notice?) {
-  scrolling_page(edit page)
   if notice is some(shown) { notice_rows(shown) }
-  ui.label("y apply  w write to a file  arrows scroll  esc back", style: Style { dim: true })
+  plan_keys = help_if(page.proposal is not none, "y apply  w write to a file  ")
+  ui.label("{plan_keys}arrows scroll  esc back", style: Style { dim: true })
 }
 
-// These are the keys while a plan is open.
-fn consider(edit app: App, proposal: Proposal, file_name: Str) {
-  if is_typed('y') { app.apply_plan(proposal) }
-  if is_typed('w') {
-    app.mode = :naming_export(filled("{stem(file_name)}-repairs.txt"))
+fn read_page(edit app: App, page: Page, file_name: Str) {
+  if page.proposal is some(proposal) {
+    if is_typed('y') { app.apply_plan(proposal) }
+    if is_typed('w') {
+      app.dialog = :naming_export(filled("{stem(file_name)}-repairs.txt"))
+    }
   }
 
-  if is_leaving_page() { app.proposal = none }
+  if ui.is_pressed(:escape) or is_typed('q') { app.mode = :browsing }
 }
 
 fn status_line(app: App) {
@@ -227,7 +216,7 @@ fn form_dialog(edit app: App, take form: Form) {
   }))
 
   if is_submitted { return app.submit(form) }
-  app.mode = if is_canceled { :browsing } else { :filling(form) }
+  app.dialog = if is_canceled { none } else { :filling(form) }
 }
 
 // Returns a key's help if the key would do something now.
@@ -265,11 +254,11 @@ fn browse(edit app: App, file_name: Str) {
     if is_typed(digit) { app.light(position) }
   }
 
-  if is_typed('/') { app.mode = :finding(filled("")) }
+  if is_typed('/') { app.dialog = :finding(filled("")) }
   if is_typed('p', help_if(not is_on_node, "ports")) { app.job = :findings }
   if is_typed('f', help_if(not is_on_node, "repair")) { app.begin_plan() }
   if is_typed('w', help_if(not is_on_node, "export")) {
-    app.mode = :naming_export(filled("{stem(file_name)}.txt"))
+    app.dialog = :naming_export(filled("{stem(file_name)}.txt"))
   }
 
   if is_typed('?', "help") { app.open_page("Help", help_text) }
