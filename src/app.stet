@@ -1,18 +1,15 @@
 // The state of the interface, and what the user can do to it. There are no ports here.
 import unicode
 import extra/tui { Editor }
-import ./allowed { NetworkId }
+import ./board { Board }
 import ./diagram { Coordinate, Diagram, Node, Refusal, Spot }
+import ./notices { Damage, Notice }
 import ./plan { Plan }
 import ./plan_text
 import ./report
-import ./scene { Scene }
 import ./words
 import ./forms { Form }
 import ./routes { Cell, Direction }
-
-// A line for the user, which stays until the next key.
-pub data Notice { text: Text, is_problem: Bool = false }
 
 // A diagram to go back to, and where it differs.
 pub data Version { diagram: Frozen<Diagram>, cursor: Spot }
@@ -37,25 +34,15 @@ pub data Page {
 // What applying a repair plan would do.
 pub data Proposal { repaired: Frozen<Diagram>, port_count: Size }
 
-// Work that may take long. A key only asks for it, and main has it done before the next key, in a
-// way that lets it go on saving and see a signal.
-pub type Job =
-  | scene                 // for the diagram and the lit network as they now are
-  | cut                   // the same, and a notice of whom the cut has stranded
-  | removal(node: Size?)  // the same, for a removal of this node or else of a cable
-  | findings
-  | plan
-  | export(name: Text, may_replace: Bool)
+// Long work that a key has asked for.
+pub type Job = findings | plan | export(name: Text, may_replace: Bool)
 
 // A file that's ready for main to write.
 pub data Export { name: Text, text: Text, may_replace: Bool }
 
+// The whole state is copied for each key, so its large parts are frozen.
 pub data App {
-  // These are frozen because the whole state is copied for each key. An edit is in `drawn` at once,
-  // so that it can be saved, and in `scene` once its job is done.
-  drawn: Frozen<Diagram>,
-  scene: Frozen<Scene>,
-  lit: NetworkId? = none,
+  board: Board,
   job: Job? = none,
   mode: Mode = :browsing,
   dialog: Dialog? = none,
@@ -75,37 +62,34 @@ pub data App {
 
 pub fn App.new(diagram: Diagram) -> App {
   App {
-    drawn: Frozen.of(diagram),
-    scene: Frozen.of(Scene.new(diagram, none)),
+    board: Board.new(diagram),
     cursor: diagram.nodes.first()?.spot else Spot { column: 0, row: 0 },
   }
 }
 
-pub fn App.diagram(self) -> read Diagram { @drawn.value }
+pub fn App.diagram(self) -> read Diagram { @board.diagram().value }
 
-// Returns the app with its job done, and the file to write if that was an export.
-pub fn App.after_job(self) -> (App, Export?) {
+// A key does no long work itself. It leaves the app busy, and main has the work done before the
+// next key, in a way that lets it go on saving and see a signal.
+pub fn App.is_busy(self) -> Bool { @board.scene() is none or @job is not none }
+
+// Returns the app with its long work done, and the file to write if that was an export.
+pub fn App.after_work(self) -> (App, Export?) {
+  claim not result.0.is_busy() and result.0.diagram() == @diagram()
+
   var app = App { ..self, job: none }
+  if app.board.catch_up() is some(notice) { app.notice = notice }
+
   job = @job else return (app, none)
   match job {
-    :scene => app.update_scene()
-    :cut => {
-      app.update_scene()
-      app.notice = cut_notice(@scene, app.scene)
-    }
-    :removal(node) => {
-      app.update_scene()
-      app.notice = removal_notice(@scene, app.scene, node)
-    }
     :findings => app.open_page("Findings and ports", report.findings(@diagram()))
     :plan => app.open_plan()
-    :export(name, may_replace) => return (app, Export { name, text: @export_text(), may_replace })
+    :export(name, may_replace) =>
+      return (app, Export { name, text: app.export_text(), may_replace })
   }
 
   (app, none)
 }
-
-fn App.update_scene(edit self) { @scene = Frozen.of(@scene.changed(@diagram(), @lit)) }
 
 pub fn App.node(self) -> Size? { @diagram().node_at(@cursor) }
 
@@ -139,7 +123,8 @@ pub fn App.select_cable(edit self, step: Int) {
 }
 
 pub fn App.lit_position(self) -> Size? {
-  @diagram().networks.find_where(network => @lit == network.id)
+  lit = @board.lit()
+  @diagram().networks.find_where(network => lit == network.id)
 }
 
 // Lights the network at this position in the list, or none of them.
@@ -148,7 +133,7 @@ pub fn App.light(edit self, position: Size?) {
     fail Refusal { message: "The list has no network at {at + 1}." }
   }
 
-  (@lit, @job) = (position.map(at => @diagram().networks[at].id), :scene)
+  @board.light(position.map(at => @diagram().networks[at].id))
 }
 
 pub fn App.light_next(edit self, step: Int) {
@@ -167,22 +152,21 @@ fn scrolled(start: Int, room: Size, box_start: Int, box_size: Int) -> Int {
   min(max(start, box_start + box_size + margin - room), box_start - margin)
 }
 
-fn App.version(self) -> Version { Version { diagram: @drawn, cursor: @cursor } }
+fn App.version(self) -> Version { Version { diagram: @board.diagram(), cursor: @cursor } }
 
-fn App.show(edit self, take diagram: Frozen<Diagram>) {
-  (@drawn, @job) = (diagram, :scene)
-  if @lit_position() is none { @lit = none }
+fn App.show(edit self, take diagram: Frozen<Diagram>, damage: Damage? = none) {
+  @board.set_diagram(diagram, damage)
   @revision += 1
 }
 
 // Every edit goes through here, so each can be undone, and one that's refused changes nothing.
-fn App.change(edit self, apply: fn(edit Diagram) fails Refusal) {
+fn App.change(edit self, damage: Damage? = none, apply: fn(edit Diagram) fails Refusal) {
   var next = copy @diagram()
   apply(edit next)
   if next == @diagram() { return }
   @past.push(@version())
   @future.clear()
-  @show(Frozen.of(next))
+  @show(Frozen.of(next), damage)
 }
 
 pub fn App.undo(edit self) {
@@ -206,32 +190,8 @@ fn App.restore(edit self, version: Version) {
 pub fn App.toggle_cut(edit self) {
   cable = @required_cable()
   is_cut = not @diagram().cables[cable].is_cut
-  @change((edit diagram) => diagram.set_cut(cable, is_cut))
-  if is_cut { @job = :cut }
-}
-
-// Says who has just lost what, for every network, since the lit one may not be the one that's hurt.
-// `lost_from` takes a network's position. Returns none if nobody has lost any.
-fn loss_list(diagram: Diagram, lost_from: fn(Size) -> List<Size>) -> Text? {
-  var losses = List<Text>()
-  for at, network in diagram.networks {
-    lost = lost_from(at)
-    if not lost.is_empty() {
-      losses.push("{words.network_name(network)}: {words.short_node_list(diagram, lost)}.")
-    }
-  }
-
-  if losses.is_empty() { none } else { losses.join(" From ") }
-}
-
-fn cut_notice(before: Scene, after: Scene) -> Notice {
-  if after.diagram.networks.is_empty() {
-    return Notice { text: "Cut. Add a network to see who is stranded." }
-  }
-
-  losses = loss_list(after.diagram, at => after.newly_stranded(before, after.diagram.networks[at]))
-    else return Notice { text: "Cut. It strands nobody." }
-  Notice { text: "Cut. Stranded from {losses}", is_problem: true }
+  damage: Damage? = if is_cut { :cut } else { none }
+  @change(damage, (edit diagram) => diagram.set_cut(cable, is_cut))
 }
 
 pub fn App.mend_all(edit self) {
@@ -251,22 +211,13 @@ pub fn App.toggle_lock(edit self) {
 // Removes the selected cable, or else the node at the cursor.
 pub fn App.remove(edit self) {
   if @cable is some(cable) {
-    @change((edit diagram) => diagram.remove_cable(cable))
-    @job = :removal(none)
+    @change(:removal(none), (edit diagram) => diagram.remove_cable(cable))
   } else {
     node = @required_node()
-    @change((edit diagram) => diagram.remove_node(node))
-    @job = :removal(node)
+    @change(:removal(node), (edit diagram) => diagram.remove_node(node))
   }
 
   @cable = none
-}
-
-fn removal_notice(before: Scene, after: Scene, node: Size?) -> Notice {
-  removed = "Removed. Press u to undo."
-  losses = loss_list(after.diagram, at => after.cut_off(before, at, node))
-    else return Notice { text: removed }
-  Notice { text: "{removed} Cut off from {losses}", is_problem: true }
 }
 
 pub fn App.begin_node(edit self, is_switch: Bool) {
@@ -290,7 +241,7 @@ pub fn App.begin_cable(edit self) { (@mode, @cable) = (:wiring(@required_node())
 pub fn App.finish_cable(edit self, from: Size) {
   to = @required_node()
   @diagram().check_pair(from, to)
-  (@mode, @dialog) = (:browsing, :filling(forms.new_cable(@diagram(), from, to, @lit)))
+  (@mode, @dialog) = (:browsing, :filling(forms.new_cable(@diagram(), from, to, @board.lit())))
 }
 
 // A form that's refused stays open, and says why.
@@ -301,7 +252,7 @@ pub fn App.submit(edit self, form: Form) {
   }
 
   @dialog = none
-  if form.network_id() is some(id) { (@lit, @job) = (id, :scene) }
+  if form.network_id() is some(id) { @board.light(id) }
 }
 
 pub fn App.begin_move(edit self) { (@mode, @cable) = (:moving(@required_node()), none) }
@@ -349,8 +300,9 @@ pub fn App.begin_plan(edit self) {
 
 // Plans for the lit network, or for every network if none is lit.
 fn App.open_plan(edit self) {
-  networks = @diagram().networks.filter(network => @lit is none or @lit == network.id)
-  scope: Text = if @lit is none {
+  lit = @board.lit()
+  networks = @diagram().networks.filter(network => lit is none or lit == network.id)
+  scope: Text = if lit is none {
     "every network"
   } else {
     "network {words.network_name(networks[0])}"
@@ -377,8 +329,8 @@ pub fn App.begin_export(edit self, name: Str, may_replace: Bool) {
 
 // An export is of the page while one is open, and otherwise of the diagram.
 fn App.export_text(self) -> Text {
-  :reading(page) = @mode else return report.export(@scene)
-  page.lines.join("\n") + "\n"
+  if @mode is :reading(page) { return page.lines.join("\n") + "\n" }
+  report.export(@board.scene() else panic("the scene is worked out before any job"))
 }
 
 // Goes to the node with this name, or else to the next one that has it in its name.

@@ -3,6 +3,7 @@ import random
 import ./desk { Desk, escape, screen_after, single_spaced }
 import ./file_format
 import ./samples { hospital, triangle }
+import ./scene
 
 test "a cut can be mended, alone or with the rest" {
   var desk = Desk.new(triangle())
@@ -52,11 +53,13 @@ test "any keys leave a true picture of a diagram that can be saved, and undone" 
     is_covered = desk.app.mode is not :browsing or desk.app.dialog is not none
     if rng.below(2) == 0 and is_covered { desk.press(escape) }
 
-    (shown, fresh) = (desk.app.scene, scene.Scene.new(desk.app.diagram(), desk.app.lit))
-    expect shown.diagram == desk.app.diagram() and shown.lit == desk.app.lit
+    (shown, fresh) = (desk.scene(), scene.Scene.new(desk.app.diagram(), desk.app.board.lit()))
+    expect shown.diagram.value == desk.app.diagram() and shown.lit == desk.app.board.lit()
     expect shown.survey == fresh.survey and shown.routes == fresh.routes
-    expect shown.diagram == before or desk.app.revision > revision  // Or main wouldn't save it.
-    expect file_format.decode(file_format.encode(shown.diagram)) == shown.diagram
+
+    // Or main wouldn't save it.
+    expect shown.diagram.value == before or desk.app.revision > revision
+    expect file_format.decode(file_format.encode(shown.diagram)) == shown.diagram.value
     if desk.app.cable is some(cable) {
       expect desk.app.node() is some(node) and shown.diagram.cables[cable].touches(node)
     }

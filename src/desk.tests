@@ -3,6 +3,7 @@ import extra/term_ui as ui
 import ./app { App }
 import ./diagram { Diagram }
 import ./samples { triangle }
+import ./scene { Scene }
 import ./view
 
 pub const back_tab = "\x1b[Z"
@@ -20,10 +21,14 @@ pub fn Desk.press(edit self, keys: Str) -> ignorable Text {
   @session.send_keys(keys, uses_alt: false)
   frame = @session.render((edit provider) => with ui.View = edit provider {
     view.show(edit @app, "site.json")
-    if @app.job is not none { @app = @app.after_job().0 }
+    if @app.is_busy() { @app = @app.after_work().0 }
   })
 
   frame.text()
+}
+
+pub fn Desk.scene(self) -> Frozen<Scene> {
+  @app.board.scene() else panic("each press finishes its work")
 }
 
 pub fn screen_after(keys: Str) -> Text {

@@ -89,7 +89,7 @@ test "so does a crowded one, with any number of cuts" {
 
   for step in [7, 2, 1] {
     for cable in 0..diagram.cables.size by step { diagram.set_cut(cable, true) }
-    scene = scene.changed(diagram, 10)
+    scene = scene.changed(Frozen.of(diagram), 10)
     expect_all_marks(scene)
   }
 }

@@ -33,7 +33,7 @@ test "a node moves to an empty spot, and its cables follow" {
   expect desk.press("mj\r").contains("pump is already there.")
   desk.press("l\r")
   expect desk.app.diagram().nodes[0].spot == Spot { column: 1, row: 1 }
-  expect desk.app.scene.routes == routes.route_cables(desk.app.diagram())
+  expect desk.scene().routes == routes.route_cables(desk.app.diagram())
 }
 
 test "a cable is drawn between two nodes, and its ports are labeled" {

@@ -41,8 +41,8 @@ test "locks change nothing in the results, the drawing, the side panel or the ex
   diagram = each(generated(seed))
   var plain = Desk.new(diagram), desk = Desk.new(with_some_locks(diagram, seed))
   expect desk.press("{seed % 3}") == plain.press("{seed % 3}")
-  expect desk.app.scene.survey == plain.app.scene.survey
-  expect report.export(desk.app.scene) == report.export(plain.app.scene)
+  expect desk.scene().survey == plain.scene().survey
+  expect report.export(desk.scene()) == report.export(plain.scene())
   expect desk.press("p") == plain.press("p")
 }
 

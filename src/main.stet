@@ -11,9 +11,10 @@ import system
 import tasks
 import terminal
 import extra/term_ui as ui
-import ./app { App, Export, Notice }
+import ./app { App, Export }
 import ./diagram { Refusal }
 import ./file_format
+import ./notices { Notice }
 import ./storage { Storage }
 import ./view
 
@@ -96,12 +97,13 @@ fn State.wait_for<R: Copy + Owned>(edit self, path: Path, work: pure fn() -> R) 
   outcome
 }
 
-fn State.do_job_if_asked(edit self, path: Path) {
-  job = @app.job else return
+fn State.work_if_busy(edit self, path: Path) {
+  if not @app.is_busy() { return }
   app = copy @app
-  (done, export) = @wait_for(path, () => app.after_job()) else {
-    // Keys that were typed ahead still make their edits, but not those that were meant for a page.
-    if job is :findings | :plan | :export(_, _) { ui.quit() }
+  (done, export) = @wait_for(path, () => app.after_work()) else {
+    // Keys that were typed ahead still make their edits, unless they follow a job. Those may have
+    // been meant for its page or its question.
+    if app.job is not none { ui.quit() }
     return
   }
 
@@ -157,7 +159,7 @@ fn run(file: cli.File) -> ui.Ending {
   (ending, received) = terminal.full_screen(time_to_stop, screen => with ScreenIo = screen.io() {
     ui.run(edit state, options, (edit draft, edit provider) => with ui.View = edit provider {
       view.show(edit draft.app, file.text())
-      draft.do_job_if_asked(file.path())
+      draft.work_if_busy(file.path())
       draft.autosave(file.path())
     })
   }) catch e {

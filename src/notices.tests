@@ -1,7 +1,6 @@
 // Who is named after a cut or a removal.
-import ./app { Notice }
 import ./desk { Desk, desk_at_cable, screen_after }
-import ./diagram { Diagram, Network }
+import ./diagram { Network }
 import ./model
 import ./samples { generated, hospital, positions }
 

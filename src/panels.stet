@@ -11,12 +11,12 @@ import ./words { cable_name, marked, network_name, node_list }
 const heading = Style { bold: true }
 const muted = Style { dim: true }
 
-pub fn title_bar(app: App, file_name: Str) {
-  cuts = app.diagram().cables.count(cable => cable.is_cut)
+pub fn title_bar(scene: Scene, file_name: Str) {
+  cuts = scene.diagram.cables.count(cable => cable.is_cut)
   ui.row(gap: 3, padding: (1, 0), style: Style { reverse: true }, () => {
-    if app.scene.lit_network() is some(network) {
+    if scene.lit_network() is some(network) {
       ui.label(
-        "Network {network_name(network)}, from {app.diagram().nodes[network.source].name}",
+        "Network {network_name(network)}, from {scene.diagram.nodes[network.source].name}",
         style: heading,
       )
     } else {
@@ -28,9 +28,9 @@ pub fn title_bar(app: App, file_name: Str) {
   })
 }
 
-pub fn sheet(edit frame: Frame, app: App) {
+pub fn sheet(edit frame: Frame, app: App, scene: Scene) {
   node = if app.cable is none { app.node() } else { none }
-  frame = drawing.paint(app.scene, (frame.columns, frame.rows), app.origin, node, app.cable)
+  frame = drawing.paint(scene, (frame.columns, frame.rows), app.origin, node, app.cable)
   if app.node() is not none { return }
 
   box = routes.corner(app.cursor)
@@ -50,18 +50,18 @@ pub fn sheet(edit frame: Frame, app: App) {
 pub const side_panel_min_height = 4
 
 // The counts get their rows first. The rest go to the networks, to each list, and to the legend.
-pub fn side_panel(app: App, width: Size, height: Size) {
-  (lists, warning) = (findings(app.scene, width, height), drawing.missing_signs(app.scene))
+pub fn side_panel(app: App, scene: Scene, width: Size, height: Size) {
+  (lists, warning) = (findings(scene, width, height), drawing.missing_signs(scene))
   var room: Size = max(height - lists.size - (if warning is none { 0 } else { 1 }), 0)
   ui.column(width: :fixed(width), () => {
-    network_list(app, edit room)
+    network_list(app, scene, edit room)
     for list in lists {
       heading_row(list.title, is_cut_short: room == 0 and not list.rows.is_empty())
       fitted_rows(list.rows, "… p has the rest", edit room)
     }
 
     ui.spacer()
-    fitted_rows(drawing.key(app.scene), "… ? has the legend", edit room)
+    fitted_rows(drawing.key(scene), "… ? has the legend", edit room)
     if warning is some(line) { ui.label(line.text, style: line.style) }
   })
 }
@@ -85,11 +85,11 @@ fn fitted_rows(rows: [Run], mark: Str, edit room: Size) {
 // The list of networks shows up to this many around the lit one.
 const listed_networks = 6
 
-fn network_list(app: App, edit room: Size) {
+fn network_list(app: App, scene: Scene, edit room: Size) {
   // It needs a heading, at least one row, and a blank one.
   if room < 3 { return }
 
-  networks = app.diagram().networks
+  networks = scene.diagram.networks
   count = min(networks.size, min(listed_networks, room - 2))
   first = ((app.lit_position() else 0) - count / 2).clamp(0, networks.size - count)
   is_cut_short = count < networks.size
@@ -100,9 +100,7 @@ fn network_list(app: App, edit room: Size) {
     ui.row(gap: 1, style: Style { reverse: app.lit_position() == at }, () => {
       ui.label(if at < 9 { "{at + 1}" } else { " " }, style: muted)
       ui.label(network_name(networks[at]), width: :fill)
-      if app.scene.stranded_counts[at] > 0 {
-        ui.label("{app.scene.stranded_counts[at]} !", style: alarm)
-      }
+      if scene.stranded_counts[at] > 0 { ui.label("{scene.stranded_counts[at]} !", style: alarm) }
     })
   }
 
@@ -153,22 +151,22 @@ fn cable_list(diagram: Diagram, title: Str, style: Style, cables: [Size], height
 pub const inspector_height = 4
 
 // Describes what's at the cursor.
-pub fn inspector(app: App) {
+pub fn inspector(app: App, scene: Scene) {
   ui.column(height: :fixed(inspector_height), padding: (1, 0), () => {
     if app.mode is :moving(node) {
       ui.text(
-        "Moving {app.diagram().nodes[node].name}. Take the cursor to an empty spot.",
+        "Moving {scene.diagram.nodes[node].name}. Take the cursor to an empty spot.",
         style: heading,
       )
     } else if app.mode is :wiring(from) {
       ui.text(
-        "A cable from {app.diagram().nodes[from].name}. Take the cursor to its other end.",
+        "A cable from {scene.diagram.nodes[from].name}. Take the cursor to its other end.",
         style: heading,
       )
     } else if app.cable is some(cable) {
-      describe_cable(app.scene, cable)
+      describe_cable(scene, cable)
     } else if app.node() is some(node) {
-      describe_node(app.scene, node)
+      describe_node(scene, node)
     } else {
       ui.label(
         "An empty spot, at column {app.cursor.column + 1} and row {app.cursor.row + 1}.",

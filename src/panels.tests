@@ -1,9 +1,9 @@
 import random
 import ./allowed { NetworkId }
-import ./app { Notice }
 import ./desk { Desk, single_spaced }
 import ./diagram { Diagram, Network }
 import ./model
+import ./notices { Notice }
 import ./report
 import ./samples {
   add_device, add_network, add_switch, closets, generated, hospital, index_of, join, name_list,
@@ -72,7 +72,7 @@ test "a large window has every list whole, and then the legend" {
   var desk = Desk.new(closets(30, lacking: 10), (120, 70))
   screen = desk.press("2")
   expect below_networks(screen).lines().filter(row => not row.is_empty()).join("\n")
-    == (expected + drawing.legend(desk.app.scene).map(entry => entry.text)).join("\n")
+    == (expected + drawing.legend(desk.scene()).map(entry => entry.text)).join("\n")
   expect not panel_rows(screen).any(row => row.contains("…"))
 }
 
@@ -119,7 +119,7 @@ fn crowded() -> Diagram {
 test "the signs that have no room are counted, lit or not" {
   var desk = Desk.new(crowded())
   screen = desk.press(each("2", "0"))
-  expect panel_rows(screen).has("No room for {desk.app.scene.signs.left_out.size} signs")
+  expect panel_rows(screen).has("No room for {desk.scene().signs.left_out.size} signs")
 }
 
 test "a long path in Not saved doesn't push out the counts" {
@@ -267,14 +267,14 @@ fn busy_closets(seed: u32) -> Diagram {
 fn expect_true_in_any_window(diagram: Diagram, seed: u32) {
   var desk = Desk.new(diagram), rng = random.new(seed)
   desk.press(["0", "1", "2", "2", "["][rng.below(5)])
-  lists = truths(desk.app.scene)
+  lists = truths(desk.scene())
   for _ in 0..8 {
     desk.session.resize((80 + rng.below(2) * rng.below(60), 24 + rng.below(2) * rng.below(70)))
     path = "folder/".repeat([0, 15, 40, 580][rng.below(4)])
     desk.app.save_problem = if rng.below(2) == 0 { none } else { some("{path}site.json: denied") }
     notice = Notice { text: "Cut. ".repeat(1 + rng.below(60)) }
     desk.app.notice = if rng.below(2) == 0 { none } else { some(notice) }
-    expect_true_panel(desk.press(""), desk.app.scene, lists)
+    expect_true_panel(desk.press(""), desk.scene(), lists)
   }
 }
 

@@ -1,6 +1,6 @@
 // Opening a repair plan, reading it, and applying or leaving it.
-import ./app { Notice }
 import ./desk { Desk, desk_at_cable, escape, screen_after }
+import ./notices { Notice }
 import ./samples { cable_in, closets, hospital, relabel, repaired_hospital }
 
 test "f plans for the lit network, or for all of them" {

@@ -10,7 +10,7 @@ import ./tree { Tree, elect }
 import ./words
 
 pub type Scene {
-  pub readonly diagram: Diagram,
+  pub readonly diagram: Frozen<Diagram>,
   pub readonly lit: NetworkId?,
   pub readonly tree: Tree,
   pub readonly survey: Survey,
@@ -42,30 +42,30 @@ spec fn stranded_count(diagram: Diagram, tree: Tree, network: Network) -> Int {
 
 // No network is lit if the diagram doesn't have the one that's asked for.
 pub spec fn Scene.is_of(self, diagram: Diagram, lit: NetworkId?) -> Bool {
-  @diagram == diagram
+  @diagram.value == diagram
     and @lit == if diagram.networks.any(network => lit == network.id) { lit } else { none }
 }
 
 pub fn Scene.new(diagram: Diagram, lit: NetworkId?) -> Scene {
   claim result.is_of(diagram, lit)
 
-  with_routes(diagram, lit, route_cables(diagram))
+  with_routes(Frozen.of(diagram), lit, route_cables(diagram))
 }
 
 // Returns what `Scene.new` would. Routing is slow, so this keeps the routes if nothing has moved.
-pub fn Scene.changed(self, diagram: Diagram, lit: NetworkId?) -> Scene {
+pub fn Scene.changed(self, diagram: Frozen<Diagram>, lit: NetworkId?) -> Scene {
   claim result.is_of(diagram, lit)
 
   is_same_layout = diagram.nodes.map(node => node.spot) == @diagram.nodes.map(node => node.spot)
     and joined_nodes(diagram) == joined_nodes(@diagram)
-  if is_same_layout { with_routes(diagram, lit, copy @routes) } else { Scene.new(diagram, lit) }
+  with_routes(diagram, lit, if is_same_layout { copy @routes } else { route_cables(diagram) })
 }
 
 fn joined_nodes(diagram: Diagram) -> List<(Size, Size)> {
   diagram.cables.map(cable => (cable.a.node, cable.b.node))
 }
 
-fn with_routes(diagram: Diagram, lit: NetworkId?, take routes: List<Route>) -> Scene {
+fn with_routes(diagram: Frozen<Diagram>, lit: NetworkId?, take routes: List<Route>) -> Scene {
   claim result.is_of(diagram, lit)
 
   tree = elect(diagram)

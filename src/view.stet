@@ -1,10 +1,11 @@
 // How the screen is put together, and what each key does.
 import extra/term_ui as ui
 import extra/tui { Editor, Key, Style }
-import ./app { App, Dialog, Notice, Page }
+import ./app { App, Dialog, Page }
 import ./drawing
 import ./forms { Form, filled }
 import ./input
+import ./notices { Notice }
 import ./panels
 import ./routes { Direction }
 import ./scene { Scene }
@@ -33,8 +34,8 @@ pub fn show(edit app: App, file_name: Str) {
 
   if edit app.mode is :reading(page) {
     page_view(edit page, app.notice)
-  } else if app.job is none {  // A job is only left undone while the program is stopping.
-    drawing_view(edit app, file_name)
+  } else if app.board.scene() is some(scene) {  // It's only left undone if the program is stopping.
+    drawing_view(edit app, scene, file_name)
   }
 
   handle_keys(edit app, file_name) catch refusal {
@@ -42,8 +43,8 @@ pub fn show(edit app: App, file_name: Str) {
   }
 }
 
-fn drawing_view(edit app: App, file_name: Str) {
-  panels.title_bar(app, file_name)
+fn drawing_view(edit app: App, scene: Scene, file_name: Str) {
+  panels.title_bar(scene, file_name)
   if app.save_problem is some(problem) {
     ui.column(height: :at_most(max_problem_rows), () => {
       ui.text("Not saved: {problem}", style: drawing.alarm)
@@ -53,15 +54,15 @@ fn drawing_view(edit app: App, file_name: Str) {
   ui.with_size((columns, rows) => ui.row(height: :fill, () => {
     ui.with_size((width, height) => {
       app.keep_cursor_in_view(width, height)
-      ui.canvas((edit frame) => panels.sheet(edit frame, app))
+      ui.canvas((edit frame) => panels.sheet(edit frame, app, scene))
     })
 
     ui.separator()
-    panels.side_panel(app, (columns / 3).clamp(20, 40), rows)
+    panels.side_panel(app, scene, (columns / 3).clamp(20, 40), rows)
   }))
 
   ui.separator()
-  panels.inspector(app)
+  panels.inspector(app, scene)
   status_line(app)
 }
 
