@@ -10,15 +10,20 @@ import ./tree { Tree, has_one_outcome, treats_failed_as_cut }
 pub data Failover {
   // The nodes that have the network now, and would lose it.
   lost: List<Size>,
-  // The spares that would keep the network going. There are none if anyone would lose it.
-  backups: List<Size>,
-  // The spares that would have to carry the network to some of those nodes, but lack it.
+  // The spares that the rest would depend on.
+  lifelines: List<Lifeline>,
+  // The spares that would have to carry the network to some of the lost, but lack it.
   misfits: List<Size>,
-  // If anyone would lose it, the spares over which others would still have it.
-  lifelines: List<Lifeline> = [],
 }
 
+// A lifeline is a spare that someone would depend on after a cut. `kept` has the nodes that have
+// the network now and would still have it, but only over that spare.
 pub data Lifeline { spare: Size, kept: List<Size> }
+
+// The lifelines count as protection only if nobody would lose the network.
+pub fn Failover.backups(self) -> List<Size> {
+  if @lost.is_empty() { @lifelines.map(lifeline => lifeline.spare) } else { [] }
+}
 
 // With the failed cable gone, no working cable that allows the network leaves this group of nodes.
 // This is about the wires alone, whichever of them are active.
@@ -135,8 +140,27 @@ pub spec fn has_lifeline(lifelines: [Lifeline], spare: Size, node: Size) -> Bool
   any lifeline in lifelines { lifeline.spare == spare and lifeline.kept.has(node) }
 }
 
-// The backups are exactly the spares that would save someone, provided that nobody is lost.
-// Otherwise the lifelines say exactly whom each spare would keep.
+// These say exactly whom each spare would keep, and none of them lacks the network.
+pub spec fn are_lifelines(
+  lifelines: [Lifeline],
+  diagram: Diagram,
+  tree: Tree,
+  network: Network,
+  reached: [Bool],
+  failed: Size,
+) -> Bool {
+  opaque
+  (every lifeline in lifelines {
+    is_fit_spare(diagram, tree, network, lifeline.spare) and not lifeline.kept.is_empty()
+  })
+    and every spare: Size {
+      every node: Size {
+        has_lifeline(lifelines, spare, node)
+          == would_keep(diagram, tree, network, reached, failed, spare, node)
+      }
+    }
+}
+
 pub spec fn Failover.is_exact(
   self,
   diagram: Diagram,
@@ -146,30 +170,22 @@ pub spec fn Failover.is_exact(
   failed: Size,
 ) -> Bool {
   are_lost(@lost, diagram, network, reached, failed)
-    and (every backup in @backups { is_fit_spare(diagram, tree, network, backup) })
-    and (every spare in 0..diagram.cables.size {
-      @backups.has(Size(spare))
-        == (@lost.is_empty() and would_save(diagram, tree, network, reached, failed, Size(spare)))
-    })
-    and @has_true_lifelines(diagram, tree, network, reached, failed)
+    and are_lifelines(@lifelines, diagram, tree, network, reached, failed)
 }
 
-pub spec fn Failover.has_true_lifelines(
-  self,
+// These are exactly the spares that would save someone, and none of them lacks the network.
+pub spec fn are_backups(
+  backups: [Size],
   diagram: Diagram,
   tree: Tree,
   network: Network,
   reached: [Bool],
   failed: Size,
 ) -> Bool {
-  opaque
-  every spare: Size {
-    every node: Size {
-      has_lifeline(@lifelines, spare, node)
-        == (not @lost.is_empty()
-          and would_keep(diagram, tree, network, reached, failed, spare, node))
+  (every backup in backups { is_fit_spare(diagram, tree, network, backup) })
+    and every spare in 0..diagram.cables.size {
+      backups.has(Size(spare)) == would_save(diagram, tree, network, reached, failed, Size(spare))
     }
-  }
 }
 
 // `tree` and `reached` are how things stand before the cut. `next` is the tree after it, which is
@@ -188,10 +204,6 @@ pub fn predict(
   proved require reached[network.source]
   claim result.is_exact(diagram, tree, network, reached, failed)
 
-  // A backup that lacks the network is never counted.
-  claim every backup in result.backups { is_fit_spare(diagram, tree, network, backup) }
-  claim result.lost.is_empty() or result.backups.is_empty()
-
   // If a cut is said to be harmless, everyone still has a way to the source that allows the
   // network.
   claim if result.lost.is_empty() {
@@ -206,72 +218,121 @@ pub fn predict(
 
   still_reached = reached_nodes(diagram, next, network)
   proof ignores_unused(diagram, network, failed, none, next, still_reached)
-  var lost = List<Size>(), backups = List<Size>(), misfits = List<Size>()
-  var lifelines = List<Lifeline>()
+  var lost = List<Size>()
   for node, was_reached in reached {
     if was_reached and not still_reached[node] { lost.push(node) }
   }
 
+  takeovers = takeovers_in(diagram, tree, next)
+  lifelines = lifelines_among(takeovers, diagram, network, next, reached, still_reached)
+  misfits = misfits_among(takeovers, diagram, network, next, lost)
+  proof takeovers_tell_all(diagram, tree, network, reached, failed, next, still_reached, takeovers)
   prove are_lost(lost, diagram, network, reached, failed)
-  for node, uplink in next.uplinks {
-    invariant every backup in backups {
-      is_fit_spare(diagram, tree, network, backup)
-        and lost.is_empty()
-        and would_save(diagram, tree, network, reached, failed, backup)
-    }
+  prove are_lifelines(lifelines, diagram, tree, network, reached, failed)
+  Failover { lost, lifelines, misfits }
+}
 
-    invariant every earlier in 0..node {
-      if lost.is_empty()
-          and next.uplinks[earlier] is some(up)
-          and would_save(diagram, tree, network, reached, failed, up.cable) {
-        backups.has(up.cable)
+// A spare that the cut would make active, as the uplink of `branch`.
+data Takeover { spare: Size, branch: Size }
+
+spec fn are_takeovers(takeovers: [Takeover], diagram: Diagram, tree: Tree, next: Tree) -> Bool {
+  (every each in takeovers {
+    each.branch < next.uplinks.size
+      and next.uplinks[each.branch]?.cable == each.spare
+      and not tree.has_link(diagram, each.spare)
+  })
+    and every branch, uplink in next.uplinks {
+      if uplink is some(up) and not tree.has_link(diagram, up.cable) {
+        takeovers.has(Takeover { spare: up.cable, branch: Size(branch) })
       }
     }
+}
 
-    invariant every lifeline in lifelines {
-      not lost.is_empty() and every each in lifeline.kept {
-        would_keep(diagram, tree, network, reached, failed, lifeline.spare, each)
-      }
-    }
+fn takeovers_in(diagram: Diagram, tree: Tree, next: Tree) -> List<Takeover> {
+  proved require tree.fits(diagram, none) and next.fits(diagram, none)
+  claim are_takeovers(result, diagram, tree, next)
 
-    invariant every earlier in 0..node {
-      every each: Size {
-        if not lost.is_empty()
-            and next.uplinks[earlier] is some(up)
-            and would_keep(diagram, tree, network, reached, failed, up.cable, each) {
-          has_lifeline(lifelines, up.cable, each)
-        }
-      }
-    }
-
-    up = uplink else continue
-    proof keeps_those_beyond(diagram, tree, network, reached, failed, next, still_reached, node)
-    proof saves_if_needed(diagram, tree, network, reached, failed, next, still_reached, node)
-    if tree.is_active(diagram, up.cable) { continue }
-    if not diagram.cables[up.cable].allows(network.id) {
-      if lost.any(each => next.is_between(node, network.source, each)) { misfits.push(up.cable) }
-    } else if not lost.is_empty() {
-      kept = members_beyond(next, node, network.source, reached, still_reached)
-      if not kept.is_empty() { lifelines.push(Lifeline { spare: up.cable, kept }) }
-    } else if is_needed(next, reached, node) {
-      backups.push(up.cable)
+  var found = List<Takeover>()
+  for branch, uplink in next.uplinks {
+    if uplink is some(up) and not tree.is_active(diagram, up.cable) {
+      found.push(Takeover { spare: up.cable, branch })
     }
   }
 
-  prove every spare in 0..diagram.cables.size {
-    if not next.has_link(diagram, spare) {
-      (if lost.is_empty() {
-        not would_save(diagram, tree, network, reached, failed, Size(spare))
-      })
-        and every node: Size {
-          not would_keep(diagram, tree, network, reached, failed, Size(spare), node)
-        }
+  found
+}
+
+fn misfits_among(
+  takeovers: [Takeover],
+  diagram: Diagram,
+  network: Network,
+  next: Tree,
+  lost: [Size],
+) -> List<Size> {
+  var found = List<Size>()
+  for each in takeovers {
+    if diagram.cables[each.spare].allows(network.id) { continue }
+    if lost.any(node => next.is_between(each.branch, network.source, node)) {
+      found.push(each.spare)
     }
-  } by {
-    ignores_unused(diagram, network, failed, Size(spare), next, still_reached)
   }
 
-  Failover { lost, backups, misfits, lifelines }
+  found
+}
+
+// `had` and `has` mark those with the network before the cut and after it.
+fn lifelines_among(
+  takeovers: [Takeover],
+  diagram: Diagram,
+  network: Network,
+  next: Tree,
+  had: [Bool],
+  has: [Bool],
+) -> List<Lifeline> {
+  proved require had.size == next.levels.size and has.size == had.size and network.source < had.size
+  proved require every each in takeovers {
+    each.spare < diagram.cables.size and each.branch < had.size
+  }
+
+  claim every lifeline in result {
+    not lifeline.kept.is_empty() and any each in takeovers {
+      each.spare == lifeline.spare and both_ports_allow(diagram.cables[each.spare], network.id)
+    }
+  }
+
+  claim every spare: Size {
+    every node: Size {
+      has_lifeline(result, spare, node) == any each in takeovers {
+        each.spare == spare and each.carries_to(node, diagram, network, next, had, has)
+      }
+    }
+  }
+
+  var found = List<Lifeline>()
+  for each in takeovers {
+    if not diagram.cables[each.spare].allows(network.id) { continue }
+    kept = members_beyond(next, each.branch, network.source, had, has)
+    if not kept.is_empty() { found.push(Lifeline { spare: each.spare, kept }) }
+  }
+
+  found
+}
+
+// The node had the network and still does, and this spare is what takes it there.
+spec fn Takeover.carries_to(
+  self,
+  node: Size,
+  diagram: Diagram,
+  network: Network,
+  next: Tree,
+  had: [Bool],
+  has: [Bool],
+) -> Bool {
+  both_ports_allow(diagram.cables[@spare], network.id)
+    and node < had.size
+    and had[node]
+    and has[node]
+    and next.divides(@branch, node, network.source)
 }
 
 // Returns those who had the network and still do, and whose way to the source is by the uplink of
@@ -293,23 +354,4 @@ fn members_beyond(tree: Tree, branch: Size, source: Size, had: [Bool], has: [Boo
   }
 
   found
-}
-
-spec fn is_split(tree: Tree, is_member: [Bool], node: Int) -> Bool {
-  (any member in 0..is_member.size { is_member[member] and tree.descends(member, node) })
-    and any member in 0..is_member.size { is_member[member] and not tree.descends(member, node) }
-}
-
-// A node's uplink is needed if some of the members are on each side of it.
-fn is_needed(tree: Tree, is_member: [Bool], node: Size) -> Bool {
-  proved require is_member.size == tree.levels.size and node < tree.levels.size
-  claim result == is_split(tree, is_member, node)
-
-  var has_below = false, has_elsewhere = false
-  for member in 0..is_member.size {
-    if not is_member[member] { continue }
-    if tree.is_under(member, node) { has_below = true } else { has_elsewhere = true }
-  }
-
-  has_below and has_elsewhere
 }

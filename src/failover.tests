@@ -16,21 +16,23 @@ fn after_cutting(diagram: Diagram, position: Size, cable: Size) -> Failover {
 }
 
 test "a spare saves the network that it allows, and not the one that it lacks" {
-  expect after_cutting(triangle(), 0, 0) == Failover { lost: [], backups: [2], misfits: [] }
-  expect after_cutting(triangle(), 1, 0) == Failover { lost: [0, 3], backups: [], misfits: [2] }
+  expect after_cutting(triangle(), 0, 0)
+    == Failover { lost: [], lifelines: [Lifeline { spare: 2, kept: [0, 3] }], misfits: [] }
+  expect after_cutting(triangle(), 0, 0).backups() == [2]
+  expect after_cutting(triangle(), 1, 0) == Failover { lost: [0, 3], lifelines: [], misfits: [2] }
 }
 
 test "a spare that allows the network isn't counted if the switches would choose another" {
   var diagram = triangle()
   join(edit diagram, "east", "west", speed: :megabit_100)
-  expect after_cutting(diagram, 1, 0) == Failover { lost: [0, 3], backups: [], misfits: [2] }
+  expect after_cutting(diagram, 1, 0) == Failover { lost: [0, 3], lifelines: [], misfits: [2] }
 }
 
 test "a spare isn't counted if a link beyond it lacks the network" {
   var diagram = triangle(), to_west = copy diagram.cables[1]
   to_west.b.allows = allowing("20")
   diagram.put_cable(1, to_west)
-  expect after_cutting(diagram, 0, 0) == Failover { lost: [0, 3], backups: [], misfits: [] }
+  expect after_cutting(diagram, 0, 0) == Failover { lost: [0, 3], lifelines: [], misfits: [] }
 }
 
 test "cutting a cable that doesn't carry the network can still strand someone" {
@@ -42,7 +44,7 @@ test "cutting a cable that doesn't carry the network can still strand someone" {
   join(edit diagram, "d", "b", "none", "none")
   join(edit diagram, "d", "c", "none", "none")
   add_network(edit diagram, 10, "b")
-  expect after_cutting(diagram, 0, 0) == Failover { lost: [2], backups: [], misfits: [3, 4] }
+  expect after_cutting(diagram, 0, 0) == Failover { lost: [2], lifelines: [], misfits: [3, 4] }
 }
 
 test "no spare is said to take over from the only cable to a building" {
@@ -56,14 +58,15 @@ test "no spare is said to take over from the only cable to a building" {
 
   // The spare does become active, but only because icu would be the building's new root.
   expect elect(diagram, 0).is_active(diagram, 3)
-  expect after_cutting(diagram, 0, 0) == Failover { lost: [1, 2, 3], backups: [], misfits: [] }
+  expect after_cutting(diagram, 0, 0) == Failover { lost: [1, 2, 3], lifelines: [], misfits: [] }
 }
 
 test "a prediction is what happens when the cable is really cut" (seed: u32) {
   diagram = each(generated(seed))
   for failed in 0..diagram.cables.size {
-    expect model.in_order(after_cutting(diagram, 0, failed))
-      == model.after_cutting(diagram, diagram.networks[0], failed)
+    found = after_cutting(diagram, 0, failed)
+    real = model.after_cutting(diagram, diagram.networks[0], failed)
+    expect model.in_order(found) == real and found.backups().sorted() == model.backups(real)
   }
 }
 

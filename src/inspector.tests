@@ -105,8 +105,9 @@ test "a selected cable says whom its cut would strand" (seed: u32, pick: Size) {
   real = model.after_cutting(diagram, diagram.networks[0], cable)
   expect screen.contains("If cut, strands {name_list(diagram, real.lost)}.")
     == not real.lost.is_empty()
-  expect screen.contains("If cut, saved by") == not real.backups.is_empty()
-  expect screen.contains("If cut, nobody") == (real.lost.is_empty() and real.backups.is_empty())
+  expect screen.contains("If cut, saved by") == not model.backups(real).is_empty()
+  expect screen.contains("If cut, nobody")
+    == (real.lost.is_empty() and model.backups(real).is_empty())
 }
 
 test "just the partial backups say so when selected, even with long names" (seed: u32) {

@@ -1,7 +1,7 @@
 // Slow, plain versions of the rules, which share no logic with the real ones.
 import ./diagram { Cable, Diagram, End, Network, Speed }
 import ./failover { Failover, Lifeline }
-import ./survey { Status, Survey, Trial }
+import ./survey { Rescue, Status, Survey, Trial }
 
 // What a switch tells its neighbors: the priority and name of the best root that it has heard of,
 // and its cost to get there.
@@ -111,8 +111,7 @@ fn missing(had: [Bool], has: [Bool]) -> List<Size> {
 
 // Really cuts the cable, and looks at what has changed. The spares are in the order of drawing.
 pub fn after_cutting(diagram: Diagram, network: Network, failed: Size) -> Failover {
-  var after = copy diagram, backups = List<Size>(), misfits = List<Size>()
-  var lifelines = List<Lifeline>()
+  var after = copy diagram, lifelines = List<Lifeline>(), misfits = List<Size>()
   after.set_cut(failed, true)
   (was_active, had) = (active_cables(diagram), reached_nodes(diagram, network))
   open = open_cables(after, network)
@@ -129,16 +128,24 @@ pub fn after_cutting(diagram: Diagram, network: Network, failed: Size) -> Failov
       misfits.push(spare)
     }
 
-    // The backups are just those spares without which someone would be lost after all.
+    // The lifelines are just those spares without which someone more would be lost.
     without =
       flood(after, network.source, List.filled_by(open.size, at => open[at] and at != spare))
-    if lost.is_empty() and not missing(had, without).is_empty() { backups.push(spare) }
-
     kept = missing(had, without).filter(node => not lost.has(node))
-    if not lost.is_empty() and not kept.is_empty() { lifelines.push(Lifeline { spare, kept }) }
+    if not kept.is_empty() { lifelines.push(Lifeline { spare, kept }) }
   }
 
-  Failover { lost, backups, misfits, lifelines }
+  Failover { lost, lifelines, misfits }
+}
+
+// Returns the spares that protect a cable. There are none if its cut would lose anyone.
+pub fn backups(real: Failover) -> List<Size> {
+  var found = List<Size>()
+  for lifeline in real.lifelines {
+    if real.lost.size == 0 { found.push(lifeline.spare) }
+  }
+
+  found
 }
 
 // Really cuts each cable in turn. Returns, for each cable that's a spare, those who have the
@@ -168,7 +175,6 @@ pub fn dependents(diagram: Diagram, network: Network) -> List<List<Size>> {
 pub fn in_order(failover: Failover) -> Failover {
   Failover {
     ..failover,
-    backups: failover.backups.sorted(),
     misfits: failover.misfits.sorted(),
     lifelines: failover.lifelines.sorted_by(lifeline => lifeline.spare),
   }
@@ -177,13 +183,13 @@ pub fn in_order(failover: Failover) -> Failover {
 // Tries a cut of every cable, even an idle one, but for a device's only cable.
 pub fn lit_survey(diagram: Diagram, network: Network) -> Survey {
   (active, reached) = (active_cables(diagram), reached_nodes(diagram, network))
-  var risks = List<Trial>(), rescues = List<Trial>(), statuses = List<Status>()
+  var risks = List<Trial>(), rescues = List<Rescue>(), statuses = List<Status>()
   for at, cable in diagram.cables {
     devices = [cable.a.node, cable.b.node].filter(node => priority_of(diagram, node) is none)
     if devices.any(node => node != network.source and ports(diagram, node).size == 1) { continue }
-    trial = Trial { cable: at, failover: after_cutting(diagram, network, at) }
-    if not trial.failover.lost.is_empty() { risks.push(trial) }
-    if not trial.failover.backups.is_empty() { rescues.push(trial) }
+    real = after_cutting(diagram, network, at)
+    if not real.lost.is_empty() { risks.push(Trial { cable: at, failover: real }) }
+    if not backups(real).is_empty() { rescues.push(Rescue { cable: at, backups: backups(real) }) }
   }
 
   for at, cable in diagram.cables {
@@ -199,7 +205,7 @@ pub fn lit_survey(diagram: Diagram, network: Network) -> Survey {
         if active[at] { :blocking } else { :misfit }
       } else if active[at] {
         if ends_reached == 2 { :carrying } else { :active }
-      } else if rescues.any(trial => trial.failover.backups.has(at)) {
+      } else if rescues.any(rescue => rescue.backups.has(at)) {
         :backup
       } else {
         if ends_reached == 1 and not senders.is_empty() { :passed_over } else { :idle }

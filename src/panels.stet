@@ -214,8 +214,8 @@ fn describe_cable(scene: Scene, at: Size) {
   if scene.tree.is_active(diagram, at) and scene.if_cut(at) is some(failover) {
     ui.text("If cut, {words.outcome(diagram, failover)}")
   } else if status is :backup {
-    covered = scene.survey.rescues.filter(trial => trial.failover.backups.has(at))
-    ui.text("Protects {covered.map(trial => cable_name(diagram, trial.cable)).join(", ")}.")
+    covered = scene.survey.rescues.filter(rescue => rescue.backups.has(at))
+    ui.text("Protects {covered.map(rescue => cable_name(diagram, rescue.cable)).join(", ")}.")
   } else if status is :passed_over {
     ui.text(partial_backup_note(scene, at) + why_idle(diagram, cable))
   } else if status is not :cut {

@@ -42,11 +42,14 @@ fn network_section(diagram: Diagram, network: Network, found: Survey) -> Text {
     "Reaches: {node_list(diagram, marked(found.reached))}",
     "Stranded: {if stranded.is_empty() { "nobody" } else { node_list(diagram, stranded) }}",
   ]
-  for (verdict, trials) in [("Unprotected", found.risks), ("Protected", found.rescues)] {
-    for trial in trials {
-      name = cable_name(diagram, trial.cable)
-      lines.push("{verdict}: {name}. If cut, {outcome(diagram, trial.failover)}")
-    }
+  for risk in found.risks {
+    name = cable_name(diagram, risk.cable)
+    lines.push("Unprotected: {name}. If cut, {outcome(diagram, risk.failover)}")
+  }
+
+  for rescue in found.rescues {
+    name = cable_name(diagram, rescue.cable)
+    lines.push("Protected: {name}. If cut, {words.saved_by(diagram, rescue.backups)}")
   }
 
   for cable, status in found.statuses {

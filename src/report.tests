@@ -117,7 +117,7 @@ fn expect_section(section: Str, diagram: Diagram, network: Network) {
 
   for rescue in found.rescues {
     start = "Protected: {ports_of(diagram, rescue.cable)}. If cut, saved by "
-    expect_spares(lines.remove(0), start, diagram, rescue.failover.backups, ".")
+    expect_spares(lines.remove(0), start, diagram, rescue.backups, ".")
   }
 
   for at, status in found.statuses {

@@ -3,8 +3,8 @@ part proofs/locks, proofs/partial, proofs/untried
 
 import ./diagram { Cable, Diagram, Network }
 import ./failover {
-  Failover, has_lifeline, ignores_unused, is_fit_spare, one_tree_decides, predict, reaches_without,
-  would_keep, would_reach, would_save,
+  Failover, are_backups, are_lifelines, are_lost, counts_true_backups, has_lifeline, ignores_unused,
+  is_fit_spare, one_tree_decides, predict, reaches_without, would_keep, would_reach, would_save,
 }
 import ./reach {
   are_stranded, both_ports_allow, is_reach, is_sealed, is_stranded, reached_nodes, stranded_nodes,
@@ -25,15 +25,19 @@ pub table Status | meaning: Str {
   passed_over    | "idle, would reach more"
 }
 
+// A cable whose cut would strand someone.
 pub data Trial { cable: Size, failover: Failover }
+
+// A cable whose cut these spares would make up for. It leaves out whom each would keep, which
+// nothing shows, and which would take far more memory on a large ring.
+pub data Rescue { cable: Size, backups: List<Size> }
 
 pub data Survey {
   statuses: List<Status>,  // for each cable
   reached: List<Bool>,     // for each node
   stranded: List<Bool>,    // for each node
-  // The cuts that would strand someone, and those that a spare would make up for.
   risks: List<Trial> = [],
-  rescues: List<Trial> = [],
+  rescues: List<Rescue> = [],
   // The spares that protect no cable but would keep someone on the network, and whom each would.
   partial_backups: Map<Size, Set<Size>> = Map(),
 }
@@ -111,8 +115,12 @@ spec fn is_lone(diagram: Diagram, network: Network, cable: Cable) -> Bool {
   }
 }
 
-spec fn lists(trials: [Trial], cable: Int) -> Bool {
-  any trial in trials { trial.cable == cable }
+spec fn is_risk(risks: [Trial], cable: Int) -> Bool {
+  any risk in risks { risk.cable == cable }
+}
+
+spec fn is_rescued(rescues: [Rescue], cable: Int) -> Bool {
+  any rescue in rescues { rescue.cable == cable }
 }
 
 // Nobody would lose the network by this cut, and no spare would be needed.
@@ -146,9 +154,24 @@ spec fn Trial.is_true(
     and @failover.is_exact(diagram, tree, network, reached, @cable)
 }
 
+spec fn Rescue.is_true(
+  self,
+  diagram: Diagram,
+  tree: Tree,
+  network: Network,
+  reached: [Bool],
+) -> Bool {
+  opaque
+  @cable < diagram.cables.size
+    and tree.has_link(diagram, @cable)
+    and not is_lone(diagram, network, diagram.cables[@cable])
+    and are_lost([], diagram, network, reached, @cable)
+    and are_backups(@backups, diagram, tree, network, reached, @cable)
+}
+
 spec fn are_true_trials(
   risks: [Trial],
-  rescues: [Trial],
+  rescues: [Rescue],
   diagram: Diagram,
   tree: Tree,
   network: Network,
@@ -158,16 +181,14 @@ spec fn are_true_trials(
     risk.is_true(diagram, tree, network, reached) and not risk.failover.lost.is_empty()
   })
     and every rescue in rescues {
-      rescue.is_true(diagram, tree, network, reached)
-        and rescue.failover.lost.is_empty()
-        and not rescue.failover.backups.is_empty()
+      rescue.is_true(diagram, tree, network, reached) and not rescue.backups.is_empty()
     }
 }
 
 // Each cable that's listed has a true prediction, and each that isn't is lone or harmless.
 spec fn are_all_trials(
   risks: [Trial],
-  rescues: [Trial],
+  rescues: [Rescue],
   diagram: Diagram,
   tree: Tree,
   network: Network,
@@ -175,8 +196,8 @@ spec fn are_all_trials(
 ) -> Bool {
   are_true_trials(risks, rescues, diagram, tree, network, reached)
     and every at, cable in diagram.cables {
-      lists(risks, at)
-        or lists(rescues, at)
+      is_risk(risks, at)
+        or is_rescued(rescues, at)
         or is_lone(diagram, network, cable)
         or is_harmless(diagram, tree, network, reached, Size(at))
     }
@@ -193,7 +214,7 @@ spec fn Survey.has_true_status(
   cable = diagram.cables[at]
   (is_active, allows) = (tree.has_link(diagram, at), both_ports_allow(cable, network.id))
   is_spare = not is_active and not cable.is_cut
-  saves = any rescue in @rescues { rescue.failover.backups.has(Size(at)) }
+  saves = any rescue in @rescues { rescue.backups.has(Size(at)) }
   (has_a, has_b) = (@reached[cable.a.node], @reached[cable.b.node])
 
   // A device passes on nothing, unless it's the source.
@@ -249,9 +270,9 @@ pub fn of_network(diagram: Diagram, tree: Tree, network: Network) -> Survey {
   claim result.is_of_network(diagram, tree, network)
 
   // A spare that lacks the network is never counted as protection.
-  claim every trial in result.rescues {
-    trial.failover.lost.is_empty()
-      and every backup in trial.failover.backups { is_fit_spare(diagram, tree, network, backup) }
+  claim every rescue in result.rescues {
+    are_lost([], diagram, network, result.reached, rescue.cable)
+      and every backup in rescue.backups { is_fit_spare(diagram, tree, network, backup) }
   }
 
   claim result.statuses.size == diagram.cables.size
@@ -303,7 +324,7 @@ data Study {
   network: Network,
   reached: List<Bool>,
   risks: List<Trial> = [],
-  rescues: List<Trial> = [],
+  rescues: List<Rescue> = [],
 }
 
 // Every active cable before `end` is listed with a true prediction, or is lone or harmless.
@@ -314,8 +335,8 @@ spec fn Study.covers(self, diagram: Diagram, tree: Tree, end: Int) -> Bool {
     and every at, cable in diagram.cables {
       at >= end
         or not tree.has_link(diagram, at)
-        or lists(@risks, at)
-        or lists(@rescues, at)
+        or is_risk(@risks, at)
+        or is_rescued(@rescues, at)
         or is_lone(diagram, @network, cable)
         or is_harmless(diagram, tree, @network, @reached, Size(at))
     }
@@ -329,12 +350,17 @@ fn Study.try_cut(edit self, diagram: Diagram, tree: Tree, cable: Size, next: Tre
     and not is_lone(diagram, @network, diagram.cables[cable])
   claim @network == old @network and @covers(diagram, tree, cable + 1)
 
-  trial = Trial { cable, failover: predict(diagram, tree, @network, @reached, cable, next) }
-  prove trial.is_true(diagram, tree, @network, @reached)
-  if not trial.failover.lost.is_empty() {
-    @risks.push(trial)
-  } else if not trial.failover.backups.is_empty() {
-    @rescues.push(trial)
+  failover = predict(diagram, tree, @network, @reached, cable, next)
+  proof counts_true_backups(failover, diagram, tree, @network, @reached, cable)
+  backups = failover.backups()
+  if not failover.lost.is_empty() {
+    risk = Trial { cable, failover }
+    prove risk.is_true(diagram, tree, @network, @reached)
+    @risks.push(risk)
+  } else if not backups.is_empty() {
+    rescue = Rescue { cable, backups }
+    prove rescue.is_true(diagram, tree, @network, @reached)
+    @rescues.push(rescue)
   } else {
     prove is_harmless(diagram, tree, @network, @reached, cable)
   }
@@ -351,7 +377,7 @@ fn Study.survey(self, diagram: Diagram, tree: Tree) -> Survey {
     idle_cut_is_harmless(diagram, tree, network, reached, Size(at))
   }
 
-  backups = Set.of(rescues.flat_map(trial => copy trial.failover.backups))
+  backups = Set.of(rescues.flat_map(rescue => copy rescue.backups))
   statuses = List<Status>.filled_by(diagram.cables.size, at => {
     cable = diagram.cables[at]
     if cable.is_cut { return :cut }

@@ -8,7 +8,7 @@ fn lit(diagram: Diagram, position: Size) -> Survey {
 test "a spare that allows the network protects both links of a ring" {
   survey = lit(triangle(), 0)
   expect survey.statuses == [:carrying, :carrying, :backup, :carrying]
-  expect survey.rescues.map(trial => trial.cable) == [0, 1] and survey.risks.is_empty()
+  expect survey.rescues.map(rescue => rescue.cable) == [0, 1] and survey.risks.is_empty()
 }
 
 test "a spare that lacks it protects neither" {
@@ -61,7 +61,8 @@ test "a whole survey is what comes of really cutting each cable" (seed: u32) {
   expect overview(diagram, elect(diagram)) == model.unlit_survey(diagram)
   for position, network in diagram.networks {
     found = lit(diagram, position)
-    expect Survey { ..found, risks: in_order(found.risks), rescues: in_order(found.rescues) }
+    rescues = found.rescues.map(rescue => Rescue { ..rescue, backups: rescue.backups.sorted() })
+    expect Survey { ..found, risks: in_order(found.risks), rescues }
       == model.lit_survey(diagram, network)
   }
 }
@@ -91,7 +92,7 @@ test "the generated sites have every status, and cuts that take more than one sp
     expect surveys.count(survey => survey.statuses.has(status)) >= 10
   }
 
-  expect surveys.any(survey => survey.rescues.any(trial => trial.failover.backups.size > 1))
+  expect surveys.any(survey => survey.rescues.any(rescue => rescue.backups.size > 1))
   expect surveys.any(survey => survey.risks.any(trial => trial.failover.misfits.size > 1))
 }
 

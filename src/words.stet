@@ -61,12 +61,15 @@ pub fn marked(flags: [Bool]) -> List<Size> {
   List<Size>.filled_by(flags.size, at => at).filter(at => flags[at])
 }
 
+pub fn saved_by(diagram: Diagram, backups: [Size]) -> Text {
+  "saved by {cable_list(diagram, backups)}."
+}
+
 // Says what a cut would do.
 pub fn outcome(diagram: Diagram, failover: Failover) -> Text {
-  if failover.lost.is_empty() {
-    if failover.backups.is_empty() { return "nobody would lose it." }
-    return "saved by {cable_list(diagram, failover.backups)}."
-  }
+  backups = failover.backups()
+  if not backups.is_empty() { return saved_by(diagram, backups) }
+  if failover.lost.is_empty() { return "nobody would lose it." }
 
   loss = "strands {node_list(diagram, failover.lost)}."
   if failover.misfits.is_empty() { return loss }

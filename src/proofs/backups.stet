@@ -1,8 +1,32 @@
-// Why a spare saves someone just when the network's members are on both sides of it.
+// Why a spare keeps just those who are across it from the source, and when that makes it a backup.
 part of failover
 
-// The spare is the uplink of `branch` in `next`, the tree after the cut.
-proof fn saves_if_needed(
+// If nobody would be lost, the backups are exactly the spares that would save someone, and one that
+// lacks the network is never counted. Otherwise there are none.
+pub proof fn counts_true_backups(
+  found: Failover,
+  diagram: Diagram,
+  tree: Tree,
+  network: Network,
+  reached: [Bool],
+  failed: Size,
+) {
+  require tree.fits(diagram, none) and network.source < diagram.nodes.size
+  require reached.size == diagram.nodes.size
+  require found.is_exact(diagram, tree, network, reached, failed)
+  claim if found.lost.is_empty() {
+    are_backups(found.backups(), diagram, tree, network, reached, failed)
+  } else {
+    found.backups().is_empty()
+  }
+
+  prove every lifeline in found.lifelines {
+    has_lifeline(found.lifelines, lifeline.spare, lifeline.kept[0])
+  }
+}
+
+// Only a spare that the cut makes active can keep anyone. `next` is the tree after the cut.
+proof fn takeovers_tell_all(
   diagram: Diagram,
   tree: Tree,
   network: Network,
@@ -10,40 +34,30 @@ proof fn saves_if_needed(
   failed: Size,
   next: Tree,
   still_reached: [Bool],
-  branch: Int,
+  takeovers: [Takeover],
 ) {
   require tree.fits(diagram, none) and next.is_settled(diagram, failed)
-  require network.source < diagram.nodes.size and 0 <= branch < diagram.nodes.size
-  require reached.size == diagram.nodes.size and reached[network.source]
-  require is_reach(still_reached, diagram, next, network)
-  claim if next.uplinks[branch] is some(up) and every node, is_reached in reached {
-    if is_reached { still_reached[node] }
-  } {
-    would_save(diagram, tree, network, reached, failed, up.cable)
-      == (not tree.has_link(diagram, up.cable)
-        and both_ports_allow(diagram.cables[up.cable], network.id)
-        and is_split(next, reached, branch))
-  }
-
-  up = next.uplinks[branch] else return
-  if any node, is_reached in reached { is_reached and not still_reached[node] } { return }
-  if not both_ports_allow(diagram.cables[up.cable], network.id) {
-    ignores_unused(diagram, network, failed, up.cable, next, still_reached)
-    return
-  }
-
-  one_tree_decides(diagram, network, failed, up.cable, next)
-  prove every node, is_reached in reached {
-    if is_reached {
-      reaches_without(diagram, next, network, up.cable, node)
-        == (next.descends(node, branch) == next.descends(network.source, branch))
+  require network.source < diagram.nodes.size and are_takeovers(takeovers, diagram, tree, next)
+  require reached.size == diagram.nodes.size and is_reach(still_reached, diagram, next, network)
+  claim every spare: Size {
+    every node: Size {
+      would_keep(diagram, tree, network, reached, failed, spare, node) == any each in takeovers {
+        each.spare == spare
+          and each.carries_to(node, diagram, network, next, reached, still_reached)
+      }
     }
   } by {
-    needs_same_side(diagram, network, next, still_reached, branch, up.cable, node)
+    if next.uplinks.find_where(uplink => uplink?.cable == spare) is some(branch) {
+      keeps_those_beyond(diagram, tree, network, reached, failed, next, still_reached, branch)
+    } else if spare < diagram.cables.size {
+      ignores_unused(diagram, network, failed, none, next, still_reached)
+      ignores_unused(diagram, network, failed, spare, next, still_reached)
+    }
   }
 }
 
-// The same spare keeps just those who still have the network, and are across it from the source.
+// The uplink of `branch` keeps just those who still have the network, and are across it from the
+// source.
 proof fn keeps_those_beyond(
   diagram: Diagram,
   tree: Tree,

@@ -22,7 +22,7 @@ pub proof fn ignores_lock(
 
   claim found.reached == still_found.reached and found.stranded == still_found.stranded
   claim every at in 0..diagram.cables.size {
-    lists(found.risks, at) == lists(still_found.risks, at)
+    is_risk(found.risks, at) == is_risk(still_found.risks, at)
   }
 
   settles_alike(diagram, locked, none, tree)
@@ -33,7 +33,7 @@ pub proof fn ignores_lock(
 
   prove found.reached == still_found.reached
   prove every at in 0..diagram.cables.size {
-    lists(found.risks, at) == lists(still_found.risks, at)
+    is_risk(found.risks, at) == is_risk(still_found.risks, at)
   } by {
     keeps_risk(diagram, locked, network, tree, next, found, still_found, Size(at))
     keeps_risk(locked, diagram, network, next, tree, still_found, found, Size(at))
@@ -83,7 +83,7 @@ proof fn keeps_risk(
   require are_all_trials(
     still_found.risks, still_found.rescues, other, next, network, found.reached,
   )
-  claim if lists(found.risks, cut) { lists(still_found.risks, cut) }
+  claim if is_risk(found.risks, cut) { is_risk(still_found.risks, cut) }
 
   risk = found.risks.first_where(trial => trial.cable == cut) else return
   prove risk.is_true(one, tree, network, found.reached)
@@ -96,7 +96,7 @@ proof fn keeps_risk(
   // Someone would still be lost, so the cut can't be passed over, or count as a rescue.
   prove not is_harmless(other, next, network, found.reached, cut)
   prove not is_lone(other, network, other.cables[cut])
-  if still_found.rescues.first_where(trial => trial.cable == cut) is some(rescue) {
+  if still_found.rescues.first_where(each => each.cable == cut) is some(rescue) {
     prove rescue.is_true(other, next, network, found.reached)
   }
 }

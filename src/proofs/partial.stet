@@ -7,7 +7,7 @@ proof fn risks_tell_all(diagram: Diagram, tree: Tree, network: Network, found: S
   require are_all_trials(found.risks, found.rescues, diagram, tree, network, found.reached)
   require every spare: Size {
     (found.statuses.get(spare) is some(:backup))
-      == any rescue in found.rescues { rescue.failover.backups.has(spare) }
+      == any rescue in found.rescues { rescue.backups.has(spare) }
   }
 
   require every spare: Size {
@@ -43,17 +43,17 @@ proof fn kept_by_some_cut(
   require tree.is_settled(diagram, none) and network.source < diagram.nodes.size
   require found.reached.size == diagram.nodes.size
   require are_all_trials(found.risks, found.rescues, diagram, tree, network, found.reached)
-  claim if not any rescue in found.rescues { rescue.failover.backups.has(spare) } {
+  claim if not any rescue in found.rescues { rescue.backups.has(spare) } {
     is_kept_in(found.risks, spare, node) == any cut in 0..diagram.cables.size {
       would_keep(diagram, tree, network, found.reached, Size(cut), spare, node)
     }
   }
 
-  if any rescue in found.rescues { rescue.failover.backups.has(spare) } { return }
+  if any rescue in found.rescues { rescue.backups.has(spare) } { return }
   if found.risks.first_where(risk => has_lifeline(risk.failover.lifelines, spare, node))
       is some(risk) {
     prove risk.is_true(diagram, tree, network, found.reached)
-    prove risk.failover.has_true_lifelines(diagram, tree, network, found.reached, risk.cable)
+    prove are_lifelines(risk.failover.lifelines, diagram, tree, network, found.reached, risk.cable)
     prove would_keep(diagram, tree, network, found.reached, risk.cable, spare, node)
     return
   }
@@ -65,12 +65,12 @@ proof fn kept_by_some_cut(
   prove not is_harmless(diagram, tree, network, found.reached, Size(cut))
   if is_lone(diagram, network, diagram.cables[cut]) {
     lone_cut_needs_no_spare(diagram, tree, network, Size(cut), spare, node)
-  } else if found.rescues.first_where(trial => trial.cable == cut) is some(rescue) {
+  } else if found.rescues.first_where(each => each.cable == cut) is some(rescue) {
     prove rescue.is_true(diagram, tree, network, found.reached)
-    prove rescue.failover.backups.has(spare)
+    prove rescue.backups.has(spare)
   } else if found.risks.first_where(trial => trial.cable == cut) is some(risk) {
     prove risk.is_true(diagram, tree, network, found.reached)
-    prove risk.failover.has_true_lifelines(diagram, tree, network, found.reached, risk.cable)
+    prove are_lifelines(risk.failover.lifelines, diagram, tree, network, found.reached, risk.cable)
     prove has_lifeline(risk.failover.lifelines, spare, node)
   }
 }
