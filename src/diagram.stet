@@ -131,6 +131,49 @@ pub fn Diagram.cables_at(self, node: Size) -> List<Size> {
   found.sorted_by(at => @cables[at].near_end(node).number)
 }
 
+pub spec fn is_only_cable(diagram: Diagram, cable: Int, device: Size) -> Bool {
+  device < diagram.nodes.size
+    and not diagram.nodes[device].is_switch()
+    and every at, each in diagram.cables { each.touches(device) == (at == cable) }
+}
+
+// The cable is the only one of a device that isn't the source.
+pub spec fn is_lone(diagram: Diagram, network: Network, cable: Cable) -> Bool {
+  any node in [cable.a.node, cable.b.node] {
+    not diagram.nodes[node].is_switch()
+      and node != network.source
+      and diagram.cables.count(other => other.touches(node)) == 1
+  }
+}
+
+// Returns, for each cable, the device that has no other, if it leads to one.
+pub fn Diagram.lone_devices(self) -> List<Size?> {
+  claim every at, owner in result {
+    if owner is some(device) { is_only_cable(self, at, device) }
+  }
+
+  claim result.size == @cables.size and every at, cable in @cables {
+    every network: Network {
+      is_lone(self, network, cable) == (result[at] is some(node) and node != network.source)
+    }
+  }
+
+  var cable_counts = List.filled(@nodes.size, 0)
+  for at, cable in @cables {
+    invariant cable_counts.size == @nodes.size and every node, count in cable_counts {
+      count == @cables[..at].count(other => other.touches(Size(node)))
+    }
+
+    cable_counts[cable.a.node] += 1
+    cable_counts[cable.b.node] += 1
+  }
+
+  @cables.map(cable => {
+    node = if @nodes[cable.a.node].is_switch() { cable.b.node } else { cable.a.node }
+    if cable_counts[node] == 1 and not @nodes[node].is_switch() { some(node) } else { none }
+  })
+}
+
 // In each `put`, `at` is the thing to replace, or none to add one. A refusal changes nothing.
 pub fn Diagram.put_node(edit self, at: Size?, node: Node) {
   claim if fails { self == old self }

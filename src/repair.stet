@@ -3,13 +3,12 @@
 part needs, proofs/needed, proofs/repairs
 
 import ./allowed { NetworkId, lists }
-import ./diagram { Cable, Diagram, Network }
+import ./diagram { Cable, Diagram, Network, is_only_cable }
 import ./failover { is_sealed_without, reaches_without }
 import ./reach { both_ports_allow, has_port, is_sealed, is_stranded }
-import ./survey
 import ./tree {
-  Tree, elect, has_one_way, ignores_idle_cut, ignores_only_cable, is_only_cable, is_trunk,
-  passes_through, way_is_enough, way_is_needed,
+  Tree, elect, has_one_way, ignores_idle_cut, ignores_only_cable, is_trunk, passes_through,
+  way_is_enough, way_is_needed,
 }
 import ./words
 
@@ -60,7 +59,7 @@ fn cuts_to_try(diagram: Diagram, tree: Tree) -> List<Size> {
     result.has(Size(cut)) or is_skipped(diagram, tree, Size(cut))
   }
 
-  owners = survey.lone_devices(diagram)
+  owners = diagram.lone_devices()
   words.cables_by_name(diagram).filter(at => tree.is_active(diagram, at) and owners[at] is none)
 }
 

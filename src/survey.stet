@@ -1,7 +1,7 @@
 // All that the screen and the export say about a diagram, with one network lit or none.
 part proofs/locks, proofs/partial, proofs/untried
 
-import ./diagram { Cable, Diagram, Network }
+import ./diagram { Cable, Diagram, Network, is_lone }
 import ./failover {
   Failover, are_backups, are_lifelines, are_lost, counts_true_backups, has_lifeline, ignores_unused,
   is_fit_spare, one_tree_decides, predict, reaches_without, would_keep, would_reach, would_save,
@@ -9,9 +9,7 @@ import ./failover {
 import ./reach {
   are_stranded, both_ports_allow, is_reach, is_sealed, is_stranded, reached_nodes, stranded_nodes,
 }
-import ./tree {
-  Tree, elect, has_one_outcome, ignores_idle_cut, is_only_cable, only_cable_has_no_spare,
-}
+import ./tree { Tree, elect, has_one_outcome, ignores_idle_cut, only_cable_has_no_spare }
 
 // With no network lit, a cable is just cut, active or idle.
 pub table Status | meaning: Str {
@@ -104,15 +102,6 @@ spec fn is_honest(status: Status, diagram: Diagram, tree: Tree, network: Network
     and (status is :active | :carrying | :blocking) == tree.has_link(diagram, at)
     and (if status is :carrying { both_ports_allow(cable, network.id) })
     and (if status is :backup { is_fit_spare(diagram, tree, network, at) })
-}
-
-// The cable is the only one of a device that isn't the source.
-spec fn is_lone(diagram: Diagram, network: Network, cable: Cable) -> Bool {
-  any node in [cable.a.node, cable.b.node] {
-    not diagram.nodes[node].is_switch()
-      and node != network.source
-      and diagram.cables.count(other => other.touches(node)) == 1
-  }
 }
 
 spec fn is_risk(risks: [Trial], cable: Int) -> Bool {
@@ -292,7 +281,7 @@ pub fn of_networks(diagram: Diagram, tree: Tree, networks: [Network]) -> List<Su
 
   var studies =
     networks.map(network => Study { network, reached: reached_nodes(diagram, tree, network) })
-  for cable, owner in lone_devices(diagram) {
+  for cable, owner in diagram.lone_devices() {
     invariant elect.calls.size <= cable
     invariant studies.size == networks.size and every at, study in studies {
       study.network == networks[at] and study.covers(diagram, tree, cable)
@@ -456,32 +445,4 @@ table status_of(
   false | true  | true | _     | _    => :backup
   false | true  | _    | _     | true => :passed_over
   false | true  | _    | _     | _    => :idle
-}
-
-// Returns, for each cable, the device that has no other, if it leads to one.
-pub fn lone_devices(diagram: Diagram) -> List<Size?> {
-  claim every at, owner in result {
-    if owner is some(device) { is_only_cable(diagram, at, device) }
-  }
-
-  claim result.size == diagram.cables.size and every at, cable in diagram.cables {
-    every network: Network {
-      is_lone(diagram, network, cable) == (result[at] is some(node) and node != network.source)
-    }
-  }
-
-  var cable_counts = List.filled(diagram.nodes.size, 0)
-  for at, cable in diagram.cables {
-    invariant cable_counts.size == diagram.nodes.size and every node, count in cable_counts {
-      count == diagram.cables[..at].count(other => other.touches(Size(node)))
-    }
-
-    cable_counts[cable.a.node] += 1
-    cable_counts[cable.b.node] += 1
-  }
-
-  diagram.cables.map(cable => {
-    node = if diagram.nodes[cable.a.node].is_switch() { cable.b.node } else { cable.a.node }
-    if cable_counts[node] == 1 and not diagram.nodes[node].is_switch() { some(node) } else { none }
-  })
 }

@@ -2,7 +2,7 @@
 // the protocol, it pays no attention to the networks that a port allows.
 part protocol, proofs/growing, proofs/joined, proofs/no_loop, proofs/same_links, proofs/ways
 
-import ./diagram { Cable, Diagram, End, Node, PortNumber }
+import ./diagram { Cable, Diagram, End, Node, PortNumber, is_only_cable }
 
 // The cable by which a node gets toward its root, and the switch at its other end.
 pub data Uplink { cable: Size, parent: Size }

@@ -105,12 +105,6 @@ proof fn keeps_uplink(diagram: Diagram, failed: Size?, tree: Tree, twin: Tree, n
   same_uplink(one, node, up.cable, other, node, up.cable)
 }
 
-pub spec fn is_only_cable(diagram: Diagram, cable: Int, device: Size) -> Bool {
-  device < diagram.nodes.size
-    and not diagram.nodes[device].is_switch()
-    and every at, each in diagram.cables { each.touches(device) == (at == cable) }
-}
-
 // Cutting a device's only cable leaves each way as it was, or else leaves none.
 pub proof fn ignores_only_cable(
   diagram: Diagram,
