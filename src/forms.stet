@@ -7,8 +7,14 @@ import ./diagram {
   default_priority, last_port, max_priority,
 }
 
+// One of a cable's two ends.
+pub type Side = a | b
+
+// What a field asks for. No form asks for the same thing twice.
+pub type Topic = name | priority | number | source | speed | allows(Side) | port(Side) | label(Side)
+
 // A field that's left blank stands for its default.
-pub data Field { title: Text, value: Editor = Editor.new([]), default: Text = "" }
+pub data Field { topic: Topic, title: Text, value: Editor = Editor.new([]), default: Text = "" }
 
 // Returns a value that starts as this text, with the cursor at its end.
 pub fn filled(text: Str) -> Editor { Editor.with_text(text, []) }
@@ -20,6 +26,12 @@ pub type Subject =
   | network(at: Size?)
 
 pub data Form { subject: Subject, title: Text, fields: List<Field>, hint: Text, problem: Text = "" }
+
+fn Form.field(self, topic: Topic) -> edit Field {
+  @fields[@fields.find_where(field => field.topic == topic) else panic("the form asks for that")]
+}
+
+fn Form.fill(edit self, topic: Topic, text: Str) { @field(topic).value = filled(text) }
 
 fn Field.answer(self) -> Text {
   text = @value.text()
@@ -45,6 +57,13 @@ fn Field.allowed(self) -> Allowed {
     else fail @refusal("takes all, none, or a list such as 10,20,30-39 of networks from 1 to 4094")
 }
 
+fn speed_list() -> Text { Speed.all.map(speed => speed.label).join(", ") }
+
+fn Field.speed(self) -> Speed {
+  Speed.all.first_where(speed => speed.label == @answer().upper_ascii())
+    else fail @refusal("must be one of {speed_list()}")
+}
+
 fn unused_name(diagram: Diagram, kind: Str) -> Text {
   var number = 1
   while diagram.node_named("{kind}-{number}") is not none { number += 1 }
@@ -55,9 +74,11 @@ const priority_hint = "The lowest priority is the root. In a tie, the first name
 
 pub fn new_node(diagram: Diagram, is_switch: Bool, spot: Spot) -> Form {
   kind = if is_switch { "switch" } else { "device" }
-  var fields: List<Field> = [Field { title: "Name", default: unused_name(diagram, kind) }]
+  var fields: List<Field> = [
+    Field { topic: :name, title: "Name", default: unused_name(diagram, kind) },
+  ]
   if is_switch {
-    fields.push(Field { title: "Priority", default: "{default_priority}" })
+    fields.push(Field { topic: :priority, title: "Priority", default: "{default_priority}" })
   }
 
   Form {
@@ -73,16 +94,18 @@ pub fn edit_node(diagram: Diagram, at: Size) -> Form {
   var form = new_node(diagram, node.is_switch(), node.spot)
   form.subject = :node(at, node.is_switch(), node.spot)
   form.title = "Edit {node.name}"
-  form.fields[0] = Field { title: "Name", value: filled(node.name), default: node.name }
-  if node.role is :switch(priority) { form.fields[1].value = filled("{priority}") }
+  form.fill(:name, node.name)
+  form.field(:name).default = node.name
+  if node.role is :switch(priority) { form.fill(:priority, "{priority}") }
   form
 }
 
-fn read_node(fields: [Field], is_switch: Bool, spot: Spot) -> Node {
-  name = Name.of(fields[0].answer()) else fail fields[0].refusal("can't have control characters")
+fn Form.read_node(self, is_switch: Bool, spot: Spot) -> Node {
+  name =
+    Name.of(@field(:name).answer()) else fail @field(:name).refusal("can't have control characters")
   if not is_switch { return Node { name, role: :device, spot } }
 
-  priority = Priority(fields[1].number(0, max_priority))
+  priority = Priority(@field(:priority).number(0, max_priority))
   Node { name, role: :switch(priority), spot }
 }
 
@@ -97,8 +120,6 @@ fn free_port(diagram: Diagram, node: Size) -> Int {
   number
 }
 
-fn speed_list() -> Text { Speed.all.map(speed => speed.label).join(", ") }
-
 // A trunk starts out allowing everything, as on a real switch, and a device gets the lit network.
 pub fn new_cable(diagram: Diagram, a: Size, b: Size, lit: NetworkId?) -> Form {
   (a_name, b_name) = (diagram.nodes[a].name, diagram.nodes[b].name)
@@ -108,13 +129,13 @@ pub fn new_cable(diagram: Diagram, a: Size, b: Size, lit: NetworkId?) -> Form {
     subject: :cable(none, a, b),
     title: "Cable from {a_name} to {b_name}",
     fields: [
-      Field { title: "Networks at {a_name}", default: "{allows}" },
-      Field { title: "Networks at {b_name}", default: same },
-      Field { title: "Speed", default: Speed.gigabit_1.label },
-      Field { title: "Port at {a_name}", default: "{free_port(diagram, a)}" },
-      Field { title: "Label at {a_name}" },
-      Field { title: "Port at {b_name}", default: "{free_port(diagram, b)}" },
-      Field { title: "Label at {b_name}" },
+      Field { topic: :allows(:a), title: "Networks at {a_name}", default: "{allows}" },
+      Field { topic: :allows(:b), title: "Networks at {b_name}", default: same },
+      Field { topic: :speed, title: "Speed", default: Speed.gigabit_1.label },
+      Field { topic: :port(:a), title: "Port at {a_name}", default: "{free_port(diagram, a)}" },
+      Field { topic: :label(:a), title: "Label at {a_name}" },
+      Field { topic: :port(:b), title: "Port at {b_name}", default: "{free_port(diagram, b)}" },
+      Field { topic: :label(:b), title: "Label at {b_name}" },
     ],
     hint: "Networks: all, none, or a list such as 10,20,30-39.\nSpeeds: {speed_list()}.",
   }
@@ -124,41 +145,36 @@ pub fn edit_cable(diagram: Diagram, at: Size) -> Form {
   Cable { a, b, speed, .. } = diagram.cables[at]
   var form = new_cable(diagram, a.node, b.node, none)
   form.subject = :cable(at, a.node, b.node)
-  values: List<Text> = [
-    "{a.allows}",
-    "{b.allows}",
-    speed.label,
-    "{a.number}",
-    a.label,
-    "{b.number}",
-    b.label,
-  ]
-  for index, value in values { form.fields[index].value = filled(value) }
+  form.fill_end(:a, a)
+  form.fill_end(:b, b)
+  form.fill(:speed, speed.label)
 
   // Clearing a port's list mustn't open it to every network.
-  form.fields[0].default = "{a.allows}"
+  form.field(:allows(:a)).default = "{a.allows}"
   form
 }
 
-fn read_cable(fields: [Field], a: Size, b: Size, is_cut: Bool, is_locked: Bool) -> Cable {
-  [a_allows, b_allows, speed, a_port, a_label, b_port, b_label] =
-    fields else panic("a cable has seven fields")
-  Cable {
-    a: read_end(a, a_allows, a_port, a_label),
-    b: read_end(b, if b_allows.answer() == same { a_allows } else { b_allows }, b_port, b_label),
-    speed: Speed.all.first_where(each => each.label == speed.answer().upper_ascii())
-      else fail speed.refusal("must be one of {speed_list()}"),
-    is_cut,
-    is_locked,
-  }
+fn Form.fill_end(edit self, side: Side, end: End) {
+  @fill(:allows(side), "{end.allows}")
+  @fill(:port(side), "{end.number}")
+  @fill(:label(side), end.label)
 }
 
-fn read_end(node: Size, allows: Field, number: Field, label: Field) -> End {
+// A cable that's being edited keeps all that the form doesn't ask about, such as a cut or a lock.
+fn Form.read_cable(self, edited: Cable?, a_node: Size, b_node: Size) -> Cable {
+  a = @read_end(:a, a_node)
+  b = @read_end(:b, b_node)
+  speed = @field(:speed).speed()
+  if edited is some(cable) { Cable { ..cable, a, b, speed } } else { Cable { a, b, speed } }
+}
+
+fn Form.read_end(self, side: Side, node: Size) -> End {
+  is_same = side is :b and @field(:allows(:b)).answer() == same
   End {
     node,
-    allows: allows.allowed(),
-    number: PortNumber(number.number(1, last_port)),
-    label: label.label(),
+    allows: @field(:allows(if is_same { :a } else { side })).allowed(),
+    number: PortNumber(@field(:port(side)).number(1, last_port)),
+    label: @field(:label(side)).label(),
   }
 }
 
@@ -167,9 +183,9 @@ pub fn new_network(source: Node) -> Form {
     subject: :network(none),
     title: "New network",
     fields: [
-      Field { title: "Number" },
-      Field { title: "Name" },
-      Field { title: "Source", default: source.name },
+      Field { topic: :number, title: "Number" },
+      Field { topic: :name, title: "Name" },
+      Field { topic: :source, title: "Source", default: source.name },
     ],
     hint: "Its reach is measured from the source, such as its gateway.",
   }
@@ -179,32 +195,32 @@ pub fn edit_network(diagram: Diagram, at: Size) -> Form {
   network = diagram.networks[at]
   var form = new_network(diagram.nodes[network.source])
   (form.subject, form.title) = (:network(at), "Edit network {network.id}")
-  (form.fields[0].value, form.fields[1].value) = (filled("{network.id}"), filled(network.name))
+  form.fill(:number, "{network.id}")
+  form.fill(:name, network.name)
   form
 }
 
 // Returns the network that a form is about, if it's about one.
 pub fn Form.network_id(self) -> NetworkId? {
-  if @subject is :network(_) { NetworkId.of(try @fields[0].answer().to_int()) } else { none }
+  if @subject is :network(_) { NetworkId.of(try @field(:number).answer().to_int()) } else { none }
 }
 
-fn read_network(fields: [Field], diagram: Diagram) -> Network {
+fn Form.read_network(self, diagram: Diagram) -> Network {
   Network {
-    id: NetworkId(fields[0].number(1, last_network)),
-    name: fields[1].label(),
-    source: diagram.node_named(fields[2].answer())
-      else fail fields[2].refusal("must be the name of a switch or a device"),
+    id: NetworkId(@field(:number).number(1, last_network)),
+    name: @field(:name).label(),
+    source: diagram.node_named(@field(:source).answer())
+      else fail @field(:source).refusal("must be the name of a switch or a device"),
   }
 }
 
 pub fn Form.apply(self, edit diagram: Diagram) {
   match @subject {
-    :node(at, is_switch, spot) => diagram.put_node(at, read_node(@fields, is_switch, spot))
+    :node(at, is_switch, spot) => diagram.put_node(at, @read_node(is_switch, spot))
     :cable(at, a, b) => {
-      is_cut = at is some(index) and diagram.cables[index].is_cut
-      is_locked = at is some(index) and diagram.cables[index].is_locked
-      diagram.put_cable(at, read_cable(@fields, a, b, is_cut, is_locked))
+      edited = at.map(index => copy diagram.cables[index])
+      diagram.put_cable(at, @read_cable(edited, a, b))
     }
-    :network(at) => diagram.put_network(at, read_network(@fields, diagram))
+    :network(at) => diagram.put_network(at, @read_network(diagram))
   }
 }
