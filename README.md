@@ -1,7 +1,8 @@
 # switchmap
-Draw network switches and cables in a terminal, then light up one virtual network at a time to see
-where it reaches and which spare links would save it. Cut a cable to see who is stranded, and
-export the diagram with a port list.
+switchmap is a terminal program for an administrator whose cables carry several virtual networks.
+You draw the switches, devices and cables, and say which networks each port allows. It shows where
+each network reaches, who would be stranded if a cable were cut, and which ports to change so that a
+spare cable would save them. It works only on your drawing, and never talks to a real switch.
 
     ╭────────────╮1   *════════════╗1   ╔════════════╗     ━━━ carries the lit network
     │ nurse-desk ├━▲━━╢   core-a   ╟━━▲━╢   core-b   ║     ─── active, without it
@@ -13,29 +14,38 @@ export the diagram with a port list.
     ║    icu     ╟╌╌+╌╢   wards    ╟ø╌╌ø╢ radiology  ║
     ╚════════════╝   2╚════════════╝   2╚════════════╝
 
-## Running it
+## A first run
+Build the program, and open a copy of the sample hospital in a terminal of at least 80 by 24.
+
     stet build
     cp examples/hospital.json tmp/site.json
-    tmp/main tmp/site.json
+    cd tmp
+    ./main site.json
 
-Name a file that doesn't exist to start a new diagram. Each change is saved as you go, even while the
-program is busy, so you can close the terminal on a long wait. If the file can't take your work, that
-goes to unsaved-1.json, or the next free number.
+1. **Light a network.** Press `2`. The title bar says `Network 20 Imaging, from pacs`, and the cables
+   that carry it turn thick.
+2. **Cut a cable.** Press Right twice to go to core-b, Tab twice to select its cable to radiology, and
+   `x` to cut it. A spare takes over, so the phones keep working, but it lacks the imaging network:
 
-In the sample, press `2` to light the imaging network. Press Right twice to go to core-b, Tab twice
-to select its cable to radiology, and `x` to cut it. A spare takes over, and the phones keep working,
-but it lacks the imaging network, so the CT scanner is stranded. Press `u` to undo.
+       Cut. Stranded from 20 Imaging: radiology, ct-scanner.
 
-The side panel counts the stranded, the unprotected cables and the spares that would save the lit
-network, and lists as many as fit. A `…` marks a list that's cut short, and `p` has them all.
+3. **Plan the repair.** Press `f`. The plan begins like this:
 
-A spare is a *partial backup* if it protects no cable, but would keep someone on the network after a
-cut that loses others. The findings name whom it would keep, and selecting it says so. It isn't counted
-as protection, but don't pull it out.
+       7 ports to change.
 
-After `D`, the notice names who has been cut off from each network. Go by that and not by the side
-panel, since a device with no cables left doesn't count as stranded.
+       core-a:2 (riser A) goes from 10,30 to 10,20,30
+         20 Imaging is for ct-scanner, if core-a:3 ↔ wards:1 is cut.
 
+   Press `w` and Enter to write it to site-repairs.txt. Then press `y` to apply it to the drawing, and
+   the side panel says `Nobody is stranded.`
+4. **Export.** Press `w` and Enter to write the drawing, the findings and the port list to site.txt.
+   Press `q` to quit.
+
+To draw your own site, name a file that doesn't exist yet. Each change is saved as you go, even while
+the program is busy. If the file can't take your work, it goes to unsaved-1.json when you leave, or to
+the next free number.
+
+## Keys
 | Keys | What they do |
 |-|-|
 | arrows, `h` `j` `k` `l`, `/` | Move the cursor, or find a node by name |
@@ -51,15 +61,29 @@ panel, since a device with no cables left doesn't count as stranded.
 | `p`, `w` | Read the findings and the port list, or export them with the drawing, as text |
 | `u`, `U`, `?`, `q` | Undo, redo, help, quit |
 
-Links are chosen as by one spanning tree (802.1D) for all networks. The switch with the lowest
-priority is the root, and each other switch keeps its cheapest way there, going by cable speeds.
-To judge protection, the program cuts each active cable in turn and chooses the links again.
-NOTES.md has the finer rules.
+## Reading the results
+The program chooses links as one spanning tree (802.1D or RSTP) would for all networks. The switch with
+the lowest priority is the root, and each other switch keeps its cheapest way there, going by cable
+speeds. The cables that are left idle are the spares. To judge protection, the program cuts each active
+cable in turn and chooses the links again.
 
 **Switches that run a tree for each network (PVST+, MSTP) may idle other links** than those shown.
 
+Each network has one *source*, such as its gateway, which you choose. A switch or a device is *stranded*
+if it has a port for a network that doesn't reach it. A cable is *unprotected* if its cut would strand
+someone. Otherwise its *backups* are the spares that would then keep the network going. The side panel
+counts the stranded, the unprotected cables and the backups, and lists as many as fit. A `…` marks a
+list that's cut short, and `p` has them all.
+
 **Only the networks that you've added with `n` are reported,** whatever the ports allow. A cut or a
 removal that hurts only some other network looks harmless, and no plan covers that network.
+
+A spare is a *partial backup* if it protects no cable, but would keep someone on the network after a
+cut that loses others. The findings name whom it would keep, and selecting it says so. It isn't counted
+as protection, but don't pull it out.
+
+After you remove something, the notice names who has been cut off from each network. Go by that and not
+by the side panel, since a device with no cables left doesn't count as stranded.
 
 A device uses one cable at a time, on its lowest working port, since a drawing can't tell a standby
 cable from a second one in use. So a gateway with a cable for each network serves only the first, and
@@ -67,21 +91,16 @@ the others show as stranded. Draw it as one device for each cable, such as gw-10
 each the source of its own network. A device passes nothing on, so that gives the right answers.
 
 ## Repair plans
-Press `f` for a plan for the lit network, or for every network if none is lit. It lists the ports that
-need a network so that the devices have it now, and keep it after any one more cut. Each port is given
-with what it allows before and after, and why. In the sample, `2` and `f` give three, starting with:
-
-    core-a:3 (riser A) goes from 10,30 to 10,20,30
-      20 Imaging is for ct-scanner, if core-b:2 ↔ radiology:1 is cut.
-
-The page ends with who would still be stranded, and which cables would still be a risk. `y` applies
-the whole plan as one edit, which `u` undoes. `w` writes the page to a file, such as site-repairs.txt
-for site.json. Esc leaves with nothing changed.
+A plan is for the lit network, or for every network if none is lit. It lists the ports that need a
+network so that the devices have it now, and keep it after any one more cut. Each port is given with
+what it allows before and after, and why. The page then says who would still be stranded, and which
+cables would still be a risk. Applying a plan is one edit, which `u` undoes.
 
 **A plan changes only the drawing.** Take its list to the real switches yourself.
 
 **A plan takes any cut that you've left in as real,** and its page doesn't list the cuts. They're saved
-with the diagram, so press `X` to mend those that were only trials before you plan.
+with the diagram, so press `X` to mend those that were only trials before you plan. Without the cut in
+the first run, its plan would have three ports and not seven.
 
 A plan only adds networks, and only on cables between two switches that aren't cut or locked. It serves
 devices, and not switches for their own sake. If a switch needs a network itself, as for its
@@ -100,6 +119,23 @@ if the switch has no port for the network yet, and a lock keeps the network from
 
 Older files open with nothing locked. Once one is saved, versions from before locks refuse it.
 
+## Speed
+The screen freezes during a long wait, and Ctrl-C waits its turn. You can close the terminal instead
+without losing an edit.
+
+With 450 nodes, the slowest edits take about 0.2 s, with 3,300 about a second, and on a full sheet of
+10,000 about 2 s. Long or doubled cables can make that four times as long. The findings and the export
+cover every network, so they take longer: about 2 s for a ring of 200 switches with 200 networks, and
+8 s for 300 of each.
+
+A repair plan for 60 closets of 24 devices opens in well under a second, and a script holds that to
+2 s. On a full sheet it takes about a second, or 8 s if all 400 switches are in one ring. For a ring of
+200 switches with 200 networks it takes 2 to 8 s.
+
+It hardly matters how the networks are numbered. If each port of that ring lists 10, 20, … 2000, the
+findings, the export and a plan each take about 2 s, and a plan that changes all 400 ports takes 8 s.
+A script holds such lists to three times what a range takes.
+
 ## What's proved
 These hold for every diagram. They're about the answers that the program works out. Putting those on
 the screen or in a file is only tested, and nothing proves that it never crashes or how long it takes.
@@ -108,7 +144,7 @@ the screen or in a file is only tested, and nothing proves that it never crashes
 - The active links never form a loop, and none of them is cut.
 - They join all the switches that working cables between switches could join, and each device that
   has a working cable has an active one.
-- They follow the rules in NOTES.md: the best switch is the root, each other switch keeps its best
+- They follow the spanning tree's rules: the best switch is the root, each other switch keeps its best
   way there, and a device uses its lowest working port. Each speed's cost is only tested.
 - The same priorities always choose the same links. Two diagrams with the same names, priorities,
   ports, speeds and cuts have the same active cables, however they were drawn.
@@ -146,8 +182,8 @@ the screen or in a file is only tested, and nothing proves that it never crashes
 
 **What the screen is drawn from**
 - The links, the lit network's results, the stranded when none is lit, and each network's count of
-  stranded always belong to the diagram and the network that are drawn with them. That the drawing
-  catches up with each edit is only tested.
+  stranded always belong to the diagram as it now is, and to the network that's lit. So they never lag
+  behind an edit. While they're being worked out there are none to draw, and afterward there are.
 - For any one network, those found to be newly stranded by a cut are exactly the nodes that weren't
   stranded before and now are. That the cut's notice reports them, for every network, is only tested.
 - For any one network, those found to be cut off by a removal are exactly the remaining nodes that it
@@ -163,6 +199,7 @@ the screen or in a file is only tested, and nothing proves that it never crashes
   diagram's own. That only your `y` tells it so is only tested. Nothing else replaces or removes a file.
 
 ## What's only tested
+These are tried on examples and generated inputs, and aren't proved.
 - Turning the results into text and lines: the drawing, the side panel, the notices, the findings
   and the port list. On generated diagrams of up to 12 switches, the words are compared with a plain
   model, in which switches swap messages and each cable is really cut. The marks are counted on
@@ -188,17 +225,3 @@ the screen or in a file is only tested, and nothing proves that it never crashes
 A file is checked as it's opened, and one that's damaged is refused and left alone. Each plan checks
 that the switches that it changes have a way from the source today, unless a lock blocks it. That's
 expected always to hold, but isn't proved. If it didn't, you'd get an error and no plan.
-
-## Speed
-With 450 nodes, the slowest edits take about 0.2 s, with 3,300 about a second, and on a full sheet of
-10,000 about 2 s. Long or doubled cables can make that four times as long. The findings and the export
-cover every network, so they take longer: about 2 s for a ring of 200 switches with 200 networks, and
-8 s for 300 of each.
-
-A repair plan for 60 closets of 24 devices opens in well under a second, and a script holds that to
-2 s. On a full sheet it takes about a second, or 8 s if all 400 switches are in one ring. For a ring of
-200 switches with 200 networks it takes 2 to 8 s.
-
-It hardly matters how the networks are numbered. If each port of that ring lists 10, 20, … 2000, the
-findings, the export and a plan each take about 2 s, and a plan that changes all 400 ports takes 8 s.
-A script holds such lists to three times what a range takes.

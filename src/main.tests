@@ -5,6 +5,7 @@ import sockets { FakeSignals }
 import system { FakeDisk, FakeEnv, FakeLog, FakeStdin, FakeStdout }
 import tasks
 import unix { FakeTerminal }
+import ./desk { Desk }
 import ./plan { Plan }
 import ./plan_text
 import ./report
@@ -375,4 +376,22 @@ test "exports are named after a diagram in another folder, and go in the working
     "Not exported: Give just a file's name. It goes in the working folder."
   )
   expect saved("plans/east.json") == repaired_hospital()
+}
+
+test "the README's first run goes as shown" {
+  groups = ["2", "\x1b[C\x1b[C\t\tx", "f", "w\r", "y", "w\r", "q"]
+  var desk = Desk.new(hospital())
+  screens = groups.map(keys => desk.press(keys))
+  expect screens[0].contains("Network 20 Imaging, from pacs")
+  expect screens[1].contains("Cut. Stranded from 20 Imaging: radiology, ct-scanner.")
+  expect screens[2].contains("7 ports to change.") and screens[4].contains("Nobody is stranded.")
+
+  run_with_keys(groups, hospital())
+  expect Fs.files["site-repairs.txt"].starts_with("""
+    7 ports to change.
+
+    core-a:2 (riser A) goes from 10,30 to 10,20,30
+      20 Imaging is for ct-scanner, if core-a:3 ↔ wards:1 is cut.
+    """)
+  expect Fs.files["site.txt"] == report.export(scene.Scene.new(saved("site.json"), 20))
 }
