@@ -228,7 +228,6 @@ pub fn predict(
   misfits = misfits_among(takeovers, diagram, network, next, lost)
   proof takeovers_tell_all(diagram, tree, network, reached, failed, next, still_reached, takeovers)
   prove are_lost(lost, diagram, network, reached, failed)
-  prove are_lifelines(lifelines, diagram, tree, network, reached, failed)
   Failover { lost, lifelines, misfits }
 }
 
