@@ -71,9 +71,11 @@ cable in turn and chooses the links again.
 
 Each network has one *source*, such as its gateway, which you choose. A switch or a device is *stranded*
 if it has a port for a network that doesn't reach it. A cable is *unprotected* if its cut would strand
-someone. Otherwise its *backups* are the spares that would then keep the network going. The side panel
-counts the stranded, the unprotected cables and the backups, and lists as many as fit. A `…` marks a
-list that's cut short, and `p` has them all.
+someone, though a device's only cable is listed only if that device is the source. If a cut would
+strand nobody, its *backups* are the spares that would keep the network going.
+
+The side panel counts the stranded, the unprotected cables and the backups, and lists as many as fit.
+A `…` marks a list that's cut short, and `p` has them all.
 
 **Only the networks that you've added with `n` are reported,** whatever the ports allow. A cut or a
 removal that hurts only some other network looks harmless, and no plan covers that network.
